@@ -1,0 +1,162 @@
+// The sea floor: where there's water at a given tide, how much, and which way the bottom slopes.
+
+import ./problem { Problem, Quantity, check }
+import ./vector { Vector }
+
+// A map of square cells, whose southwest corner is at x = 0, y = 0. Lengths are in meters.
+pub data Grid {
+  columns: Int,
+  rows: Int,
+  cell_size: F64,
+  // Each cell's depth at a tide of 0, which is negative for ground above that level. The southern
+  // row comes first, and each row runs from west to east.
+  depths: [F64],
+}
+
+// A cell with less water than this is land.
+pub const min_water = 0.01
+
+pub data Cell { column: Int, row: Int }
+
+pub type DepthMap {
+  pub readonly columns: Size,
+  pub readonly rows: Size,
+  pub readonly cell_size: F64,
+  pub readonly depths: List<F64>,
+} where columns > 0 and rows > 0 and depths.size == columns * rows
+
+pub fn DepthMap.new(grid: Grid) -> DepthMap fails Problem {
+  check(:cell_size, grid.cell_size)
+  if grid.columns < 1 or grid.rows < 1 or grid.columns.checked_mul(grid.rows) != grid.depths.size {
+    fail :wrong_map_size
+  }
+
+  if grid.depths.find_where(depth => not Quantity.depth.allows(depth)) is some(index) {
+    fail :bad_depth(index)
+  }
+
+  DepthMap {
+    columns: grid.columns,
+    rows: grid.rows,
+    cell_size: grid.cell_size,
+    depths: grid.depths,
+  }
+}
+
+// The northeast corner.
+pub fn DepthMap.far_corner(self) -> Vector {
+  Vector { x: F64(@columns) * @cell_size, y: F64(@rows) * @cell_size }
+}
+
+// The map includes its edges.
+pub fn DepthMap.contains(self, point: Vector) -> Bool {
+  corner = @far_corner()
+  0.0 <= point.x <= corner.x and 0.0 <= point.y <= corner.y
+}
+
+// The cell that a point is in, or the nearest one if it's off the map.
+pub fn DepthMap.cell_at(self, point: Vector) -> Cell {
+  claim 0 <= result.column < @columns and 0 <= result.row < @rows
+
+  Cell {
+    column: (point.x / @cell_size).to_int_clamped(0, @columns - 1),
+    row: (point.y / @cell_size).to_int_clamped(0, @rows - 1),
+  }
+}
+
+// The depth of the water in a cell, tide included. It's 0 on land.
+pub fn DepthMap.water(self, cell: Cell, tide: F64) -> F64 {
+  depth = @depths[cell.row * @columns + cell.column] + tide
+  if depth >= min_water { depth } else { 0.0 }
+}
+
+pub fn DepthMap.is_wet(self, cell: Cell, tide: F64) -> Bool { @water(cell, tide) > 0.0 }
+
+// Whether there's water in each cell of the rectangle that two points span. A straight line between
+// them stays inside that, so it can't cut a corner of land or slip between two.
+pub fn DepthMap.is_clear(self, from: Vector, to: Vector, tide: F64) -> Bool {
+  claim result == @has_no_land(@cell_at(from), @cell_at(to), tide)
+
+  a = @cell_at(from)
+  b = @cell_at(to)
+  west = min(a.column, b.column)
+  east = max(a.column, b.column)
+  for row in min(a.row, b.row)..max(a.row, b.row) + 1 {
+    invariant every done in min(a.row, b.row)..row {
+      every column in west..east + 1 { @is_under_water(column, done, tide) }
+    }
+
+    for column in west..east + 1 {
+      invariant every done in west..column { @is_under_water(done, row, tide) }
+
+      if not @is_wet(Cell { column, row }, tide) { return false }
+    }
+  }
+
+  true
+}
+
+pub spec fn DepthMap.has_no_land(self, a: Cell, b: Cell, tide: F64) -> Bool {
+  every row in min(a.row, b.row)..=max(a.row, b.row) {
+    every column in min(a.column, b.column)..=max(a.column, b.column) {
+      @is_under_water(column, row, tide)
+    }
+  }
+}
+
+pub spec fn DepthMap.is_under_water(self, column: Int, row: Int, tide: F64) -> Bool {
+  @depths.get(row * @columns + column) is some(depth) and depth + tide >= min_water
+}
+
+// The shape of the bottom around a point. Each derivative is of the depth.
+pub data Bottom { depth: F64, slope: Vector, bend_xx: F64, bend_xy: F64, bend_yy: F64 }
+
+// The second derivative of the depth in a direction.
+pub fn Bottom.bend_along(self, direction: Vector) -> F64 {
+  Vector { x, y } = direction
+  @bend_xx * x * x + 2.0 * @bend_xy * x * y + @bend_yy * y * y
+}
+
+// Fits a quadratic B-spline to the nine nearest cells, since the steps between flat cells would
+// only turn swell along the grid. Land counts as the least water, so that a cliff's height doesn't
+// matter, and the cells at the edge go on beyond it.
+pub fn DepthMap.bottom_at(self, point: Vector, tide: F64) -> Bottom {
+  cell = @cell_at(point)
+  scale = 1.0 / @cell_size
+  x = (point.x * scale - F64(cell.column) - 0.5).clamp(-0.5, 0.5)
+  y = (point.y * scale - F64(cell.row) - 0.5).clamp(-0.5, 0.5)
+
+  south = @fit_row(max(cell.row - 1, 0), cell.column, x, tide)
+  middle = @fit_row(cell.row, cell.column, x, tide)
+  north = @fit_row(min(cell.row + 1, @rows - 1), cell.column, x, tide)
+  depth = fit(south.value, middle.value, north.value, y)
+  eastward = fit(south.slope, middle.slope, north.slope, y)
+  Bottom {
+    depth: depth.value,
+    slope: Vector { x: eastward.value, y: depth.slope }.times(scale),
+    bend_xx: fit(south.bend, middle.bend, north.bend, y).value * scale * scale,
+    bend_xy: eastward.slope * scale * scale,
+    bend_yy: depth.bend * scale * scale,
+  }
+}
+
+data Curve { value: F64, slope: F64, bend: F64 }
+
+inline fn DepthMap.fit_row(self, row: Int, column: Int, offset: F64, tide: F64) -> Curve {
+  start = row * @columns
+  west = max(@depths[start + max(column - 1, 0)] + tide, min_water)
+  middle = max(@depths[start + column] + tide, min_water)
+  east = max(@depths[start + min(column + 1, @columns - 1)] + tide, min_water)
+  fit(west, middle, east, offset)
+}
+
+// The spline through three evenly spaced values, at an offset from the middle one.
+fn fit(before: F64, middle: F64, after: F64, offset: F64) -> Curve {
+  slope = (after - before) * 0.5
+  bend = before - 2.0 * middle + after
+  Curve {
+    value: middle + slope * offset + bend * (0.125 + 0.5 * offset * offset),
+    slope: slope + bend * offset,
+    bend,
+  }
+}

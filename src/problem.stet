@@ -1,0 +1,37 @@
+// What the library refuses, and the range of each number that it's given.
+
+// The ranges are wider than any real sea needs. They keep the arithmetic finite, and catch the NaNs
+// and fill values that data feeds send.
+pub table Quantity | low: F64 | high: F64 {
+  cell_size        | 0.1      | 1e6
+  depth            | -20000.0 | 20000.0
+}
+
+// Why a call was refused. A call that's refused changes nothing.
+pub type Problem =
+  // This number is outside its range, or is NaN.
+  | out_of_range(Quantity)
+  // The depth at this index is.
+  | bad_depth(Int)
+  // The map has no cells, or there isn't one depth for each.
+  | wrong_map_size
+
+Problem is Shown {
+  fn text(self) -> Text {
+    match self {
+      :out_of_range(quantity) => "{quantity.name} must be {quantity.range_text()}"
+      :bad_depth(index) => "depth {index} must be {Quantity.depth.range_text()}"
+      :wrong_map_size => "the map must have at least one cell, and one depth for each"
+    }
+  }
+}
+
+fn Quantity.range_text(self) -> Text { "from {@low} to {@high}" }
+
+pub fn Quantity.allows(self, value: F64) -> Bool { @low <= value <= @high }
+
+pub fn check(quantity: Quantity, value: F64) fails Problem {
+  claim succeeds == quantity.allows(value)
+
+  if not quantity.allows(value) { fail :out_of_range(quantity) }
+}
