@@ -9,3 +9,11 @@ pub fn Vector.length(self) -> F64 { @dot(self).sqrt() }
 
 // A quarter turn counterclockwise.
 pub fn Vector.left(self) -> Vector { Vector { x: -@y, y: @x } }
+
+// Turns counterclockwise by a small angle in radians, with no sine or cosine to work out. The
+// length is kept for any angle.
+pub fn Vector.turned(self, angle: F64) -> Vector {
+  tangent = angle * 0.5
+  scale = 1.0 / (1.0 + tangent * tangent)
+  @times((1.0 - tangent * tangent) * scale).plus(@left().times(angle * scale))
+}
