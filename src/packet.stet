@@ -4,24 +4,51 @@ import ./depth_map { Bottom, DepthMap }
 import ./vector { Vector }
 import ./waves { Period, Shoaling }
 
-// What a packet meets during one hour.
-pub data Conditions { tide: F64 }
+// What a packet meets during one hour. The last three are described in the library's Settings.
+pub data Conditions { tide: F64, breaking_fraction: F64, fade_height: F64, halving_distance: F64 }
+
+// A packet as it sets out. It stands for a strip of crests, which widens or narrows as it goes.
+pub data Launch {
+  period: Period,
+  position: Vector,
+  // The direction that it's going in, whose length is 1.
+  heading: Vector,
+  // The significant height in deep water.
+  height: F64,
+  // The area of sea that the strip would cover in deep water.
+  area: F64,
+  // How much the strip widens in each meter, as a share of its width.
+  widening: F64,
+}
 
 pub type Packet {
   pub readonly period: Period,
   pub readonly position: Vector,
-  // The direction that it's going in, whose length is 1.
   pub readonly heading: Vector,
+  // The significant height of the waves in the strip.
+  pub readonly height: F64,
+  // Energy is measured as height² × area, so the energies of two packets add up.
+  pub readonly energy: F64,
+  // A packet that has broken rolls on as whitewater.
+  pub readonly has_broken: Bool = false,
+  // The strip's width, as a share of the widest that it has been. It's negative once the strip's
+  // sides have crossed.
+  width: F64 = 1.0,
+  // The change of `width` in each meter, divided by the crests' share of their deep-water speed.
+  widening: F64,
+  // The shoaling that `height` already allows for.
+  energy_ratio: F64 = 1.0,
 }
 
 // Why a packet goes no further.
-pub type Ending = ashore | off_map
+pub type Ending = ashore | faded | off_map
 
 // A straight part of a packet's path.
 pub data Leg { from: Vector, to: Vector, seconds: F64 }
 
-pub fn Packet.new(period: Period, position: Vector, heading: Vector) -> Packet {
-  Packet { period, position, heading }
+pub fn Packet.new(launch: Launch) -> Packet {
+  Launch { period, position, heading, height, area, widening } = launch
+  Packet { period, position, heading, height, energy: height * height * area, widening }
 }
 
 // Moves the packet on for a time, or until it ends, and shows each leg to `watch`.
@@ -37,8 +64,11 @@ pub fn Packet.travel(
     from = @position
     stride = @plan(map, conditions.tide, remaining)
     if not @advance(map, conditions.tide, stride) { return :ashore }
+    @decay(stride.length, conditions)
+    @limit_height(map.water(map.cell_at(@position), conditions.tide), conditions)
     watch(self, Leg { from, to: @position, seconds: stride.seconds })
     if not map.contains(@position) { return :off_map }
+    if @height < conditions.fade_height { return :faded }
     remaining -= stride.seconds
   }
 
@@ -91,5 +121,56 @@ fn Packet.advance(edit self, map: DepthMap, tide: F64, stride: Stride) -> Bool {
 
   @position = target
   @heading = course.turned(half_turn)
+  @reshape(@width_after(stride, course), stride.shoaling.energy_ratio)
   true
+}
+
+// Returns the strip's width and widening after a step. This is dynamic ray tracing: where the
+// crests' speed curves from one side of the strip to the other, the bottom acts as a lens.
+fn Packet.width_after(self, stride: Stride, course: Vector) -> Strip {
+  Stride { length, bottom, shoaling, .. } = stride
+  across = course.left()
+  tilt = bottom.slope.dot(across) / bottom.depth
+  bend = bottom.bend_along(across) / bottom.depth
+  lens = shoaling.first_derivative * bend + shoaling.second_derivative * tilt * tilt
+
+  half = length * 0.5 * shoaling.crest_ratio
+  halfway = @width + @widening * half
+  widening = @widening - lens / shoaling.crest_ratio * halfway * length
+  Strip { width: halfway + widening * half, widening }
+}
+
+data Strip { width: F64, widening: F64 }
+
+// Ray theory gives an infinite height where a strip's sides cross. Real waves blur such a focus, so
+// a strip counts as at least this wide, and focusing at most doubles a height.
+const min_width = 0.25
+
+// The same energy makes higher waves when it's in a narrower strip, or has slowed down.
+fn Packet.reshape(edit self, strip: Strip, energy_ratio: F64) {
+  room_before = max(@width.abs(), min_width) * @energy_ratio
+  room = max(strip.width.abs(), min_width) * energy_ratio
+  @height *= (room_before / room).sqrt()
+  @energy_ratio = energy_ratio
+
+  widest = max(strip.width.abs(), 1.0)
+  @width = strip.width / widest
+  @widening = strip.widening / widest
+}
+
+fn Packet.decay(edit self, distance: F64, conditions: Conditions) {
+  kept = (-distance / conditions.halving_distance).exp2()
+  @height *= kept
+  @energy *= kept * kept
+}
+
+// Breaks the packet if it's too high for this much water. It then loses the energy that won't fit.
+fn Packet.limit_height(edit self, water: F64, conditions: Conditions) {
+  limit = conditions.breaking_fraction * water
+  if @height > limit {
+    kept = limit / @height
+    @energy *= kept * kept
+    @height = limit
+    @has_broken = true
+  }
 }

@@ -1,9 +1,21 @@
 import ./coasts { angled, at, beach, ocean, sounded }
 
-const calm = Conditions { tide: 0.0 }
+const calm = Conditions {
+  tide: 0.0,
+  breaking_fraction: 0.78,
+  fade_height: 1e-6,
+  halving_distance: 1e12,
+}
 
-fn swell(period: Period, position: Vector, degrees: F64) -> Packet {
-  Packet.new(period, position, angled(degrees))
+fn swell(period: Period, position: Vector, degrees: F64, height: F64 = 1.0) -> Packet {
+  Packet.new(Launch {
+    period,
+    position,
+    heading: angled(degrees),
+    height,
+    area: 1.0,
+    widening: 0.0,
+  })
 }
 
 fn Packet.run(edit self, map: DepthMap, seconds: F64, conditions: Conditions = calm) -> Ending? {
@@ -72,10 +84,16 @@ fn rugged(ground: [Ground; 16]) -> DepthMap {
   )
 }
 
-test "no point of a path is on land" (ground: [Ground; 16], x: u8, y: u8, bearing: u8) {
+test "no point of a path is on land, and no energy is made" (
+  ground: [Ground; 16],
+  x: u8,
+  y: u8,
+  bearing: u8,
+) {
   tide = each(0.0, 1.0)
   var packet = swell(15.0, at(F64(x) * 1.5, F64(y) * 1.5), F64(bearing) * 1.40625)
-  _ = packet.travel(rugged(ground), Conditions { ..calm, tide }, 600.0, (_, leg) => {
+  _ = packet.travel(rugged(ground), Conditions { ..calm, tide }, 600.0, (now, leg) => {
+    expect now.height.is_finite() and 0.0 <= now.energy <= 1.0
     for step in 0..=16 {
       point = leg.from.plus(leg.to.minus(leg.from).times(F64(step) / 16.0))
       expect point.x.is_finite() and point.y.is_finite()
@@ -85,4 +103,77 @@ test "no point of a path is on land" (ground: [Ground; 16], x: u8, y: u8, bearin
       }
     }
   })
+}
+
+test "on a straight beach, the height follows the textbook's shoaling and refraction" {
+  degrees = each(0.0, 45.0)
+  var packet = swell(10.0, at(100.0, 500.0), degrees, 0.5)
+  _ = packet.travel(beach(), calm, 3600.0, (now, leg) => {
+    depth = (8000.0 - (leg.from.x + leg.to.x) / 2.0) / 50.0
+    if depth > 2.0 {
+      shoaling = 1.0 / waves.shoaling(10.0, depth).energy_ratio.sqrt()
+      refraction = (angled(degrees).x / now.heading.x).sqrt()
+      expect now.height.is_near(0.5 * shoaling * refraction, 0.003)
+    }
+  })
+}
+
+test "a strip widens as the rays beside it part" {
+  shoal = sounded(
+    100,
+    100,
+    50.0,
+    (x, y) => 60.0 - 45.0 * (-(at(x, y).minus(at(2000.0, 2500.0)).length() / 700.0).powi(2)).exp(),
+  )
+  y = each(3200.0, 3400.0)
+  var middle = swell(14.0, at(10.0, y), 0.0)
+  var left = swell(14.0, at(10.0, y + 5.0), 0.0), right = swell(14.0, at(10.0, y - 5.0), 0.0)
+  _ = (middle.run(shoal, 300.0), left.run(shoal, 300.0), right.run(shoal, 300.0))
+
+  width = left.position.minus(right.position).dot(middle.heading.left()) / 10.0
+  expect width > 1.3
+  expect middle.height.is_near(1.0 / (width * middle.energy_ratio).sqrt(), 0.01)
+}
+
+// Returns where a packet first breaks on its way straight up the beach.
+fn break_point(height: F64, conditions: Conditions) -> F64 {
+  var packet = swell(12.0, at(100.0, 5000.0), 0.0, height), place = F64.infinity()
+  _ = packet.travel(beach(), conditions, 3600.0, (now, _) => {
+    if now.has_broken { place = min(place, now.position.x) }
+  })
+
+  place
+}
+
+test "waves break at the chosen fraction of the depth, tide included" {
+  // A 2 m swell of 12 s has shoaled to 2.7 m by a depth of 3.4 m, which is 170 m from the shore.
+  place = break_point(2.0, calm)
+  expect place.is_near(7830.0, 40.0)
+  expect break_point(2.0, Conditions { ..calm, tide: 2.0 }).is_near(place + 100.0, 25.0)
+  expect break_point(2.0, Conditions { ..calm, breaking_fraction: 0.4 }) < place - 75.0
+  expect break_point(4.0, calm) < place - 75.0
+}
+
+test "a wave that only reaches the limit doesn't break" {
+  var packet = swell(10.0, at(0.0, 0.0), 0.0, 2.0)
+  packet.limit_height(4.0, Conditions { ..calm, breaking_fraction: 0.5 })
+  expect not packet.has_broken
+  packet.limit_height(2.0, Conditions { ..calm, breaking_fraction: 0.5 })
+  expect packet.has_broken and packet.height == 1.0 and packet.energy == 1.0
+}
+
+test "an outer reef takes the top off a swell for good" {
+  reef = sounded(60, 4, 50.0, (x, _) => if 1000.0 < x < 1300.0 { 2.0 } else { 20.0 })
+  var packet = swell(12.0, at(10.0, 100.0), 0.0, 3.0)
+  expect packet.run(reef, 3600.0) == :off_map
+  expect packet.has_broken and 0.8 < packet.height < 1.56
+}
+
+test "a packet halves with distance, until it fades" {
+  conditions = Conditions { ..calm, halving_distance: 2000.0, fade_height: 0.2 }
+  var packet = swell(10.0, at(0.0, 700.0), 0.0)
+  expect packet.run(ocean(), 4000.0 / waves.deep_speed(10.0), conditions) is none
+  expect packet.height.is_near(0.25, 1e-9) and packet.energy.is_near(0.0625, 1e-9)
+  expect packet.run(ocean(), 3600.0, conditions) == :faded
+  expect 4640.0 < packet.position.x < 4900.0
 }
