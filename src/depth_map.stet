@@ -54,6 +54,30 @@ pub fn DepthMap.contains(self, point: Vector) -> Bool {
   0.0 <= point.x <= corner.x and 0.0 <= point.y <= corner.y
 }
 
+// Where a straight line from a point first meets the map, if it ever does.
+pub fn DepthMap.entry(self, point: Vector, heading: Vector) -> Vector? {
+  corner = @far_corner()
+  (x_in, x_out) = try crossing(point.x, heading.x, corner.x)
+  (y_in, y_out) = try crossing(point.y, heading.y, corner.y)
+  distance = max(max(x_in, y_in), 0.0)
+  if distance > min(x_out, y_out) { return none }
+
+  // Rounding could leave the point just outside the edge.
+  entry = point.plus(heading.times(distance))
+  Vector { x: entry.x.clamp(0.0, corner.x), y: entry.y.clamp(0.0, corner.y) }
+}
+
+// The distances along a line between which one of its coordinates is from 0 to `end`.
+fn crossing(start: F64, rate: F64, end: F64) -> (F64, F64)? {
+  if rate == 0.0 {
+    return if 0.0 <= start <= end { (0.0, F64.infinity()) } else { none }
+  }
+
+  a = -start / rate
+  b = (end - start) / rate
+  (min(a, b), max(a, b))
+}
+
 // The cell that a point is in, or the nearest one if it's off the map.
 pub fn DepthMap.cell_at(self, point: Vector) -> Cell {
   claim 0 <= result.column < @columns and 0 <= result.row < @rows

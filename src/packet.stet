@@ -9,6 +9,7 @@ pub data Conditions { tide: F64, breaking_fraction: F64, fade_height: F64, halvi
 
 // A packet as it sets out. It stands for a strip of crests, which widens or narrows as it goes.
 pub data Launch {
+  storm: Int,
   period: Period,
   position: Vector,
   // The direction that it's going in, whose length is 1.
@@ -22,6 +23,7 @@ pub data Launch {
 }
 
 pub type Packet {
+  pub readonly storm: Int,
   pub readonly period: Period,
   pub readonly position: Vector,
   pub readonly heading: Vector,
@@ -47,11 +49,12 @@ pub type Ending = ashore | faded | off_map
 pub data Leg { from: Vector, to: Vector, seconds: F64 }
 
 pub fn Packet.new(launch: Launch) -> Packet {
-  Launch { period, position, heading, height, area, widening } = launch
-  Packet { period, position, heading, height, energy: height * height * area, widening }
+  Launch { storm, period, position, heading, height, area, widening } = launch
+  Packet { storm, period, position, heading, height, energy: height * height * area, widening }
 }
 
-// Moves the packet on for a time, or until it ends, and shows each leg to `watch`.
+// Moves the packet on for a time, or until it ends, and shows `watch` each leg that starts on
+// the map.
 pub fn Packet.travel(
   edit self,
   map: DepthMap,
@@ -60,6 +63,12 @@ pub fn Packet.travel(
   watch: fn(Packet, Leg),
 ) -> Ending? {
   var remaining = seconds
+  if not map.contains(@position) {
+    entry = map.entry(@position, @heading) else return :off_map
+    remaining = @approach(entry, conditions, seconds)
+    if @height < conditions.fade_height { return :faded }
+  }
+
   while remaining > 0.0 {
     from = @position
     stride = @plan(map, conditions.tide, remaining)
@@ -73,6 +82,22 @@ pub fn Packet.travel(
   }
 
   none
+}
+
+// Crosses the open ocean toward the map's edge, and returns the time that's left on reaching it.
+fn Packet.approach(edit self, entry: Vector, conditions: Conditions, seconds: F64) -> F64 {
+  speed = waves.deep_speed(@period)
+  gap = entry.minus(@position).length()
+  distance = min(gap, speed * seconds)
+  @reshape(Strip { width: @width + @widening * distance, widening: @widening }, 1.0)
+  @decay(distance, conditions)
+  if distance < gap {
+    @position = @position.plus(@heading.times(distance))
+    return 0.0
+  }
+
+  @position = entry
+  seconds - gap / speed
 }
 
 // One step, and the water halfway along it.

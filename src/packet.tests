@@ -9,6 +9,7 @@ const calm = Conditions {
 
 fn swell(period: Period, position: Vector, degrees: F64, height: F64 = 1.0) -> Packet {
   Packet.new(Launch {
+    storm: 1,
     period,
     position,
     heading: angled(degrees),
@@ -176,4 +177,27 @@ test "a packet halves with distance, until it fades" {
   expect packet.height.is_near(0.25, 1e-9) and packet.energy.is_near(0.0625, 1e-9)
   expect packet.run(ocean(), 3600.0, conditions) == :faded
   expect 4640.0 < packet.position.x < 4900.0
+}
+
+test "a packet crosses the open ocean at its deep-water speed, and goes on over the map" {
+  var packet = swell(16.0, at(-50_000.0, 700.0), 0.0)
+  expect packet.run(ocean(), 3600.0) is none and packet.position.x.is_near(-5049.7, 0.1)
+  expect packet.run(ocean(), 600.0) is none and packet.position.x.is_near(2442.1, 0.1)
+}
+
+test "a packet that will never meet the map is off it at once" {
+  (position, degrees) =
+    each((at(-9e5, 700.0), 180.0), (at(-9e5, 700.0), 5.0), (at(-9e5, -1.0), 0.0))
+  var packet = swell(16.0, position, degrees)
+  expect packet.run(ocean(), 1.0) == :off_map
+}
+
+test "land at the map's edge stops a packet that comes from outside" {
+  var packet = swell(16.0, at(20_000.0, 5000.0), 180.0)
+  expect packet.run(beach(), 3600.0) == :ashore and packet.position.x == 8500.0
+}
+
+test "a packet can fade before it reaches the map" {
+  var packet = swell(16.0, at(-9e5, 700.0), 0.0)
+  expect packet.run(ocean(), 3600.0, Conditions { ..calm, halving_distance: 1000.0 }) == :faded
 }

@@ -5,6 +5,12 @@
 pub table Quantity | low: F64 | high: F64 {
   cell_size        | 0.1      | 1e6
   depth            | -20000.0 | 20000.0
+  coordinate       | -1e8     | 1e8
+  width            | 1.0      | 1e8
+  direction        | 0.0      | 360.0
+  spread           | 0.0      | 80.0
+  height           | 0.0      | 100.0
+  period           | 1.0      | 300.0
 }
 
 // Why a call was refused. A call that's refused changes nothing.
@@ -15,6 +21,8 @@ pub type Problem =
   | bad_depth(Int)
   // The map has no cells, or there isn't one depth for each.
   | wrong_map_size
+  // The pulse lasts for less than an hour, or its end is past what an integer can hold.
+  | bad_duration
 
 Problem is Shown {
   fn text(self) -> Text {
@@ -22,6 +30,8 @@ Problem is Shown {
       :out_of_range(quantity) => "{quantity.name} must be {quantity.range_text()}"
       :bad_depth(index) => "depth {index} must be {Quantity.depth.range_text()}"
       :wrong_map_size => "the map must have at least one cell, and one depth for each"
+      :bad_duration =>
+        "a pulse must last for at least an hour, and end at an hour that fits in 64 bits"
     }
   }
 }

@@ -17,3 +17,8 @@ pub fn Vector.turned(self, angle: F64) -> Vector {
   scale = 1.0 / (1.0 + tangent * tangent)
   @times((1.0 - tangent * tangent) * scale).plus(@left().times(angle * scale))
 }
+
+// The heading of swell that comes from a compass direction, in degrees clockwise from north.
+pub fn heading_from(direction: F64) -> Vector {
+  Vector { x: -direction.to_radians().sin(), y: -direction.to_radians().cos() }
+}

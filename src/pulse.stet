@@ -1,0 +1,124 @@
+// A storm's pulse of swell, and how it's divided into packets.
+
+import ./depth_map { DepthMap }
+import ./packet { Launch, Packet }
+import ./problem { Problem, check }
+import ./vector { Vector, heading_from }
+import ./waves { Period }
+
+// Swell of one period, which leaves a storm across a straight front for some hours.
+pub data Pulse {
+  // Your own number for the storm, by which reports name it. Several pulses may share one.
+  storm: Int,
+  // The middle of the front, in meters east and north of the map's southwest corner. It may be far
+  // off the map.
+  x: F64,
+  y: F64,
+  // The front's length in meters. It lies at right angles to the direction.
+  width: F64,
+  // Where the swell comes from, in degrees clockwise from north.
+  direction: F64,
+  // The degrees by which each end of the front fans outward. At 0, the crests are straight.
+  spread: F64,
+  // The significant height at the front, in meters, as it would be in deep water.
+  height: F64,
+  // The seconds between crests.
+  period: F64,
+  // The first hour in which swell leaves the front, and the number of hours for which it does.
+  start_hour: Int,
+  hours: Int,
+}
+
+// A pulse that has been checked, and aimed at a map. A place on its front runs from -1 at the right
+// end to 1 at the left.
+pub type Source {
+  pulse: Pulse,
+  period: Period,
+  pub readonly end_hour: Int,
+  front: Front,
+  // Packets only leave from between these places. A map is a tiny target for a distant storm, and
+  // would get hardly any if they were spread over the whole front.
+  first_place: F64,
+  last_place: F64,
+}
+
+data Front { middle: Vector, forward: Vector, half_width: F64, fan: F64 }
+
+pub fn Source.new(pulse: Pulse, map: DepthMap) -> Source fails Problem {
+  check(:coordinate, pulse.x)
+  check(:coordinate, pulse.y)
+  check(:width, pulse.width)
+  check(:direction, pulse.direction)
+  check(:spread, pulse.spread)
+  check(:height, pulse.height)
+  check(:period, pulse.period)
+  if pulse.hours < 1 { fail :bad_duration }
+  end_hour = pulse.start_hour.checked_add(pulse.hours) else fail :bad_duration
+
+  front = Front {
+    middle: Vector { x: pulse.x, y: pulse.y },
+    forward: heading_from(pulse.direction),
+    half_width: pulse.width / 2.0,
+    fan: pulse.spread.to_radians().tan(),
+  }
+
+  // A pulse that misses is still launched, so that its packets are counted as off the map.
+  (first_place, last_place) = front.places_facing(map) else (-1.0, 1.0)
+  Source { pulse, period: pulse.period, end_hour, front, first_place, last_place }
+}
+
+// A part of the front that has all the rays that meet the map, or none if no ray can.
+fn Front.places_facing(self, map: DepthMap) -> (F64, F64)? {
+  far = map.far_corner()
+  corners = [Vector { x: 0.0, y: 0.0 }, Vector { ..far, x: 0.0 }, Vector { ..far, y: 0.0 }, far]
+  (nearest, furthest) = @extent(corners, @forward)
+  (right, left) = @extent(corners, @forward.left())
+  if furthest < 0.0 { return none }
+
+  // The ray from place p is p × (half_width + fan × d) to the left, by the time it's d ahead.
+  near_reach = @half_width + @fan * max(nearest, 0.0)
+  far_reach = @half_width + @fan * furthest
+  first = max(min(right / near_reach, right / far_reach), -1.0)
+  last = min(max(left / near_reach, left / far_reach), 1.0)
+  if first < last { (first, last) } else { none }
+}
+
+// The least and the most that these points are from the front's middle, in a direction.
+fn Front.extent(self, points: [Vector], direction: Vector) -> (F64, F64) {
+  var least = F64.infinity(), most = -F64.infinity()
+  for point in points {
+    distance = point.minus(@middle).dot(direction)
+    (least, most) = (min(least, distance), max(most, distance))
+  }
+
+  (least, most)
+}
+
+pub fn Source.is_active(self, hour: Int) -> Bool { @pulse.start_hour <= hour < @end_hour }
+
+pub const seconds_per_hour = 3600.0
+
+// One of the `count` packets that leave in an hour. Each has an equal part of the front.
+pub fn Source.packet(self, index: Int, count: Int) -> Packet {
+  share = (@last_place - @first_place) / F64(count)
+  place = @first_place + (F64(index) + 0.5) * share
+  left = @front.forward.left()
+  ray = @front.forward.plus(left.times(place * @front.fan))
+  cosine = 1.0 / ray.length()
+  strip_width = share * @front.half_width * cosine
+  Packet.new(Launch {
+    storm: @pulse.storm,
+    period: @period,
+    position: @front.middle.plus(left.times(place * @front.half_width)),
+    heading: ray.times(cosine),
+    height: @pulse.height,
+    area: strip_width * waves.deep_speed(@period) * seconds_per_hour,
+    widening: @front.fan * cosine / @front.half_width,
+  })
+}
+
+// The seconds into its hour at which a packet leaves. Stepping by the golden ratio spreads any run
+// of neighbors evenly over the hour, without the noise of random times.
+pub fn departure(index: Int) -> F64 {
+  ((F64(index) + 0.5) * 0.6180339887498949).floor_mod(1.0) * seconds_per_hour
+}

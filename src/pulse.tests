@@ -1,0 +1,93 @@
+import ./coasts { at, ocean }
+import ./packet { Conditions }
+
+const westerly = Pulse {
+  storm: 7,
+  x: 0.0,
+  y: 5000.0,
+  width: 4000.0,
+  direction: 270.0,
+  spread: 0.0,
+  height: 2.0,
+  period: 10.0,
+  start_hour: 3,
+  hours: 2,
+}
+
+fn packets(pulse: Pulse, count: Int) -> List<Packet> {
+  source = Source.new(pulse, ocean())
+  List.filled_by(count, index => source.packet(index, count))
+}
+
+test "a pulse is active for its own hours" {
+  source = Source.new(westerly, ocean())
+  expect [2, 3, 4, 5].map(hour => source.is_active(hour)) == [false, true, true, false]
+}
+
+test "an hour's packets share the energy that crosses the front" {
+  all = packets(westerly, each(1, 7, 100))
+  expect all.all(one => one.heading.x.is_near(1.0, 1e-12) and 3000.0 < one.position.y < 7000.0)
+  expect (all.sum(one => one.energy) / (4.0 * 4000.0 * 7.80388 * 3600.0)).is_near(1.0, 1e-5)
+}
+
+test "a distant storm's packets all head for the map, and spread on the way" {
+  var all = packets(Pulse { ..westerly, x: -300_000.0, width: 200_000.0, spread: 45.0 }, 20)
+  conditions = Conditions {
+    tide: 0.0,
+    breaking_fraction: 0.78,
+    fade_height: 0.01,
+    halving_distance: 1e12,
+  }
+
+  for edit one in all {
+    expect ocean().entry(one.position, one.heading) is not none
+    _ = one.travel(ocean(), conditions, 38_000.0, (_, _) => {})
+    expect one.height.is_near(1.0, 0.01)  // The front is four times as wide by now.
+  }
+}
+
+test "aiming leaves out no ray that meets the map" (x: i8, y: i8, bearing: u8, spread: u8) {
+  map = ocean()
+  pulse = Pulse {
+    ..westerly,
+    x: F64(x) * 300.0,
+    y: F64(y) * 300.0,
+    width: 30_000.0,
+    direction: F64(bearing) * 1.4,
+    spread: F64(spread % 81),
+  }
+
+  aimed = Source.new(pulse, map)
+  whole = Source { ..aimed, first_place: -1.0, last_place: 1.0 }
+  for index in 0..100 {
+    ray = whole.packet(index, 100)
+    if map.entry(ray.position, ray.heading) is not none {
+      expect aimed.first_place - 1e-9 <= (F64(index) + 0.5) / 50.0 - 1.0 <= aimed.last_place + 1e-9
+    }
+  }
+}
+
+test "neighbors leave at times all through the hour" {
+  first = each(0, 500, 999_990)
+  times = List.filled_by(10, index => departure(first + index))
+  for quarter in 0..4 {
+    expect times.count(time => F64(quarter) <= time / 900.0 < F64(quarter + 1)) >= 2
+  }
+}
+
+test "a pulse's bad numbers are refused by name" {
+  bad = each(F64.nan(), F64.infinity(), -1e9)
+  map = ocean()
+  expect Source.new(Pulse { ..westerly, x: bad }, map) fails :out_of_range(:coordinate)
+  expect Source.new(Pulse { ..westerly, y: bad }, map) fails :out_of_range(:coordinate)
+  expect Source.new(Pulse { ..westerly, width: bad }, map) fails :out_of_range(:width)
+  expect Source.new(Pulse { ..westerly, direction: bad }, map) fails :out_of_range(:direction)
+  expect Source.new(Pulse { ..westerly, spread: bad }, map) fails :out_of_range(:spread)
+  expect Source.new(Pulse { ..westerly, height: bad }, map) fails :out_of_range(:height)
+  expect Source.new(Pulse { ..westerly, period: bad }, map) fails :out_of_range(:period)
+}
+
+expect Source.new(
+  Pulse { ..westerly, hours: each(0, -1, Int.max_value()) },
+  ocean(),
+) fails :bad_duration
