@@ -1,5 +1,88 @@
-// Carries packets of swell from distant storms across a depth map.
+// Carries packets of swell from distant storms across a depth map, bending them around headlands,
+// and reports what arrives at each surf spot. Lengths are in meters.
 
 pub module
 
-import ./src/waves
+import ./src/depth_map { DepthMap }
+import ./src/fleet { Fleet }
+import ./src/packet { Conditions }
+import ./src/problem { check }
+import ./src/pulse { Source }
+
+pub type Census = fleet.Census
+pub type Grid = depth_map.Grid
+pub type Problem = problem.Problem
+pub type Pulse = pulse.Pulse
+pub type Quantity = problem.Quantity
+
+pub data Settings {
+  // Waves break when their height passes this fraction of the depth, tide included.
+  breaking_fraction: F64 = 0.78,
+  // A packet whose waves fall below this height has faded.
+  fade_height: F64 = 0.01,
+  // The distance in which swell loses half of its height, quite apart from spreading out.
+  halving_distance: F64 = 10_000_000.0,
+  // The packets that each pulse sends in each of its hours. More of them take longer, and give
+  // steadier heights.
+  packets_per_hour: Int = 2000,
+}
+
+export fn default_settings() -> Settings { Settings {} }
+
+// A stretch of sea, and the swell that's on its way across it.
+pub type Sea {
+  map: DepthMap,
+  settings: Settings,
+  hour: Int = 0,
+  sources: List<Source> = [],
+  fleet: Fleet = Fleet.new(),
+}
+
+// Makes a calm sea, at the start of hour 0. It keeps its own copy of the depths.
+export fn Sea.new(grid: Grid, settings: Settings) -> Sea fails Problem {
+  check(:breaking_fraction, settings.breaking_fraction)
+  check(:fade_height, settings.fade_height)
+  check(:halving_distance, settings.halving_distance)
+  check(:packets_per_hour, F64(settings.packets_per_hour))
+  Sea { map: DepthMap.new(grid), settings }
+}
+
+// The hour that `advance` will run next.
+export fn Sea.hour(self) -> Int { @hour }
+
+// Adds a pulse, which may start in the next hour to be run or in any later one.
+export fn Sea.add_pulse(edit self, new_pulse: Pulse) fails Problem {
+  claim if fails { identical(self, old self) }
+
+  source = Source.new(new_pulse, @map)
+  if new_pulse.start_hour < @hour { fail :hour_is_past }
+  @sources.push(source)
+}
+
+// Runs one hour. The tide is that hour's mean level, which is added to every depth.
+export fn Sea.advance(edit self, tide: F64) fails Problem {
+  claim if fails { identical(self, old self) }
+
+  check(:tide, tide)
+  Settings { breaking_fraction, fade_height, halving_distance, packets_per_hour } = @settings
+  conditions = Conditions { tide, breaking_fraction, fade_height, halving_distance }
+  @fleet.travel(@map, conditions, (_, _) => {})
+  for source in @sources {
+    if source.is_active(@hour) {
+      @fleet.launch(source, packets_per_hour, @map, conditions, (_, _) => {})
+    }
+  }
+
+  @hour += 1
+  @sources.retain(source => source.end_hour > @hour)
+}
+
+// Counts every packet that has been launched.
+export fn Sea.census(self) -> Census {
+  claim result.launched == result.traveling + result.broken + result.faded + result.off_map
+
+  @fleet.census()
+}
+
+// Says what's wrong, in a sentence for a log.
+export fn describe(refusal: Problem) -> Text { "{refusal}" }

@@ -2,15 +2,20 @@
 
 // The ranges are wider than any real sea needs. They keep the arithmetic finite, and catch the NaNs
 // and fill values that data feeds send.
-pub table Quantity | low: F64 | high: F64 {
-  cell_size        | 0.1      | 1e6
-  depth            | -20000.0 | 20000.0
-  coordinate       | -1e8     | 1e8
-  width            | 1.0      | 1e8
-  direction        | 0.0      | 360.0
-  spread           | 0.0      | 80.0
-  height           | 0.0      | 100.0
-  period           | 1.0      | 300.0
+pub table Quantity  | low: F64 | high: F64 {
+  cell_size         | 0.1      | 1e6
+  depth             | -20000.0 | 20000.0
+  coordinate        | -1e8     | 1e8
+  width             | 1.0      | 1e8
+  direction         | 0.0      | 360.0
+  spread            | 0.0      | 80.0
+  height            | 0.0      | 100.0
+  period            | 1.0      | 300.0
+  tide              | -100.0   | 100.0
+  breaking_fraction | 0.01     | 10.0
+  fade_height       | 1e-6     | 100.0
+  halving_distance  | 1.0      | 1e12
+  packets_per_hour  | 1.0      | 1e7
 }
 
 // Why a call was refused. A call that's refused changes nothing.
@@ -23,6 +28,8 @@ pub type Problem =
   | wrong_map_size
   // The pulse lasts for less than an hour, or its end is past what an integer can hold.
   | bad_duration
+  // The pulse starts in an hour that has already been run, or before hour 0.
+  | hour_is_past
 
 Problem is Shown {
   fn text(self) -> Text {
@@ -32,6 +39,7 @@ Problem is Shown {
       :wrong_map_size => "the map must have at least one cell, and one depth for each"
       :bad_duration =>
         "a pulse must last for at least an hour, and end at an hour that fits in 64 bits"
+      :hour_is_past => "a pulse can't start in an hour that's past"
     }
   }
 }
