@@ -8,12 +8,17 @@ import ./src/fleet { Fleet }
 import ./src/packet { Conditions }
 import ./src/problem { check }
 import ./src/pulse { Source }
+import ./src/report
+import ./src/spots { Spots }
 
 pub type Census = fleet.Census
+pub type Contribution = report.Contribution
 pub type Grid = depth_map.Grid
 pub type Problem = problem.Problem
 pub type Pulse = pulse.Pulse
 pub type Quantity = problem.Quantity
+pub type Report = report.Report
+pub type Spot = spots.Spot
 
 pub data Settings {
   // Waves break when their height passes this fraction of the depth, tide included.
@@ -32,19 +37,21 @@ export fn default_settings() -> Settings { Settings {} }
 // A stretch of sea, and the swell that's on its way across it.
 pub type Sea {
   map: DepthMap,
+  spots: Spots,
   settings: Settings,
   hour: Int = 0,
   sources: List<Source> = [],
   fleet: Fleet = Fleet.new(),
 }
 
-// Makes a calm sea, at the start of hour 0. It keeps its own copy of the depths.
-export fn Sea.new(grid: Grid, settings: Settings) -> Sea fails Problem {
+// Makes a calm sea, at the start of hour 0. It keeps its own copy of the depths and the spots.
+export fn Sea.new(grid: Grid, surf_spots: [Spot], settings: Settings) -> Sea fails Problem {
   check(:breaking_fraction, settings.breaking_fraction)
   check(:fade_height, settings.fade_height)
   check(:halving_distance, settings.halving_distance)
   check(:packets_per_hour, F64(settings.packets_per_hour))
-  Sea { map: DepthMap.new(grid), settings }
+  map = DepthMap.new(grid)
+  Sea { spots: Spots.new(surf_spots, map), map, settings }
 }
 
 // The hour that `advance` will run next.
@@ -59,22 +66,31 @@ export fn Sea.add_pulse(edit self, new_pulse: Pulse) fails Problem {
   @sources.push(source)
 }
 
-// Runs one hour. The tide is that hour's mean level, which is added to every depth.
-export fn Sea.advance(edit self, tide: F64) fails Problem {
+// Runs one hour, and returns a report for each spot, in the order that they were given. The tide is
+// that hour's mean level, which is added to every depth.
+export fn Sea.advance(edit self, tide: F64) -> List<Report> fails Problem {
   claim if fails { identical(self, old self) }
 
   check(:tide, tide)
   Settings { breaking_fraction, fade_height, halving_distance, packets_per_hour } = @settings
   conditions = Conditions { tide, breaking_fraction, fade_height, halving_distance }
-  @fleet.travel(@map, conditions, (_, _) => {})
+  var tallies = @spots.new_tallies()
+  @fleet.travel(@map, conditions, (moved, leg) => @spots.record(edit tallies, @map, moved, leg))
   for source in @sources {
     if source.is_active(@hour) {
-      @fleet.launch(source, packets_per_hour, @map, conditions, (_, _) => {})
+      @fleet.launch(
+        source,
+        packets_per_hour,
+        @map,
+        conditions,
+        (moved, leg) => @spots.record(edit tallies, @map, moved, leg),
+      )
     }
   }
 
   @hour += 1
   @sources.retain(source => source.end_hour > @hour)
+  @spots.reports(tallies, @map, conditions)
 }
 
 // Counts every packet that has been launched.

@@ -1,20 +1,22 @@
+import ./src/vector
+
 // A map 10 km square, with its depth sampled at the middle of each cell.
-fn sea_over(cells: Int, settings: Settings, depth: fn(F64, F64) -> F64) -> Sea {
+fn sea_over(cells: Int, settings: Settings, surf_spots: [Spot], depth: fn(F64, F64) -> F64) -> Sea {
   cell_size = 10_000.0 / F64(cells)
   depths = List.filled_by(
     cells * cells,
     index => depth((F64(index % cells) + 0.5) * cell_size, (F64(index / cells) + 0.5) * cell_size),
   )
 
-  Sea.new(Grid { columns: cells, rows: cells, cell_size, depths }, settings)
+  Sea.new(Grid { columns: cells, rows: cells, cell_size, depths }, surf_spots, settings)
 }
 
 const few = Settings { packets_per_hour: 50 }
 
-fn ocean(settings: Settings = few) -> Sea { sea_over(10, settings, (_, _) => 4000.0) }
+fn ocean(settings: Settings = few) -> Sea { sea_over(10, settings, [], (_, _) => 4000.0) }
 
 // It faces west, with a slope of 1 in 50 and its shore at x = 8 km.
-fn beach() -> Sea { sea_over(50, few, (x, _) => (8000.0 - x) / 50.0) }
+fn beach() -> Sea { sea_over(50, few, [], (x, _) => (8000.0 - x) / 50.0) }
 
 const westerly = Pulse {
   storm: 1,
@@ -30,7 +32,7 @@ const westerly = Pulse {
 }
 
 fn Sea.run(edit self, hours: Int, tide: F64 = 0.0) {
-  for _ in 0..hours { @advance(tide) }
+  for _ in 0..hours { _ = @advance(tide) }
 }
 
 const nothing_left = Census { launched: 100, traveling: 0, broken: 0, faded: 0, off_map: 0 }
@@ -69,7 +71,7 @@ test "a pulse that's aimed away from the map is counted as off it" {
 
 test "packets that break on a shelf are broken from then on, unless the tide lifts them over" {
   (tide, broken) = each((0.0, 100), (3.0, 0))
-  var sea = sea_over(10, few, (_, _) => 2.0)
+  var sea = sea_over(10, few, [], (_, _) => 2.0)
   sea.add_pulse(Pulse { ..westerly, x: 1.0 })
   sea.run(2, tide)
   expect sea.census().broken == broken and sea.fleet.packets.size > 0
@@ -78,7 +80,7 @@ test "packets that break on a shelf are broken from then on, unless the tide lif
 }
 
 test "packets that the ebb strands are broken" {
-  var sea = sea_over(10, few, (_, _) => -1.0)
+  var sea = sea_over(10, few, [], (_, _) => -1.0)
   sea.add_pulse(Pulse { ..westerly, height: 0.2, hours: 1 })
   sea.run(1, 2.0)
   before = sea.census()
@@ -109,3 +111,98 @@ test "bad settings are refused by name" {
 }
 
 expect describe(:out_of_range(:tide)) == "tide must be from -100 to 100"
+
+const enough = Settings { packets_per_hour: 200 }
+const steady = Pulse { ..westerly, hours: 9 }
+const middle = Spot { x: 5000.0, y: 5000.0, radius: 300.0 }
+
+// The reports for the second hour, by which a nearby pulse has filled the map.
+fn Sea.settled(edit self, pulses: [Pulse], tide: F64 = 0.0) -> List<Report> {
+  for one in pulses { @add_pulse(one) }
+  @run(1, tide)
+  @advance(tide)
+}
+
+test "in deep water, a spot gets the swell that was sent, and one beside it gets none" {
+  direction = each(0.0, 45.0, 180.0, 300.0)
+  start = vector.heading_from(direction).times(-9000.0)
+  var sea = sea_over(10, enough, [middle, Spot { ..middle, x: 9000.0 }], (_, _) => 4000.0)
+  found = sea.settled([Pulse { ..steady, x: 5000.0 + start.x, y: 5000.0 + start.y, direction }])
+  expect found[0].height.is_near(2.0, 0.01) and not found[0].is_breaking
+  expect found[0].direction is some(from)
+    and ((from - direction + 1.0).floor_mod(360.0)).is_near(1.0, 1e-6)
+  expect found[0].period is some(period) and period.is_near(12.0, 1e-9)
+  expect found[1] == Report {
+    height: 0.0,
+    direction: none,
+    period: none,
+    depth: 4000.0,
+    is_breaking: false,
+    storms: [],
+  }
+}
+
+test "a spot that straddles blocks of cells misses no packet" (x: u8, y: u8) {
+  spot = Spot { x: 3500.0 + F64(x) * 4.0, y: 3500.0 + F64(y) * 4.0, radius: 400.0 }
+  var sea = sea_over(20, Settings { packets_per_hour: 40 }, [spot], (_, _) => 4000.0)
+  expect sea.settled([Pulse { ..steady, y: 4000.0 }])[0].height.is_near(2.0, 0.02)
+}
+
+test "storms add by their energy, and the largest gives the direction" {
+  var sea = sea_over(10, enough, [middle], (_, _) => 4000.0)
+  southerly = Pulse { ..steady, storm: -5, x: 5000.0, y: 0.0, direction: 180.0 }
+  [found] = sea.settled([
+    Pulse { ..steady, height: 3.0 },
+    Pulse { ..southerly, height: 8.0.sqrt(), period: 10.0 },
+    Pulse { ..southerly, height: 8.0.sqrt(), period: 16.0 },
+    Pulse { ..steady, storm: 3, y: 9000.0 },
+    Pulse { ..steady, storm: 4, height: 0.0 },
+  ]) else panic("there's one spot")
+
+  expect found.height.is_near(5.0, 0.02) and found.storms.map(part => part.storm) == [-5, 1]
+  expect found.storms[0].height.is_near(4.0, 0.02) and found.storms[1].height.is_near(3.0, 0.02)
+  expect found.storms[0].period.is_near(13.0, 0.05)
+    and found.storms[1].direction.is_near(270.0, 1e-6)
+  expect found.direction is some(from) and from.is_near(180.0, 1e-6)
+}
+
+test "a distant storm's long swell arrives before its short swell" {
+  var sea = sea_over(10, few, [middle], (_, _) => 4000.0)
+  sea.add_pulse(Pulse { ..westerly, storm: 10, x: -1e6, period: 10.0 })
+  sea.add_pulse(Pulse { ..westerly, storm: 20, x: -1e6, period: 20.0 })
+  var first_hours = Map<Int, Int>()
+  for hour in 0..40 {
+    for part in sea.advance(0.0)[0].storms { _ = first_hours.get_or_insert(part.storm, hour) }
+  }
+
+  // 1,005 km takes 17.9 hours at 15.6 m/s, and 35.8 at 7.8 m/s.
+  expect first_hours == Map.of_pairs([(20, 17), (10, 35)])
+}
+
+test "swells that wouldn't break alone are held to the limit together, whatever the tide" {
+  (tide, is_breaking) = each((0.0, true), (2.0, false))
+  var sea = sea_over(10, enough, [middle], (_, _) => 4.0)
+  found = sea.settled([steady, Pulse { ..steady, storm: 2 }], tide)[0]
+  expect sea.census().broken == 0
+  expect found.is_breaking == is_breaking and found.depth == 4.0 + tide
+  expect (found.height == 0.78 * found.depth) == is_breaking
+  expect found.storms[0].height.hypot(found.storms[1].height).is_near(found.height, 1e-9)
+}
+
+test "a spot in the surf gets whitewater, and nothing once the tide leaves it dry" {
+  inside = Spot { x: 7900.0, y: 5000.0, radius: 80.0 }
+  var sea = sea_over(50, enough, [inside], (x, _) => (8000.0 - x) / 50.0)
+  found = sea.settled([Pulse { ..steady, height: 5.0 }])[0]
+  expect found.is_breaking and found.height.is_near(0.78 * 2.0, 0.05)
+
+  dry = sea.advance(-2.5)[0]
+  expect dry.height == 0.0 and dry.depth == 0.0 and dry.storms.is_empty()
+}
+
+test "a lagoon that's walled off by land stays flat" {
+  lagoon = Spot { x: 8000.0, y: 8000.0, radius: 900.0 }
+  var sea =
+    sea_over(20, few, [middle, lagoon], (x, y) => if x + y == 13_000.0 { -3.0 } else { 25.0 })
+  found = sea.settled([Pulse { ..steady, x: 0.0, y: 0.0, width: 20_000.0, direction: 225.0 }])
+  expect found[0].height > 1.0 and found[1].height == 0.0
+}

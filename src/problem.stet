@@ -16,16 +16,19 @@ pub table Quantity  | low: F64 | high: F64 {
   fade_height       | 1e-6     | 100.0
   halving_distance  | 1.0      | 1e12
   packets_per_hour  | 1.0      | 1e7
+  radius            | 1.0      | 1e6
 }
 
 // Why a call was refused. A call that's refused changes nothing.
 pub type Problem =
   // This number is outside its range, or is NaN.
   | out_of_range(Quantity)
-  // The depth at this index is.
+  // The depth at this index is out of range, or is NaN.
   | bad_depth(Int)
   // The map has no cells, or there isn't one depth for each.
   | wrong_map_size
+  // The spot at this index is off the map, or its radius is out of range.
+  | bad_spot(Int)
   // The pulse lasts for less than an hour, or its end is past what an integer can hold.
   | bad_duration
   // The pulse starts in an hour that has already been run, or before hour 0.
@@ -37,6 +40,8 @@ Problem is Shown {
       :out_of_range(quantity) => "{quantity.name} must be {quantity.range_text()}"
       :bad_depth(index) => "depth {index} must be {Quantity.depth.range_text()}"
       :wrong_map_size => "the map must have at least one cell, and one depth for each"
+      :bad_spot(index) =>
+        "spot {index} must be on the map, with a radius {Quantity.radius.range_text()}"
       :bad_duration =>
         "a pulse must last for at least an hour, and end at an hour that fits in 64 bits"
       :hour_is_past => "a pulse can't start in an hour that's past"

@@ -22,3 +22,7 @@ pub fn Vector.turned(self, angle: F64) -> Vector {
 pub fn heading_from(direction: F64) -> Vector {
   Vector { x: -direction.to_radians().sin(), y: -direction.to_radians().cos() }
 }
+
+// The compass direction that swell with this heading comes from, from 0 up to but not
+// including 360.
+pub fn Vector.compass_origin(self) -> F64 { (@x.atan2(@y).to_degrees() + 180.0).floor_mod(360.0) }

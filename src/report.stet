@@ -1,0 +1,87 @@
+// Adds up the energy that passes a spot in an hour, and turns it into a report.
+
+import ./packet { Packet }
+import ./vector { Vector }
+
+// The waves at one spot, averaged over one hour.
+pub data Report {
+  // The significant height, which is never more than the breaking fraction of `depth`.
+  height: F64,
+  // Those of the first storm in `storms`, or none if there isn't one. An average over several
+  // storms could be a direction from which nothing comes.
+  direction: F64?,
+  period: F64?,
+  // The water in the spot's own cell, tide included. It's 0 while that's dry.
+  depth: F64,
+  // Whether the depth is what limits the height, or most of the energy has already broken.
+  is_breaking: Bool,
+  // Each storm whose swell arrived, with the largest first.
+  storms: List<Contribution>,
+}
+
+// One storm's part of a report. The squares of the storms' heights add up to the square of the
+// spot's.
+pub data Contribution {
+  storm: Int,
+  height: F64,
+  // Where its swell comes from at the spot, in degrees clockwise from north.
+  direction: F64,
+  // The seconds between its crests. This and the direction are averages, weighted by energy.
+  period: F64,
+}
+
+// Each amount is a sum over packets of energy × seconds spent at the spot.
+pub type Tally { storms: Map<Int, Arrival> = Map(), total: F64 = 0.0, broken: F64 = 0.0 }
+
+// The heading and the period are weighted by the amount.
+data Arrival { amount: F64 = 0.0, heading: Vector = Vector { x: 0.0, y: 0.0 }, period: F64 = 0.0 }
+
+pub fn Tally.new() -> Tally { Tally {} }
+
+pub fn Tally.add(edit self, packet: Packet, seconds: F64) {
+  amount = packet.energy * seconds
+  if amount == 0.0 { return }
+
+  edit arrival = @storms.get_or_insert(packet.storm, Arrival {})
+  arrival.amount += amount
+  arrival.heading = arrival.heading.plus(packet.heading.times(amount))
+  arrival.period += packet.period * amount
+  @total += amount
+  if packet.has_broken { @broken += amount }
+}
+
+// `exposure` is the area of water that was watched, times the seconds for which it was.
+pub fn Tally.report(self, exposure: F64, depth: F64, breaking_fraction: F64) -> Report {
+  if @storms.is_empty() or depth == 0.0 {
+    return Report {
+      height: 0.0,
+      direction: none,
+      period: none,
+      depth,
+      is_breaking: false,
+      storms: [],
+    }
+  }
+
+  // Each packet has been held to the limit, but swells that are each under it can pass it together.
+  combined = (@total / exposure).sqrt()
+  limit = breaking_fraction * depth
+  height = if combined > limit { limit } else { combined }
+
+  var storms = @storms.map((storm, arrival) => Contribution {
+    storm,
+    height: height * (arrival.amount / @total).sqrt(),
+    direction: arrival.heading.compass_origin(),
+    period: arrival.period / arrival.amount,
+  })
+
+  storms.sort_by(each => (-each.height, each.storm))
+  Report {
+    height,
+    direction: storms[0].direction,
+    period: storms[0].period,
+    depth,
+    is_breaking: combined > limit or @broken > @total / 2.0,
+    storms,
+  }
+}

@@ -1,0 +1,113 @@
+// The surf spots, and the time that a packet spends at each.
+
+import math { pi }
+import ./depth_map { Cell, DepthMap }
+import ./packet { Conditions, Leg, Packet }
+import ./problem { Problem, Quantity }
+import ./pulse { seconds_per_hour }
+import ./report { Report, Tally }
+import ./vector { Vector }
+
+// A circle of sea whose waves are reported. Its middle has to be on the map.
+pub data Spot {
+  // Meters east and north of the map's southwest corner.
+  x: F64,
+  y: F64,
+  // The report is an average over all the water within this many meters.
+  radius: F64,
+}
+
+pub type Spots {
+  pub readonly all: List<Spot>,
+  // For each square block of cells, the spots that a leg which starts there could touch.
+  nearby: List<List<Size>>,
+}
+
+const cells_per_block = 8
+
+pub fn Spots.new(spots: [Spot], map: DepthMap) -> Spots fails Problem {
+  var nearby = List.filled(blocks(map.columns) * blocks(map.rows), List<Size>())
+  for index, spot in spots {
+    if not map.contains(spot.middle()) or not Quantity.radius.allows(spot.radius) {
+      fail :bad_spot(index)
+    }
+
+    // No leg is as long as a cell.
+    reach = Vector { x: 1.0, y: 1.0 }.times(spot.radius + map.cell_size)
+    low = map.cell_at(spot.middle().minus(reach))
+    high = map.cell_at(spot.middle().plus(reach))
+    for row in low.row / cells_per_block..=high.row / cells_per_block {
+      for column in low.column / cells_per_block..=high.column / cells_per_block {
+        nearby[row * blocks(map.columns) + column].push(index)
+      }
+    }
+  }
+
+  Spots { all: spots, nearby }
+}
+
+fn blocks(cells: Size) -> Int { cells.ceil_div(cells_per_block) }
+
+pub fn Spots.new_tallies(self) -> List<Tally> { @all.map(_ => Tally.new()) }
+
+// Adds a leg of a packet's path to the tally of each spot that it passes through.
+pub fn Spots.record(self, edit tallies: [Tally], map: DepthMap, packet: Packet, leg: Leg) {
+  Cell { column, row } = map.cell_at(leg.from)
+  for index in @nearby[row / cells_per_block * blocks(map.columns) + column / cells_per_block] {
+    share = @all[index].share_of(leg)
+    if share > 0.0 { tallies[index].add(packet, leg.seconds * share) }
+  }
+}
+
+pub fn Spots.reports(
+  self,
+  tallies: [Tally],
+  map: DepthMap,
+  conditions: Conditions,
+) -> List<Report> {
+  var reports = List<Report>()
+  for index, spot in @all {
+    exposure = spot.wet_area(map, conditions.tide) * seconds_per_hour
+    depth = map.water(map.cell_at(spot.middle()), conditions.tide)
+    reports.push(tallies[index].report(exposure, depth, conditions.breaking_fraction))
+  }
+
+  reports
+}
+
+fn Spot.middle(self) -> Vector { Vector { x: @x, y: @y } }
+
+// The share of a leg that's inside the circle.
+fn Spot.share_of(self, leg: Leg) -> F64 {
+  step = leg.to.minus(leg.from)
+  offset = @middle().minus(leg.from)
+  length_squared = step.dot(step)
+  along = offset.dot(step)
+  across = offset.dot(step.left())
+  discriminant = @radius * @radius * length_squared - across * across
+  if discriminant <= 0.0 { return 0.0 }
+
+  enters = (along - discriminant.sqrt()) / length_squared
+  leaves = (along + discriminant.sqrt()) / length_squared
+  max(min(leaves, 1.0) - max(enters, 0.0), 0.0)
+}
+
+// The circle is sampled this many times along a radius.
+const area_samples = 16
+
+// The area of the circle that's water on the map. Land would otherwise count as flat sea, and lower
+// the height. The middle is one of the samples, so a spot that isn't dry has some area.
+fn Spot.wet_area(self, map: DepthMap, tide: F64) -> F64 {
+  var inside = 0, wet = 0
+  for row in -area_samples..=area_samples {
+    for column in -area_samples..=area_samples {
+      if row * row + column * column > area_samples * area_samples { continue }
+      offset = Vector { x: F64(column), y: F64(row) }.times(@radius / F64(area_samples))
+      point = @middle().plus(offset)
+      inside += 1
+      if map.contains(point) and map.is_wet(map.cell_at(point), tide) { wet += 1 }
+    }
+  }
+
+  pi * @radius * @radius * F64(wet) / F64(inside)
+}
