@@ -48,6 +48,11 @@ pub type Ending = ashore | faded | off_map
 // A straight part of a packet's path.
 pub data Leg { from: Vector, to: Vector, seconds: F64 }
 
+pub fn Leg.heading(self) -> Vector {
+  step = @to.minus(@from)
+  step.times(1.0 / step.length())
+}
+
 pub fn Packet.new(launch: Launch) -> Packet {
   Launch { storm, period, position, heading, height, area, widening } = launch
   Packet { storm, period, position, heading, height, energy: height * height * area, widening }

@@ -38,13 +38,13 @@ data Arrival { amount: F64 = 0.0, heading: Vector = Vector { x: 0.0, y: 0.0 }, p
 
 pub fn Tally.new() -> Tally { Tally {} }
 
-pub fn Tally.add(edit self, packet: Packet, seconds: F64) {
+pub fn Tally.add(edit self, packet: Packet, heading: Vector, seconds: F64) {
   amount = packet.energy * seconds
   if amount == 0.0 { return }
 
   edit arrival = @storms.get_or_insert(packet.storm, Arrival {})
   arrival.amount += amount
-  arrival.heading = arrival.heading.plus(packet.heading.times(amount))
+  arrival.heading = arrival.heading.plus(heading.times(amount))
   arrival.period += packet.period * amount
   @total += amount
   if packet.has_broken { @broken += amount }

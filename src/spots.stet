@@ -55,7 +55,11 @@ pub fn Spots.record(self, edit tallies: [Tally], map: DepthMap, packet: Packet, 
   Cell { column, row } = map.cell_at(leg.from)
   for index in @nearby[row / cells_per_block * blocks(map.columns) + column / cells_per_block] {
     share = @all[index].share_of(leg)
-    if share > 0.0 { tallies[index].add(packet, leg.seconds * share) }
+
+    // The packet's own heading is the one at the leg's end, which has turned further.
+    if share > 0.0 {
+      tallies[index].add(packet, leg.heading(), leg.seconds * share)
+    }
   }
 }
 

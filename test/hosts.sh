@@ -1,0 +1,18 @@
+#!/bin/sh
+# Builds the library for C, and runs the C tests and the demo. It runs in the package's folder.
+set -eu
+
+stet build --lib c swell.stet -o dist/c
+for program in tests forecast; do
+  cc -O2 -Wall -Wextra -Werror -Idist/c hosts/c/$program.c dist/c/libswell.a -pthread -lm -o dist/$program
+done
+
+dist/tests
+dist/forecast > dist/forecast.txt
+
+# Each storm is at least twice as high on the beach that faces it as on the one behind the headland.
+awk '
+  $1 == 36 && $9 == "southern" && $16 == "southern" && $3 > 2 * $10 && $10 > 0 { found++ }
+  $1 == 60 && $9 == "northern" && $16 == "northern" && $10 > 2 * $3 && $3 > 0 { found++ }
+  END { exit found != 2 }
+' dist/forecast.txt
