@@ -70,6 +70,15 @@ export fn Sea.add_pulse(edit self, new_pulse: Pulse) fails Problem {
 // that hour's mean level, which is added to every depth.
 export fn Sea.advance(edit self, tide: F64) -> List<Report> fails Problem {
   claim if fails { identical(self, old self) }
+  claim succeeds == (-100.0 <= tide <= 100.0)
+  claim if succeeds { @hour == old @hour + 1 and result.size == @spots.all.size }
+
+  // **Breaking.** No spot is forecast a wave that's too high for its depth.
+  claim if succeeds {
+    every index, found in result {
+      spots.is_limited(@spots.all[index], found, @map, tide, @settings.breaking_fraction)
+    }
+  }
 
   check(:tide, tide)
   Settings { breaking_fraction, fade_height, halving_distance, packets_per_hour } = @settings

@@ -41,6 +41,14 @@ pub type Packet {
   // The shoaling that `height` already allows for.
   energy_ratio: F64 = 1.0,
 }
+  // **Land.** Nothing else moves a packet.
+  claim every method except [travel, approach, step, advance] {
+    identical(@position, old @position)
+  }
+  // **Breaking.** A packet that has broken stays broken.
+  claim every method {
+    if old @has_broken { @has_broken }
+  }
 
 // Why a packet goes no further.
 pub type Ending = ashore | faded | off_map
@@ -67,6 +75,9 @@ pub fn Packet.travel(
   seconds: F64,
   watch: fn(Packet, Leg),
 ) -> Ending? {
+  // **Land.** It only moves without looking for land while it's off the map.
+  claim if map.contains(old @position) { Packet.approach never called }
+
   var remaining = seconds
   if not map.contains(@position) {
     entry = map.entry(@position, @heading) else return :off_map
@@ -77,9 +88,7 @@ pub fn Packet.travel(
   while remaining > 0.0 {
     from = @position
     stride = @plan(map, conditions.tide, remaining)
-    if not @advance(map, conditions.tide, stride) { return :ashore }
-    @decay(stride.length, conditions)
-    @limit_height(map.water(map.cell_at(@position), conditions.tide), conditions)
+    if not @step(map, conditions, stride) { return :ashore }
     watch(self, Leg { from, to: @position, seconds: stride.seconds })
     if not map.contains(@position) { return :off_map }
     if @height < conditions.fade_height { return :faded }
@@ -138,7 +147,28 @@ fn Packet.plan(self, map: DepthMap, tide: F64, max_seconds: F64) -> Stride {
   }
 }
 
-// Takes a step, unless land is in the way.
+// Takes a step, unless land is in the way. This is the only way that a packet moves on the map.
+fn Packet.step(edit self, map: DepthMap, conditions: Conditions, stride: Stride) -> Bool {
+  // **Land.** No cell that the step spans is land.
+  claim if result {
+    map.has_no_land(map.cell_at(old @position), map.cell_at(@position), conditions.tide)
+  } else {
+    identical(self, old self)
+  }
+
+  // **Breaking.** The packet is left no higher than the fraction of the depth, tide included.
+  claim if result {
+    end = map.cell_at(@position)
+    depth = map.depths[end.row * map.columns + end.column] + conditions.tide
+    not @height > conditions.breaking_fraction * depth
+  }
+
+  if not @advance(map, conditions.tide, stride) { return false }
+  @decay(stride.length, conditions)
+  @limit_height(map.water(map.cell_at(@position), conditions.tide), conditions)
+  true
+}
+
 fn Packet.advance(edit self, map: DepthMap, tide: F64, stride: Stride) -> Bool {
   // The side of a crest that's in deeper water runs ahead, which turns it toward the shallows. The
   // turn is estimated twice, so that it's the one for the heading halfway along the step.
@@ -196,6 +226,11 @@ fn Packet.decay(edit self, distance: F64, conditions: Conditions) {
 
 // Breaks the packet if it's too high for this much water. It then loses the energy that won't fit.
 fn Packet.limit_height(edit self, water: F64, conditions: Conditions) {
+  spec is_too_high = old @height > conditions.breaking_fraction * water
+
+  claim @has_broken == (old @has_broken or is_too_high)
+  claim if not is_too_high { identical(self, old self) }
+
   limit = conditions.breaking_fraction * water
   if @height > limit {
     kept = limit / @height

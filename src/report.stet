@@ -52,6 +52,8 @@ pub fn Tally.add(edit self, packet: Packet, heading: Vector, seconds: F64) {
 
 // `exposure` is the area of water that was watched, times the seconds for which it was.
 pub fn Tally.report(self, exposure: F64, depth: F64, breaking_fraction: F64) -> Report {
+  claim result.height == 0.0 or (depth != 0.0 and not result.height > breaking_fraction * depth)
+
   if @storms.is_empty() or depth == 0.0 {
     return Report {
       height: 0.0,

@@ -69,14 +69,32 @@ pub fn Spots.reports(
   map: DepthMap,
   conditions: Conditions,
 ) -> List<Report> {
+  claim result.size == @all.size
+  claim every index, found in result {
+    is_limited(@all[index], found, map, conditions.tide, conditions.breaking_fraction)
+  }
+
   var reports = List<Report>()
   for index, spot in @all {
+    invariant reports.size == index
+    invariant every done, found in reports {
+      is_limited(@all[done], found, map, conditions.tide, conditions.breaking_fraction)
+    }
+
     exposure = spot.wet_area(map, conditions.tide) * seconds_per_hour
     depth = map.water(map.cell_at(spot.middle()), conditions.tide)
     reports.push(tallies[index].report(exposure, depth, conditions.breaking_fraction))
   }
 
   reports
+}
+
+// A report has no waves, or none above the fraction of the depth in its spot's cell, tide included.
+pub spec fn is_limited(spot: Spot, found: Report, map: DepthMap, tide: F64, fraction: F64) -> Bool {
+  Cell { column, row } = map.cell_at(spot.middle())
+  map.depths.get(row * map.columns + column) is some(depth)
+    and (found.height == 0.0
+      or (depth + tide > 0.0 and not found.height > fraction * (depth + tide)))
 }
 
 fn Spot.middle(self) -> Vector { Vector { x: @x, y: @y } }
