@@ -83,8 +83,8 @@ export fn Sea.advance(edit self, tide: F64) -> List<Report> fails Problem {
   check(:tide, tide)
   Settings { breaking_fraction, fade_height, halving_distance, packets_per_hour } = @settings
   conditions = Conditions { tide, breaking_fraction, fade_height, halving_distance }
-  var tallies = @spots.new_tallies()
-  @fleet.travel(@map, conditions, (moved, leg) => @spots.record(edit tallies, @map, moved, leg))
+  var gauges = @spots.new_gauges(@map, tide)
+  @fleet.travel(@map, conditions, (moved, leg) => @spots.record(edit gauges, @map, moved, leg))
   for source in @sources {
     if source.is_active(@hour) {
       @fleet.launch(
@@ -92,14 +92,14 @@ export fn Sea.advance(edit self, tide: F64) -> List<Report> fails Problem {
         packets_per_hour,
         @map,
         conditions,
-        (moved, leg) => @spots.record(edit tallies, @map, moved, leg),
+        (moved, leg) => @spots.record(edit gauges, @map, moved, leg),
       )
     }
   }
 
   @hour += 1
   @sources.retain(source => source.end_hour > @hour)
-  @spots.reports(tallies, @map, conditions)
+  @spots.reports(gauges, @map, conditions)
 }
 
 // Counts every packet that has been launched.

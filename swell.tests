@@ -206,3 +206,91 @@ test "a lagoon that's walled off by land stays flat" {
   found = sea.settled([Pulse { ..steady, x: 0.0, y: 0.0, width: 20_000.0, direction: 225.0 }])
   expect found[0].height > 1.0 and found[1].height == 0.0
 }
+
+test "a harbor gets none of the waves outside its breakwater, though its circle reaches them" {
+  harbor = Spot { x: 5500.0, y: 5000.0, radius: 900.0 }
+  var sea = sea_over(50, few, [harbor, Spot { ..harbor, x: 4900.0 }], (x, _) => if x == 5100.0 {
+    -3.0
+  } else {
+    25.0
+  })
+
+  found = sea.settled([steady])
+  expect found[0].height == 0.0 and found[0].storms.is_empty() and found[1].height > 1.5
+}
+
+type Level = least | usual | most
+
+fn Level.pick(self, quantity: Quantity, usual: F64) -> F64 {
+  match self {
+    :least => quantity.low
+    :usual => usual
+    :most => quantity.high
+  }
+}
+
+data OddPulse {
+  distance: Level,
+  width: Level,
+  spread: Level,
+  height: Level,
+  period: Level,
+  bearing: u8,
+}
+
+data OddSettings { fraction: Level, fade: Level, halving: Level, cell: Level, radius: Level }
+
+fn odd_sea(floor: [u8; 9], odd: OddSettings) -> Sea {
+  cell_size = odd.cell.pick(:cell_size, 200.0)
+  depths = floor.map(kind => [12.0, 0.01, 1.5, -0.5, 300.0, 20000.0, -20000.0][kind % 7])
+  spot = Spot { x: 1.5 * cell_size, y: 1.5 * cell_size, radius: odd.radius.pick(:radius, 150.0) }
+  settings = Settings {
+    breaking_fraction: odd.fraction.pick(:breaking_fraction, 0.78),
+    fade_height: odd.fade.pick(:fade_height, 0.01),
+    halving_distance: odd.halving.pick(:halving_distance, 1e7),
+    packets_per_hour: 3,
+  }
+
+  Sea.new(Grid { columns: 3, rows: 3, cell_size, depths }, [spot], settings)
+}
+
+test "any numbers that are accepted give a sound report and census" (
+  floor: [u8; 9],
+  odd: OddSettings,
+  pulses: [OddPulse; 3],
+  tides: [Level; 3],
+) {
+  var sea = odd_sea(floor, odd)
+  for storm, one in pulses {
+    direction = F64(one.bearing) * 360.0 / 255.0
+    start = vector.heading_from(direction).times(-[0.0, 1000.0, 9e7][Int(one.distance)])
+    sea.add_pulse(Pulse {
+      storm,
+      x: start.x + 1.5 * sea.map.cell_size,
+      y: start.y + 1.5 * sea.map.cell_size,
+      width: one.width.pick(:width, 500.0),
+      direction,
+      spread: one.spread.pick(:spread, 15.0),
+      height: one.height.pick(:height, 2.0),
+      period: one.period.pick(:period, 14.0),
+      start_hour: 0,
+      hours: 3,
+    })
+  }
+
+  for hour, level in tides {
+    tide = level.pick(:tide, 0.0)
+    found = sea.advance(tide)[0]
+    expect 0.0
+      <= found.height
+      <= sea.settings.breaking_fraction * max(sea.map.depths[4] + tide, 0.0)
+    expect found.storms.sum(part => part.height * part.height).sqrt().is_near(found.height, 1e-9)
+    expect found.storms.all(part => 0.0 <= part.direction < 360.0 and 0.99 < part.period < 300.01)
+    expect sea.fleet.packets.all(
+      one => one.height.is_finite() and one.heading.length().is_near(1.0, 1e-6)
+    )
+
+    census = sea.census()
+    expect census.traveling + census.broken + census.faded + census.off_map == 9 * (hour + 1)
+  }
+}

@@ -56,6 +56,8 @@ pub type Ending = ashore | faded | off_map
 // A straight part of a packet's path.
 pub data Leg { from: Vector, to: Vector, seconds: F64 }
 
+pub fn Leg.point_at(self, share: F64) -> Vector { @from.plus(@to.minus(@from).times(share)) }
+
 pub fn Leg.heading(self) -> Vector {
   step = @to.minus(@from)
   step.times(1.0 / step.length())

@@ -3,6 +3,7 @@
 import math { pi }
 import ./depth_map { Cell, DepthMap }
 import ./packet { Conditions, Leg, Packet }
+import ./pool { Pool }
 import ./problem { Problem, Quantity }
 import ./pulse { seconds_per_hour }
 import ./report { Report, Tally }
@@ -13,7 +14,8 @@ pub data Spot {
   // Meters east and north of the map's southwest corner.
   x: F64,
   y: F64,
-  // The report is an average over all the water within this many meters.
+  // The report is an average over the water within this many meters, apart from any that land cuts
+  // off from the middle.
   radius: F64,
 }
 
@@ -48,27 +50,27 @@ pub fn Spots.new(spots: [Spot], map: DepthMap) -> Spots fails Problem {
 
 fn blocks(cells: Size) -> Int { cells.ceil_div(cells_per_block) }
 
-pub fn Spots.new_tallies(self) -> List<Tally> { @all.map(_ => Tally.new()) }
+// What's measured at one spot during one hour.
+pub type Gauge { pool: Pool, tally: Tally = Tally.new() }
+
+pub fn Spots.new_gauges(self, map: DepthMap, tide: F64) -> List<Gauge> {
+  @all.map(spot => Gauge { pool: Pool.new(map, spot.middle(), spot.radius, tide) })
+}
 
 // Adds a leg of a packet's path to the tally of each spot that it passes through.
-pub fn Spots.record(self, edit tallies: [Tally], map: DepthMap, packet: Packet, leg: Leg) {
+pub fn Spots.record(self, edit gauges: [Gauge], map: DepthMap, packet: Packet, leg: Leg) {
   Cell { column, row } = map.cell_at(leg.from)
   for index in @nearby[row / cells_per_block * blocks(map.columns) + column / cells_per_block] {
-    share = @all[index].share_of(leg)
+    (enters, leaves) = @all[index].part_of(leg) else continue
+    edit gauge = gauges[index]
+    if not gauge.pool.contains(map, leg.point_at((enters + leaves) / 2.0)) { continue }
 
     // The packet's own heading is the one at the leg's end, which has turned further.
-    if share > 0.0 {
-      tallies[index].add(packet, leg.heading(), leg.seconds * share)
-    }
+    gauge.tally.add(packet, leg.heading(), leg.seconds * (leaves - enters))
   }
 }
 
-pub fn Spots.reports(
-  self,
-  tallies: [Tally],
-  map: DepthMap,
-  conditions: Conditions,
-) -> List<Report> {
+pub fn Spots.reports(self, gauges: [Gauge], map: DepthMap, conditions: Conditions) -> List<Report> {
   claim result.size == @all.size
   claim every index, found in result {
     is_limited(@all[index], found, map, conditions.tide, conditions.breaking_fraction)
@@ -81,9 +83,9 @@ pub fn Spots.reports(
       is_limited(@all[done], found, map, conditions.tide, conditions.breaking_fraction)
     }
 
-    exposure = spot.wet_area(map, conditions.tide) * seconds_per_hour
+    exposure = spot.wet_area(map, gauges[index].pool) * seconds_per_hour
     depth = map.water(map.cell_at(spot.middle()), conditions.tide)
-    reports.push(tallies[index].report(exposure, depth, conditions.breaking_fraction))
+    reports.push(gauges[index].tally.report(exposure, depth, conditions.breaking_fraction))
   }
 
   reports
@@ -99,35 +101,34 @@ pub spec fn is_limited(spot: Spot, found: Report, map: DepthMap, tide: F64, frac
 
 fn Spot.middle(self) -> Vector { Vector { x: @x, y: @y } }
 
-// The share of a leg that's inside the circle.
-fn Spot.share_of(self, leg: Leg) -> F64 {
+// The shares of a leg at which the part that's inside the circle begins and ends.
+fn Spot.part_of(self, leg: Leg) -> (F64, F64)? {
   step = leg.to.minus(leg.from)
   offset = @middle().minus(leg.from)
   length_squared = step.dot(step)
   along = offset.dot(step)
   across = offset.dot(step.left())
   discriminant = @radius * @radius * length_squared - across * across
-  if discriminant <= 0.0 { return 0.0 }
+  if discriminant <= 0.0 { return none }
 
-  enters = (along - discriminant.sqrt()) / length_squared
-  leaves = (along + discriminant.sqrt()) / length_squared
-  max(min(leaves, 1.0) - max(enters, 0.0), 0.0)
+  enters = max((along - discriminant.sqrt()) / length_squared, 0.0)
+  leaves = min((along + discriminant.sqrt()) / length_squared, 1.0)
+  if enters < leaves { (enters, leaves) } else { none }
 }
 
 // The circle is sampled this many times along a radius.
 const area_samples = 16
 
-// The area of the circle that's water on the map. Land would otherwise count as flat sea, and lower
+// The area of the circle that's the spot's water. Land would otherwise count as flat sea, and lower
 // the height. The middle is one of the samples, so a spot that isn't dry has some area.
-fn Spot.wet_area(self, map: DepthMap, tide: F64) -> F64 {
+fn Spot.wet_area(self, map: DepthMap, pool: Pool) -> F64 {
   var inside = 0, wet = 0
   for row in -area_samples..=area_samples {
     for column in -area_samples..=area_samples {
       if row * row + column * column > area_samples * area_samples { continue }
       offset = Vector { x: F64(column), y: F64(row) }.times(@radius / F64(area_samples))
-      point = @middle().plus(offset)
       inside += 1
-      if map.contains(point) and map.is_wet(map.cell_at(point), tide) { wet += 1 }
+      if pool.contains(map, @middle().plus(offset)) { wet += 1 }
     }
   }
 

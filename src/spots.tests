@@ -11,18 +11,20 @@ test "a leg counts for the part of it that's in the circle" {
     (at(1.0, 1.0), at(1.0, 1.0), 0.0),
   )
 
-  expect spot.share_of(Leg { from, to, seconds: 1.0 }).is_near(share, 1e-12)
+  found = spot.part_of(Leg { from, to, seconds: 1.0 }).map(part => part.1 - part.0)
+  expect (found else 0.0).is_near(share, 1e-12)
 }
 
 test "a spot's area leaves out land, and what's off the map" {
   (x, y, tide, share) = each(
     (4000.0, 5000.0, 0.0, 1.0),
-    (8000.0, 5000.0, 0.0, 0.5),
+    (7999.0, 5000.0, 0.0, 0.5),
+    (8000.0, 5000.0, 0.0, 0.0),
     (8000.0, 5000.0, 9.0, 1.0),
     (0.0, 0.0, 0.0, 0.25),
   )
 
-  area = Spot { x, y, radius: 200.0 }.wet_area(beach(), tide)
+  area = Spot { x, y, radius: 200.0 }.wet_area(beach(), Pool.new(beach(), at(x, y), 200.0, tide))
   expect (area / (pi * 40_000.0)).is_near(share, 0.025)
 }
 

@@ -1,0 +1,51 @@
+// The water that belongs to a spot. Its circle may reach across a spit or a breakwater, and the
+// waves on the other side mustn't count as its own.
+
+import ./depth_map { Cell, DepthMap }
+import ./vector { Vector }
+
+// Some of the cells in the rectangle from `low` to `high`.
+pub type Pool { low: Cell, high: Cell, members: List<Bool> }
+
+// The cells that water joins to a circle's middle, by way of cells that touch the circle. There are
+// none if the middle is dry.
+pub fn Pool.new(map: DepthMap, middle: Vector, radius: F64, tide: F64) -> Pool {
+  low = map.cell_at(middle.minus(Vector { x: radius, y: radius }))
+  high = map.cell_at(middle.plus(Vector { x: radius, y: radius }))
+  size = (high.column - low.column + 1) * (high.row - low.row + 1)
+  var pool = Pool { low, high, members: List.filled(size, false) }
+  var pending: List<Cell> = [map.cell_at(middle)]
+  while pending.pop() is some(cell) {
+    index = pool.index_of(cell) else continue
+    if pool.members[index] or not map.is_wet(cell, tide) { continue }
+    if distance(middle, cell, map.cell_size) > radius { continue }
+
+    pool.members[index] = true
+    for (east, north) in [(1, 0), (-1, 0), (0, 1), (0, -1)] {
+      pending.push(Cell { column: cell.column + east, row: cell.row + north })
+    }
+  }
+
+  pool
+}
+
+pub fn Pool.contains(self, map: DepthMap, point: Vector) -> Bool {
+  map.contains(point) and @index_of(map.cell_at(point)) is some(index) and @members[index]
+}
+
+fn Pool.index_of(self, cell: Cell) -> Int? {
+  if not @low.column <= cell.column <= @high.column { return none }
+  if not @low.row <= cell.row <= @high.row { return none }
+  (cell.row - @low.row) * (@high.column - @low.column + 1) + cell.column - @low.column
+}
+
+// The distance from a point to the nearest part of a cell.
+fn distance(point: Vector, cell: Cell, cell_size: F64) -> F64 {
+  corner = Vector { x: F64(cell.column), y: F64(cell.row) }.times(cell_size)
+  nearest = Vector {
+    x: point.x.clamp(corner.x, corner.x + cell_size),
+    y: point.y.clamp(corner.y, corner.y + cell_size),
+  }
+
+  nearest.minus(point).length()
+}
