@@ -16,3 +16,16 @@
 5. Swell turns toward shallower water.
 6. A spot's height comes from the storms that it lists, and from nothing else.
 7. A bad number from one of my feeds is refused, and leaves the forecast as it was.
+
+## Other rules
+- A cell with less than 1 cm of water is land. The tide is one level for the whole map and the whole hour.
+- A packet that meets land is broken, whether it runs into it, is launched on it or is stranded by the ebb.
+- A packet that leaves the map, or is never going to meet it, is counted as off the map at once.
+- A pulse's front makes swell wherever there's water under it, so keep it seaward of the coast.
+- Each packet breaks by its own pulse's height. Swells that only pass the limit together are held to
+  it in the report, which says that they're breaking, but their packets travel on.
+- Focusing at most doubles a packet's own height, so that it doesn't break wherever two rays cross.
+- A spot averages the water in its circle that's joined to its middle. While its own cell is dry, it's flat.
+- A pulse can't start in an hour that has been run, so begin hour 0 before the oldest storm that matters.
+- The same calls always give the same reports.
+- A number outside its range in src/problem.stet is refused. The ranges are wider than any real sea's.
