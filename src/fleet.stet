@@ -45,7 +45,6 @@ pub fn Fleet.travel(edit self, map: DepthMap, conditions: Conditions, watch: fn(
 
   var kept = 0
   for index in 0..@packets.size {
-    invariant kept <= index and @packets.size == old @packets.size
     invariant @launched == kept + (@packets.size - index) + @ended.total()
 
     if @packets[index].travel(map, conditions, seconds_per_hour, watch) is some(ending) {

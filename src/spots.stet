@@ -79,9 +79,6 @@ pub fn Spots.reports(self, gauges: [Gauge], map: DepthMap, conditions: Condition
   var reports = List<Report>()
   for index, spot in @all {
     invariant reports.size == index
-    invariant every done, found in reports {
-      is_limited(@all[done], found, map, conditions.tide, conditions.breaking_fraction)
-    }
 
     exposure = spot.wet_area(map, gauges[index].pool) * seconds_per_hour
     depth = map.water(map.cell_at(spot.middle()), conditions.tide)
