@@ -1,0 +1,70 @@
+// Spots that are close to a steep shore.
+
+import swell { Grid, Pulse, Report, Sea, Settings, Spot }
+
+// Turns a point counterclockwise with the map that it's on, which is `width` by `height` at first.
+fn turned(x: F64, y: F64, width: F64, height: F64, quarters: Int) -> (F64, F64) {
+  [(x, y), (height - y, x), (width - x, height - y), (y, width - x)][quarters]
+}
+
+// The reports of hour 2 for a westerly of 2 m, on a map of 20 by 10 cells of 500 m, after the map,
+// the spots and the pulse have all been turned. Each spot is an x and a radius.
+fn steep_shore(spots: [(F64, F64)], quarters: Int, depth: fn(Int) -> F64) -> List<Report> {
+  (columns, rows) = if quarters % 2 == 0 { (20, 10) } else { (10, 20) }
+  depths = List.filled_by(200, index => {
+    (column, row) = (index % columns, index / columns)
+    depth([column, row, 19 - column, 19 - row][quarters])
+  })
+
+  placed = spots.map(((east, radius)) => {
+    (x, y) = turned(east, 2500.0, 10_000.0, 5000.0, quarters)
+    Spot { x, y, radius }
+  })
+
+  var sea = Sea.new(Grid { columns, rows, cell_size: 500.0, depths }, placed, Settings {})
+  (x, y) = turned(-10_000.0, 2500.0, 10_000.0, 5000.0, quarters)
+  sea.add_pulse(Pulse {
+    storm: 1,
+    x,
+    y,
+    width: 100_000.0,
+    direction: 270.0 - 90.0 * F64(quarters),
+    spread: 0.0,
+    height: 2.0,
+    period: 14.0,
+    start_hour: 0,
+    hours: 8,
+  })
+
+  for _ in 0..2 { _ = sea.advance(0.0) }
+  sea.advance(0.0)
+}
+
+test "a spot beside a shore with 20 m of water gets the whole swell" {
+  spots = [(7950.0, 50.0), (7975.0, 25.0)]
+  for found in steep_shore(spots, 0, column => if column < 16 { 20.0 } else { -5.0 }) {
+    expect 1.9 <= found.height <= 2.3
+  }
+}
+
+test "a spot under a cliff gets the whole swell, whichever way the cliff faces" {
+  quarters = each(0..4)
+  spots = [(7900.0, 100.0), (7975.0, 25.0)]
+  for found in steep_shore(spots, quarters, column => if column < 16 { 400.0 } else { -5.0 }) {
+    expect found.height.is_near(2.0, 0.02) and found.storms.map(part => part.storm) == [1]
+    expect found.direction is some(from)
+      and (from + 90.0 * F64(quarters)).floor_mod(360.0).is_near(270.0, 1e-6)
+  }
+}
+
+test "swell reaches the front of a wall, and the water behind it is flat" {
+  spots = [(7900.0, 100.0), (7975.0, 25.0), (8525.0, 25.0)]
+  found = steep_shore(spots, 0, column => if column == 16 { -5.0 } else { 400.0 })
+  expect found[0].height.is_near(2.0, 0.02) and found[1].height.is_near(2.0, 0.02)
+  expect found[2].height == 0.0 and found[2].storms.is_empty()
+}
+
+test "a spot in deep water doesn't read the whitewater of the ledge behind it" {
+  found = steep_shore([(7975.0, 25.0)], 0, column => if column < 16 { 400.0 } else { 0.3 })[0]
+  expect found.height.is_near(2.0, 0.1) and not found.is_breaking
+}
