@@ -106,6 +106,45 @@ test "no point of a path is on land, and no energy is made" (
   })
 }
 
+// How far a straight line goes before it's inside a square of side 1, if it ever is.
+fn distance_to_square(start: Vector, heading: Vector, corner: Vector) -> F64? {
+  xs = [corner.x, corner.x + 1.0].map(x => (x - start.x) / heading.x).sorted_by(x => x)
+  ys = [corner.y, corner.y + 1.0].map(y => (y - start.y) / heading.y).sorted_by(y => y)
+  enters = max(max(xs[0], ys[0]), 0.0)
+  if enters < min(xs[1], ys[1]) { enters } else { none }
+}
+
+// The water is so deep that the path is straight. The rim of the map is land, or a film of water
+// that takes nearly all of a swell's energy, and so are some of the cells inside it.
+test "swell crosses all the deep water ahead of it at its full height, and no more" (
+  is_shore: [Bool; 9],
+  x: u8,
+  y: u8,
+  bearing: u8,
+) {
+  size = each(0.1, 500.0, 1e6)
+  shore = each(Ground.cliff, :film)
+  inner = [0, 1, 2, 3, 4, 5, 6, 7, 8].filter(index => index == 4 or not is_shore[index])
+  deep = inner.map(index => at(F64(index % 3 + 1), F64(index / 3 + 1)))
+  map = sounded(5, 5, size, (east, north) => {
+    if deep.has(at((east / size).floor(), (north / size).floor())) { 20000.0 } else { shore.depth }
+  })
+
+  start = at(2.0 + (F64(x) + 0.3) / 256.0, 2.0 + (F64(y) + 0.6) / 256.0)
+  var packet = swell(8.0, start.times(size), F64(bearing) * 1.41 + 0.1)
+  corners = List.filled_by(25, index => at(F64(index % 5), F64(index / 5)))
+  ahead = corners
+    .filter(corner => not deep.has(corner))
+    .filter_map(corner => distance_to_square(start, packet.heading, corner))
+
+  var crossed = 0.0
+  _ = packet.travel(map, calm, size, (now, leg) => {
+    if now.energy > 0.99 { crossed += leg.to.minus(leg.from).length() / size }
+  })
+
+  expect ahead.min_by(distance => distance) is some(nearest) and crossed.is_near(nearest, 1e-4)
+}
+
 test "on a straight beach, the height follows the textbook's shoaling and refraction" {
   degrees = each(0.0, 45.0)
   var packet = swell(10.0, at(100.0, 500.0), degrees, 0.5)
