@@ -8,7 +8,8 @@
   whitewater, cut down to the height that the depth allows.
 
 ## Rules that must always hold
-1. No swell gets to my beach through land, even where two cells of land only touch at a corner.
+1. Swell reaches the water's edge, and none gets through land, even where two cells of land only
+   touch at a corner.
 2. In deep water, longer-period swell outruns shorter.
 3. Waves break when their height passes my chosen fraction of the depth, tide included, and no spot
    is ever forecast a wave that's higher than that.
@@ -24,6 +25,7 @@
 - A pulse's front makes swell wherever there's water under it, so keep it seaward of the coast.
 - Each packet breaks by its own pulse's height. Swells that only pass the limit together are held to
   it in the report, which says that they're breaking, but their packets travel on.
+- Swell breaks where it enters a cell that's too shallow, even if it only cuts the corner.
 - Focusing at most doubles a packet's own height, so that it doesn't break wherever two rays cross.
 - A spot averages the water in its circle that's joined to its middle. While its own cell is dry, it's flat.
 - A pulse can't start in an hour that has been run, so begin hour 0 before the oldest storm that matters.

@@ -86,6 +86,7 @@ of 4,000 × 4,000 cells with 1,000 spots takes 3 s for each hour of a pulse.
 **Only tested**
 - Speeds, turning and heights, against the dispersion relation, Snell's law and the textbook's
   shoaling and refraction factors. Nothing has been compared with a real buoy.
+- That swell goes right up to the land, and passes a corner that it doesn't touch.
 - Fading, aiming a pulse at the map, and a report's height, direction and storms.
 - That bad numbers are refused, and that those at the ends of their ranges give sound reports.
 - The C interface, by hosts/c/tests.c.

@@ -132,6 +132,57 @@ pub spec fn DepthMap.is_under_water(self, column: Int, row: Int, tide: F64) -> B
   @depths.get(row * @columns + column) is some(depth) and depth + tide >= min_water
 }
 
+// The distances along a line between which it's in a cell's column, and in the cell's row.
+fn DepthMap.crossings(self, cell: Cell, from: Vector, heading: Vector) -> ((F64, F64), (F64, F64)) {
+  // A line that runs along a column or a row is only asked about its own.
+  always = (0.0, F64.infinity())
+  x = crossing(from.x - F64(cell.column) * @cell_size, heading.x, @cell_size) else always
+  y = crossing(from.y - F64(cell.row) * @cell_size, heading.y, @cell_size) else always
+  (x, y)
+}
+
+// The share of a step that comes before one of the cells that it's in.
+pub fn DepthMap.share_before(self, cell: Cell, from: Vector, to: Vector) -> F64 {
+  ((x_in, _), (y_in, _)) = @crossings(cell, from, to.minus(from))
+  max(x_in, y_in).clamp(0.0, 1.0)
+}
+
+// The cell whose corner a step cuts, if it changes both its column and its row.
+pub fn DepthMap.cut_corner(self, from: Vector, to: Vector) -> Cell? {
+  a = @cell_at(from)
+  b = @cell_at(to)
+  if a.column == b.column or a.row == b.row { return none }
+
+  ((_, x_out), (_, y_out)) = @crossings(a, from, to.minus(from))
+  if x_out < y_out { Cell { ..a, column: b.column } } else { Cell { ..a, row: b.row } }
+}
+
+// How far a step can go, and whether land is there.
+pub data Clearance { length: F64, is_shore: Bool }
+
+// The share of a cell by which a step stops short of land, so that rounding can't put it there.
+const shore_margin = 1e-8
+
+// The clear part of a step that isn't clear as a whole. That's up to the land if it's in the next
+// cell, and otherwise into that cell, from where the line may yet pass the land by.
+pub fn DepthMap.clearance(
+  self,
+  from: Vector,
+  heading: Vector,
+  length: F64,
+  tide: F64,
+) -> Clearance {
+  ((_, x_out), (_, y_out)) = @crossings(@cell_at(from), from, heading)
+  (near, far) = (min(x_out, y_out), max(x_out, y_out))
+  beyond = min((near + far) / 2.0, length)
+  margin = @cell_size * shore_margin
+  if far - near > margin and @is_clear(from, from.plus(heading.times(beyond)), tide) {
+    return Clearance { length: beyond, is_shore: false }
+  }
+
+  Clearance { length: max(near - margin, 0.0), is_shore: true }
+}
+
 // The shape of the bottom around a point. Each derivative is of the depth.
 pub data Bottom { depth: F64, slope: Vector, bend_xx: F64, bend_xy: F64, bend_yy: F64 }
 

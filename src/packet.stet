@@ -1,6 +1,6 @@
 // A packet of wave energy, which follows a ray across the map.
 
-import ./depth_map { Bottom, DepthMap }
+import ./depth_map { Bottom, Cell, DepthMap }
 import ./vector { Vector }
 import ./waves { Period, Shoaling }
 
@@ -88,10 +88,16 @@ pub fn Packet.travel(
   }
 
   while remaining > 0.0 {
-    from = @position
-    stride = @plan(map, conditions.tide, remaining)
-    if not @step(map, conditions, stride) { return :ashore }
-    watch(self, Leg { from, to: @position, seconds: stride.seconds })
+    var stride = @plan(map, conditions.tide, remaining)
+    course = @heading.turned(stride.half_turn)
+    if not @step(map, conditions, stride, course, watch) {
+      // A step may be far wider than a spot, so the water before the land has to be crossed too.
+      clear = map.clearance(@position, course, stride.length, conditions.tide)
+      stride = @stride(map, conditions.tide, clear.length, remaining)
+      has_moved = @step(map, conditions, stride, course, watch)
+      if not has_moved or (clear.is_shore and stride.seconds < remaining) { return :ashore }
+    }
+
     if not map.contains(@position) { return :off_map }
     if @height < conditions.fade_height { return :faded }
     remaining -= stride.seconds
@@ -124,6 +130,8 @@ data Stride {
   shoaling: Shoaling,
   // How the crests' speed changes in each meter, as a share of that speed.
   gradient: Vector,
+  // The angle by which the packet turns in each half of the step.
+  half_turn: F64,
 }
 
 // Steps are measured in cells. One is halved while the crests' speed changes too much along it, but
@@ -135,22 +143,41 @@ const max_speed_change = 0.1
 fn Packet.plan(self, map: DepthMap, tide: F64, max_seconds: F64) -> Stride {
   var length = map.cell_size * longest_step
   loop {
-    bottom = map.bottom_at(@position.plus(@heading.times(length * 0.5)), tide)
-    shoaling = waves.shoaling(@period, bottom.depth)
-    gradient = bottom.slope.times(shoaling.first_derivative / bottom.depth)
-    is_gentle = gradient.dot(gradient) * length * length <= max_speed_change * max_speed_change
-    if is_gentle or length <= map.cell_size * shortest_step {
-      speed = waves.speed(@period, shoaling)
-      seconds = min(length / speed, max_seconds)
-      return Stride { length: seconds * speed, seconds, bottom, shoaling, gradient }
-    }
+    stride = @stride(map, tide, length, max_seconds)
+    steepness = stride.gradient.dot(stride.gradient)
+    is_gentle = steepness * length * length <= max_speed_change * max_speed_change
+    if is_gentle or length <= map.cell_size * shortest_step { return stride }
 
     length *= 0.5
   }
 }
 
-// Takes a step, unless land is in the way. This is the only way that a packet moves on the map.
-fn Packet.step(edit self, map: DepthMap, conditions: Conditions, stride: Stride) -> Bool {
+// A step of this length, or as much of it as there's time for.
+inline fn Packet.stride(self, map: DepthMap, tide: F64, length: F64, max_seconds: F64) -> Stride {
+  bottom = map.bottom_at(@position.plus(@heading.times(length * 0.5)), tide)
+  shoaling = waves.shoaling(@period, bottom.depth)
+  gradient = bottom.slope.times(shoaling.first_derivative / bottom.depth)
+  speed = waves.speed(@period, shoaling)
+  seconds = min(length / speed, max_seconds)
+
+  // The side of a crest that's in deeper water runs ahead, which turns it toward the shallows. The
+  // turn is estimated twice, so that it's the one for the heading halfway along the step.
+  half = seconds * speed * 0.5
+  estimate = @heading.turned(-gradient.dot(@heading.left()) * half)
+  half_turn = -gradient.dot(estimate.left()) * half
+  Stride { length: seconds * speed, seconds, bottom, shoaling, gradient, half_turn }
+}
+
+// Takes a step along a course and shows it to `watch`, unless land is in the way. This is the only
+// way that a packet moves on the map.
+fn Packet.step(
+  edit self,
+  map: DepthMap,
+  conditions: Conditions,
+  stride: Stride,
+  course: Vector,
+  watch: fn(Packet, Leg),
+) -> Bool {
   // **Land.** No cell that the step spans is land.
   claim if result {
     map.has_no_land(map.cell_at(old @position), map.cell_at(@position), conditions.tide)
@@ -165,24 +192,46 @@ fn Packet.step(edit self, map: DepthMap, conditions: Conditions, stride: Stride)
     not @height > conditions.breaking_fraction * depth
   }
 
-  if not @advance(map, conditions.tide, stride) { return false }
+  from = @position
+  if not @advance(map, conditions.tide, stride, course) { return false }
   @decay(stride.length, conditions)
-  @limit_height(map.water(map.cell_at(@position), conditions.tide), conditions)
+
+  var leg = Leg { from, to: @position, seconds: stride.seconds }
+  if map.cut_corner(from, @position) is some(corner) {
+    @break_in(corner, map, conditions, edit leg, watch)
+  }
+
+  @break_in(map.cell_at(@position), map, conditions, edit leg, watch)
+  watch(self, leg)
   true
 }
 
-fn Packet.advance(edit self, map: DepthMap, tide: F64, stride: Stride) -> Bool {
-  // The side of a crest that's in deeper water runs ahead, which turns it toward the shallows. The
-  // turn is estimated twice, so that it's the one for the heading halfway along the step.
-  half = stride.length * 0.5
-  estimate = @heading.turned(-stride.gradient.dot(@heading.left()) * half)
-  half_turn = -stride.gradient.dot(estimate.left()) * half
-  course = @heading.turned(half_turn)
+// Breaks the packet if it's too high for a cell on its leg. It's whole until it gets there, so
+// `watch` is then shown the part of the leg that comes before, and `leg` is left with the rest.
+inline fn Packet.break_in(
+  edit self,
+  cell: Cell,
+  map: DepthMap,
+  conditions: Conditions,
+  edit leg: Leg,
+  watch: fn(Packet, Leg),
+) {
+  arriving = self
+  @limit_height(map.water(cell, conditions.tide), conditions)
+  if @energy < arriving.energy {
+    share = map.share_before(cell, leg.from, leg.to)
+    before = Leg { ..leg, to: leg.point_at(share), seconds: leg.seconds * share }
+    if share > 0.0 { watch(arriving, before) }
+    leg = Leg { ..leg, from: before.to, seconds: leg.seconds - before.seconds }
+  }
+}
+
+fn Packet.advance(edit self, map: DepthMap, tide: F64, stride: Stride, course: Vector) -> Bool {
   target = @position.plus(course.times(stride.length))
   if not map.is_clear(@position, target, tide) { return false }
 
   @position = target
-  @heading = course.turned(half_turn)
+  @heading = @heading.turned(stride.half_turn).turned(stride.half_turn)
   @reshape(@width_after(stride, course), stride.shoaling.energy_ratio)
   true
 }

@@ -209,6 +209,14 @@ test "an outer reef takes the top off a swell for good" {
   expect packet.has_broken and 0.8 < packet.height < 1.56
 }
 
+test "a diagonal reef that's one cell thick breaks a packet that only cuts its corner" {
+  map = sounded(12, 12, 100.0, (x, y) => if x + y == 1200.0 { 1.0 } else { 4000.0 })
+  for degrees in 0..=90 {
+    var packet = swell(6.0, at(310.0, 300.0), F64(degrees), 2.0)
+    expect packet.run(map, 3600.0) == :off_map and packet.height.is_near(0.78, 1e-6)
+  }
+}
+
 test "a packet halves with distance, until it fades" {
   conditions = Conditions { ..calm, halving_distance: 2000.0, fade_height: 0.2 }
   var packet = swell(10.0, at(0.0, 700.0), 0.0)
