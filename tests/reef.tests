@@ -1,0 +1,121 @@
+// Swells that break together. To be quick, these send far fewer packets than the default.
+
+import swell { Grid, Pulse, Report, Sea, Settings, Spot }
+
+const on_reef = Spot { x: 3300.0, y: 1000.0, radius: 100.0 }
+const behind_reef = Spot { x: 4500.0, y: 1000.0, radius: 100.0 }
+
+// A map of 50 m cells, with its depth sampled at the middle of each.
+fn sea_over(
+  columns: Int,
+  rows: Int,
+  settings: Settings,
+  spots: [Spot],
+  depth: fn(F64, F64) -> F64,
+) -> Sea {
+  depths = List.filled_by(
+    columns * rows,
+    index => depth((F64(index % columns) + 0.5) * 50.0, (F64(index / columns) + 0.5) * 50.0),
+  )
+
+  Sea.new(Grid { columns, rows, cell_size: 50.0, depths }, spots, settings)
+}
+
+// A slope up to a reef that's 3 m deep, with 10 m of water behind it.
+fn reef(pulses: [Pulse], spots: [Spot] = [on_reef, behind_reef], packets: Int = 80) -> Sea {
+  var sea = sea_over(120, 40, Settings { packets_per_hour: packets }, spots, (x, _) => {
+    if x < 3000.0 { 3.0 + (3000.0 - x) / 10.0 } else if x < 3600.0 { 3.0 } else { 10.0 }
+  })
+
+  for pulse in pulses { sea.add_pulse(pulse) }
+  sea
+}
+
+fn westerly(height: F64, storm: Int = 1) -> Pulse {
+  Pulse {
+    storm,
+    x: -5000.0,
+    y: 1000.0,
+    width: 100_000.0,
+    direction: 270.0,
+    spread: 0.0,
+    height,
+    period: 14.0,
+    start_hour: 0,
+    hours: 8,
+  }
+}
+
+// The same swell as one pulse, given as several.
+fn divided(pulse: Pulse, count: Int) -> List<Pulse> {
+  List.filled(count, Pulse { ..pulse, height: pulse.height / F64(count).sqrt() })
+}
+
+// Runs up to the end of an hour, and returns its reports.
+fn run_to(edit sea: Sea, hour: Int, tide: F64 = 0.0) -> List<Report> {
+  while sea.hour() < hour { _ = sea.advance(tide) }
+  sea.advance(tide)
+}
+
+fn is_about(height: F64, expected: F64) -> Bool { height.is_near(expected, 0.02 * expected) }
+
+test "a swell breaks on a reef, however many pulses it's given as" {
+  set_time_limit(120s)
+  var sea = reef(divided(westerly(4.0), each(1, 4, 16)))
+  for hour in 0..=11 {
+    found = sea.advance(0.0)
+    expect found[1].height <= 1.9
+    if hour == 2 {
+      expect is_about(found[0].height, 2.34) and is_about(found[1].height, 1.8)
+      expect sea.census().broken * 10 > sea.census().launched * 9
+    }
+  }
+}
+
+test "swells break on a reef that has no spot" {
+  var sea = reef(divided(westerly(4.0), 4), [behind_reef])
+  expect is_about(run_to(edit sea, 2)[0].height, 1.8)
+}
+
+test "storms that break together lose the same share, in whichever order they're added" {
+  pulses = [westerly(1.2, 1), westerly(1.6, 2)]
+  first = each(0, 1)
+  var sea = reef([pulses[first], pulses[1 - first]])
+  found = run_to(edit sea, 2)[1]
+  expect is_about(found.height, 1.8) and found.storms.map(part => part.storm) == [2, 1]
+  expect is_about(found.storms[0].height, 1.44) and is_about(found.storms[1].height, 1.08)
+}
+
+test "a storm's periods break together" {
+  var sea = reef([12.0, 14.0, 16.0, 18.0].map(period => Pulse { ..westerly(2.0), period }))
+  expect is_about(run_to(edit sea, 2)[1].height, 1.79)
+}
+
+test "swells that a high tide lifts over a reef break when it falls" {
+  set_time_limit(120s)
+
+  // What was past the reef when the tide fell is a small part of the hour, which takes more
+  // packets.
+  var sea = reef(divided(westerly(4.0), each(1, 16)), packets: 400)
+  found = run_to(edit sea, 2, 5.0)
+  expect is_about(found[0].height, 4.63) and is_about(found[1].height, 4.1)
+  expect sea.census().broken == 0
+  expect is_about(sea.advance(0.0)[1].height, 1.9)
+}
+
+test "storms that stay under the limit together don't break" {
+  var sea = reef([westerly(0.6, 1), westerly(0.8, 2)])
+  found = run_to(edit sea, 2)
+  expect is_about(found[0].height, 1.44) and is_about(found[1].height, 1.11)
+  expect sea.census().broken == 0
+}
+
+test "storms that pass at different hours don't break each other" {
+  var sea = reef([
+    Pulse { ..westerly(1.5, 1), hours: 3 },
+    Pulse { ..westerly(1.5, 2), start_hour: 5, hours: 3 },
+  ])
+
+  for hour in [2, 7] { expect is_about(run_to(edit sea, hour)[1].height, 1.66) }
+  expect sea.census().broken == 0
+}
