@@ -119,3 +119,53 @@ test "storms that pass at different hours don't break each other" {
   for hour in [2, 7] { expect is_about(run_to(edit sea, hour)[1].height, 1.66) }
   expect sea.census().broken == 0
 }
+
+// With this fraction, waves break in water that's too deep to turn or shoal them. So the heights
+// that should arrive can be worked out by hand.
+const touchy = Settings { breaking_fraction: 0.01, packets_per_hour: 150 }
+const middle = Spot { x: 600.0, y: 600.0, radius: 100.0 }
+
+// Swell that heads for the middle, at an angle counterclockwise from east.
+fn aimed(storm: Int, height: F64, period: F64, angle: F64) -> Pulse {
+  Pulse {
+    ..westerly(height, storm),
+    x: middle.x - 1000.0 * angle.to_radians().cos(),
+    y: middle.y - 1000.0 * angle.to_radians().sin(),
+    direction: (270.0 - angle).floor_mod(360.0),
+    period,
+  }
+}
+
+data Swell { storm: u8, height: u8, period: u8, angle: i8 }
+type Swells = List<Swell> where it.size <= 8
+
+test "behind any bar, the swell is what the bar's depth allows, and each storm has its share" (
+  swells: Swells,
+  bearing: u8,
+  thickness: u8,
+  depth: u8,
+) {
+  facing = F64(bearing) * 1.40625
+  limit = 1.0 + F64(depth) / 128.0
+  var sea = sea_over(24, 24, touchy, [middle], (x, y) => {
+    ahead = (middle.x - x) * facing.to_radians().cos() + (middle.y - y) * facing.to_radians().sin()
+    if 150.0 <= ahead < 200.0 + F64(thickness) / 2.0 { limit * 100.0 } else { 5000.0 }
+  })
+
+  var sent = [0.0; 3]
+  for swell in swells {
+    height = 0.3 + F64(swell.height) / 100.0
+    period = 5.0 + F64(swell.period) / 100.0
+    sea.add_pulse(aimed(swell.storm % 3, height, period, facing + F64(swell.angle) / 4.0))
+    sent[swell.storm % 3] += height * height
+  }
+
+  total = sent.sum(square => square).sqrt()
+  found = run_to(edit sea, 1)[0]
+  expect is_about(found.height, min(total, limit))
+  for part in found.storms {
+    expect is_about(part.height, sent[part.storm].sqrt() * min(limit / total, 1.0))
+  }
+
+  if total < 0.98 * limit { expect sea.census().broken == 0 }
+}
