@@ -11,8 +11,9 @@
 1. Swell reaches the water's edge, and none gets through land, even where two cells of land only
    touch at a corner.
 2. In deep water, longer-period swell outruns shorter.
-3. Waves break when their height passes my chosen fraction of the depth, tide included, and no spot
-   is ever forecast a wave that's higher than that.
+3. Waves break when the height of all the swell in a place passes my chosen fraction of the depth,
+   tide included, however I divide that swell among pulses and storms. No spot is ever forecast a
+   wave that's higher than that.
 4. Every packet is counted exactly once, as traveling, broken, faded or off the map.
 5. Swell turns toward shallower water.
 6. A spot's height comes from the storms that it lists, and from nothing else.
@@ -23,8 +24,10 @@
 - A packet that meets land is broken, whether it runs into it, is launched on it or is stranded by the ebb.
 - A packet that leaves the map, or is never going to meet it, is counted as off the map at once.
 - A pulse's front makes swell wherever there's water under it, so keep it seaward of the coast.
-- Each packet breaks by its own pulse's height. Swells that only pass the limit together are held to
-  it in the report, which says that they're breaking, but their packets travel on.
+- Where all the swell in a cell is over the limit, on average over the hour, it's cut down to the limit,
+  and each storm loses the same share. The packets that were cut are broken, and the loss is for good.
+- Swell that has just been cut in the next cell isn't cut twice: the fresh swell beside it is cut first.
+- A packet that's too high by itself breaks too, however briefly it passes.
 - Swell breaks where it enters a cell that's too shallow, even if it only cuts the corner.
 - Focusing at most doubles a packet's own height, so that it doesn't break wherever two rays cross.
 - A spot averages the water in its circle that's joined to its middle. While its own cell is dry, it's flat.

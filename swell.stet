@@ -10,6 +10,7 @@ import ./src/problem { check }
 import ./src/pulse { Source }
 import ./src/report
 import ./src/spots { Spots }
+import ./src/survey
 
 pub type Census = fleet.Census
 pub type Contribution = report.Contribution
@@ -40,6 +41,7 @@ pub type Sea {
   spots: Spots,
   settings: Settings,
   hour: Int = 0,
+  pulses_added: Int = 0,
   sources: List<Source> = [],
   fleet: Fleet = Fleet.new(),
 }
@@ -61,9 +63,10 @@ export fn Sea.hour(self) -> Int { @hour }
 export fn Sea.add_pulse(edit self, new_pulse: Pulse) fails Problem {
   claim if fails { identical(self, old self) }
 
-  source = Source.new(new_pulse, @map)
+  source = Source.new(new_pulse, @map, @pulses_added)
   if new_pulse.start_hour < @hour { fail :hour_is_past }
   @sources.push(source)
+  @pulses_added += 1
 }
 
 // Runs one hour, and returns a report for each spot, in the order that they were given. The tide is
@@ -82,19 +85,21 @@ export fn Sea.advance(edit self, tide: F64) -> List<Report> fails Problem {
 
   check(:tide, tide)
   Settings { breaking_fraction, fade_height, halving_distance, packets_per_hour } = @settings
-  conditions = Conditions { tide, breaking_fraction, fade_height, halving_distance }
+  var conditions = Conditions { tide, breaking_fraction, fade_height, halving_distance }
+  active = @sources.filter(source => source.is_active(@hour))
+  moving = survey.Swell { packets: @fleet.packets, sources: active, count: packets_per_hour }
+  conditions.surf = survey.find_surf(moving, @map, conditions)
+
   var gauges = @spots.new_gauges(@map, tide)
   @fleet.travel(@map, conditions, (moved, leg) => @spots.record(edit gauges, @map, moved, leg))
-  for source in @sources {
-    if source.is_active(@hour) {
-      @fleet.launch(
-        source,
-        packets_per_hour,
-        @map,
-        conditions,
-        (moved, leg) => @spots.record(edit gauges, @map, moved, leg),
-      )
-    }
+  for source in active {
+    @fleet.launch(
+      source,
+      packets_per_hour,
+      @map,
+      conditions,
+      (moved, leg) => @spots.record(edit gauges, @map, moved, leg),
+    )
   }
 
   @hour += 1

@@ -183,7 +183,7 @@ test "swells that wouldn't break alone are held to the limit together, whatever 
   (tide, is_breaking) = each((0.0, true), (2.0, false))
   var sea = sea_over(10, enough, [middle], (_, _) => 4.0)
   found = sea.settled([steady, Pulse { ..steady, storm: 2 }], tide)[0]
-  expect sea.census().broken == 0
+  expect sea.census().broken == if is_breaking { 800 } else { 0 }
   expect found.is_breaking == is_breaking and found.depth == 4.0 + tide
   expect (found.height == 0.78 * found.depth) == is_breaking
   expect found.storms[0].height.hypot(found.storms[1].height).is_near(found.height, 1e-9)

@@ -1,15 +1,24 @@
 // A packet of wave energy, which follows a ray across the map.
 
 import ./depth_map { Bottom, Cell, DepthMap }
+import ./surf { Cut, Surf }
 import ./vector { Vector }
 import ./waves { Period, Shoaling }
 
-// What a packet meets during one hour. The last three are described in the library's Settings.
-pub data Conditions { tide: F64, breaking_fraction: F64, fade_height: F64, halving_distance: F64 }
+// What a packet meets during one hour. The middle three are described in the library's Settings.
+pub data Conditions {
+  tide: F64,
+  breaking_fraction: F64,
+  fade_height: F64,
+  halving_distance: F64,
+  surf: Surf = surf.calm(),
+}
 
 // A packet as it sets out. It stands for a strip of crests, which widens or narrows as it goes.
 pub data Launch {
   storm: Int,
+  // The sea's own number for the pulse.
+  pulse: Int,
   period: Period,
   position: Vector,
   // The direction that it's going in, whose length is 1.
@@ -24,6 +33,7 @@ pub data Launch {
 
 pub type Packet {
   pub readonly storm: Int,
+  pub readonly pulse: Int,
   pub readonly period: Period,
   pub readonly position: Vector,
   pub readonly heading: Vector,
@@ -33,6 +43,8 @@ pub type Packet {
   pub readonly energy: F64,
   // A packet that has broken rolls on as whitewater.
   pub readonly has_broken: Bool = false,
+  // The share of its energy that the swell around it has kept since it came into the surf.
+  pub readonly kept: F64 = 1.0,
   // The strip's width, as a share of the widest that it has been. It's negative once the strip's
   // sides have crossed.
   width: F64 = 1.0,
@@ -64,9 +76,29 @@ pub fn Leg.heading(self) -> Vector {
 }
 
 pub fn Packet.new(launch: Launch) -> Packet {
-  Launch { storm, period, position, heading, height, area, widening } = launch
-  Packet { storm, period, position, heading, height, energy: height * height * area, widening }
+  Launch { storm, pulse, period, position, heading, height, area, widening } = launch
+  Packet {
+    storm,
+    pulse,
+    period,
+    position,
+    heading,
+    height,
+    energy: height * height * area,
+    widening,
+  }
 }
+
+// The height that it would have with no shoaling or focusing.
+pub fn Packet.deep_height(self) -> F64 {
+  @height * (max(@width.abs(), min_width) * @energy_ratio).sqrt()
+}
+
+// The area of sea that the strip covers now.
+pub fn Packet.area(self) -> F64 { @energy / @height / @height }
+
+// Its speed in the water that `height` allows for.
+pub fn Packet.speed(self) -> F64 { waves.deep_speed(@period) * @energy_ratio }
 
 // Moves the packet on for a time, or until it ends, and shows `watch` each leg that starts on
 // the map.
@@ -206,8 +238,9 @@ fn Packet.step(
   true
 }
 
-// Breaks the packet if it's too high for a cell on its leg. It's whole until it gets there, so
-// `watch` is then shown the part of the leg that comes before, and `leg` is left with the rest.
+// Breaks the packet if a cell on its leg is too shallow, for all the swell there or for this packet
+// alone. It's whole until it gets there, so `watch` is then shown the part of the leg that comes
+// before, and `leg` is left with the rest.
 inline fn Packet.break_in(
   edit self,
   cell: Cell,
@@ -217,6 +250,9 @@ inline fn Packet.break_in(
   watch: fn(Packet, Leg),
 ) {
   arriving = self
+
+  // The shared cut comes first, or a storm that's too high by itself would lose more than the rest.
+  @take_cut(conditions.surf.get(cell))
   @limit_height(map.water(cell, conditions.tide), conditions)
   if @energy < arriving.energy {
     share = map.share_before(cell, leg.from, leg.to)
@@ -273,6 +309,20 @@ fn Packet.decay(edit self, distance: F64, conditions: Conditions) {
   kept = (-distance / conditions.halving_distance).exp2()
   @height *= kept
   @energy *= kept * kept
+}
+
+// Breaks the packet if the swell in its cell has to lose more than the packet has lost so far.
+fn Packet.take_cut(edit self, cut: Cut) {
+  claim @has_broken or identical(self, Packet { ..old self, kept: cut.kept })
+
+  share = cut.leaves(@kept)
+  if share < 1.0 {
+    @energy *= share
+    @height *= share.sqrt()
+    @has_broken = true
+  }
+
+  @kept = cut.kept
 }
 
 // Breaks the packet if it's too high for this much water. It then loses the energy that won't fit.

@@ -10,6 +10,7 @@ const calm = Conditions {
 fn swell(period: Period, position: Vector, degrees: F64, height: F64 = 1.0) -> Packet {
   Packet.new(Launch {
     storm: 1,
+    pulse: 0,
     period,
     position,
     heading: angled(degrees),

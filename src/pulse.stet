@@ -33,6 +33,7 @@ pub data Pulse {
 // end to 1 at the left.
 pub type Source {
   pulse: Pulse,
+  number: Int,
   period: Period,
   pub readonly end_hour: Int,
   front: Front,
@@ -44,7 +45,8 @@ pub type Source {
 
 data Front { middle: Vector, forward: Vector, half_width: F64, fan: F64 }
 
-pub fn Source.new(pulse: Pulse, map: DepthMap) -> Source fails Problem {
+// The number tells its packets from those of the sea's other pulses.
+pub fn Source.new(pulse: Pulse, map: DepthMap, number: Int = 0) -> Source fails Problem {
   check(:coordinate, pulse.x)
   check(:coordinate, pulse.y)
   check(:width, pulse.width)
@@ -64,7 +66,7 @@ pub fn Source.new(pulse: Pulse, map: DepthMap) -> Source fails Problem {
 
   // A pulse that misses is still launched, so that its packets are counted as off the map.
   (first_place, last_place) = front.places_facing(map) else (-1.0, 1.0)
-  Source { pulse, period: pulse.period, end_hour, front, first_place, last_place }
+  Source { pulse, number, period: pulse.period, end_hour, front, first_place, last_place }
 }
 
 // A part of the front that has all the rays that meet the map, or none if no ray can.
@@ -108,6 +110,7 @@ pub fn Source.packet(self, index: Int, count: Int) -> Packet {
   strip_width = share * @front.half_width * cosine
   Packet.new(Launch {
     storm: @pulse.storm,
+    pulse: @number,
     period: @period,
     position: @front.middle.plus(left.times(place * @front.half_width)),
     heading: ray.times(cosine),

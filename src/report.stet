@@ -65,7 +65,8 @@ pub fn Tally.report(self, exposure: F64, depth: F64, breaking_fraction: F64) -> 
     }
   }
 
-  // Each packet has been held to the limit, but swells that are each under it can pass it together.
+  // The swell has been held to each cell's limit, but the circle may take in deeper cells than
+  // this.
   combined = (@total / exposure).sqrt()
   limit = breaking_fraction * depth
   height = if combined > limit { limit } else { combined }
