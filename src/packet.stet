@@ -192,6 +192,11 @@ inline fn Packet.stride(self, map: DepthMap, tide: F64, length: F64, max_seconds
   speed = waves.speed(@period, shoaling)
   seconds = min(length / speed, max_seconds)
 
+  // Over a level or deep bottom, this lets the next step start before this one's speed is known.
+  if gradient.x == 0.0 and gradient.y == 0.0 and seconds < max_seconds {
+    return Stride { length, seconds, bottom, shoaling, gradient, half_turn: 0.0 }
+  }
+
   // The side of a crest that's in deeper water runs ahead, which turns it toward the shallows. The
   // turn is estimated twice, so that it's the one for the heading halfway along the step.
   half = seconds * speed * 0.5
