@@ -11,17 +11,20 @@ import ./surf { Cut, Inflow, Surf }
 const tolerance = 0.002
 
 // Cells are settled in turn from each corner of the map, since one of those orders follows any
-// straight route. Swells that meet head on only come slowly closer to settling, hence the limit.
-const max_sweeps = 8
+// straight route. Swells that meet head on may take many sweeps, so these stop once they've cost
+// about a third as much as tracing the packets did, if each order has been used twice.
+const min_sweeps = 8
+const flows_per_step = 2
 
-pub fn settle(passes: [Pass], map: DepthMap, conditions: Conditions) -> Surf {
+// `steps` is the number that the packets took.
+pub fn settle(passes: [Pass], steps: Int, map: DepthMap, conditions: Conditions) -> Surf {
   var crowds = find_crowds(passes, map, conditions)
   var flows = first_guess(passes, crowds, map), inflows = List<Inflow>()
   by_rows = List.filled_by(crowds.size, index => index)
   var mirrored = by_rows
   mirrored.sort_by_int(index => crowds[index].cell.row * map.columns - crowds[index].cell.column)
   orders = [by_rows, mirrored, by_rows.reversed(), mirrored.reversed()]
-  for sweep in 0..max_sweeps {
+  for sweep in 0..max(min_sweeps, steps * flows_per_step / max(flows.size, 1)) {
     var has_changed = false
     for index in orders[sweep % 4] {
       if crowds[index].settle(edit flows, edit inflows) { has_changed = true }

@@ -21,12 +21,12 @@ pub fn find_surf(swell: Swell, map: DepthMap, conditions: Conditions) -> Surf {
     depth: swell.safe_depth(map, conditions),
   }
 
-  var found = Routes.new()
-  swell.each_nearby(
-    map,
-    (packet, seconds, is_new) => survey.follow(packet, seconds, is_new, edit found),
-  )
-  crowds.settle(found.passes, map, conditions)
+  var found = Routes.new(), steps = 0
+  swell.each_nearby(map, (packet, seconds, is_new) => {
+    steps += survey.follow(packet, seconds, is_new, edit found)
+  })
+
+  crowds.settle(found.passes, steps, map, conditions)
 }
 
 // Visits the packets that may be on the map in this hour, with the time for which each will move,
@@ -96,14 +96,16 @@ type Visit {
   distance: F64 = F64.infinity(),
 }
 
-fn Survey.follow(self, packet: Packet, seconds: F64, is_new: Bool, edit found: Routes) {
+// Adds a packet's route to those found, and returns the number of steps that it took.
+fn Survey.follow(self, packet: Packet, seconds: F64, is_new: Bool, edit found: Routes) -> Int {
   var scout = Scout { trail: Trail { last: none, kept: packet.kept } }
   if not is_new and @map.contains(packet.position) {
     scout.visit = @begin(@map.cell_at(packet.position), false)
   }
 
-  var ahead = packet
+  var ahead = packet, steps = 0
   _ = ahead.travel(@map, @unbreaking, seconds, (now, leg) => {
+    steps += 1
     if @map.cut_corner(leg.from, leg.to) is some(corner) {
       @note(now, corner, edit scout, edit found)
     }
@@ -112,6 +114,7 @@ fn Survey.follow(self, packet: Packet, seconds: F64, is_new: Bool, edit found: R
   })
 
   @finish(edit scout, edit found)
+  steps
 }
 
 fn Survey.begin(self, cell: Cell, has_entered: Bool) -> Visit {

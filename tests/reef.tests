@@ -169,3 +169,19 @@ test "behind any bar, the swell is what the bar's depth allows, and each storm h
 
   if total < 0.98 * limit { expect sea.census().broken == 0 }
 }
+
+test "swells that meet head on over a wide bar share its limit" {
+  west = Spot { ..middle, x: 150.0 }
+  east = Spot { ..middle, x: 1050.0 }
+  var sea = sea_over(24, 24, touchy, [west, east], (x, _) => {
+    if 300.0 < x < 600.0 { 150.0 } else if 600.0 < x < 900.0 { 100.0 } else { 5000.0 }
+  })
+
+  sea.add_pulse(aimed(1, 1.0, 6.0, 0.0))
+  sea.add_pulse(aimed(2, 0.9, 6.0, 180.0))
+
+  // At each spot, the lesser storm is the one that has crossed the bar.
+  crossed = run_to(edit sea, 1).map(found => found.storms[1])
+  expect crossed.map(part => part.storm) == [2, 1]
+  expect is_about(crossed[0].height.hypot(crossed[1].height), 1.0)
+}
