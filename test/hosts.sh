@@ -7,8 +7,10 @@ for program in tests forecast; do
   cc -O2 -Wall -Wextra -Werror -Idist/c hosts/c/$program.c dist/c/libswell.a -pthread -lm -o dist/$program
 done
 
-dist/tests
-dist/forecast > dist/forecast.txt
+dist/forecast > dist/forecast.txt &
+forecast=$!
+dist/tests || { kill $forecast; exit 1; }
+wait $forecast
 
 # Each storm is at least twice as high on the beach that faces it as on the one behind the headland.
 awk '

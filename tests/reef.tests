@@ -185,3 +185,45 @@ test "swells that meet head on over a wide bar share its limit" {
   expect crossed.map(part => part.storm) == [2, 1]
   expect is_about(crossed[0].height.hypot(crossed[1].height), 1.0)
 }
+
+test "a storm that has broken before loses the same share at the next bar as one that hasn't" {
+  lagoon = each(200.0, 5000.0)
+  spot = Spot { ..middle, x: 1050.0 }
+  var sea = sea_over(24, 24, touchy, [spot], (x, _) => {
+    if 100.0 < x < 200.0 { 120.0 } else if 800.0 < x < 900.0 { 100.0 } else { lagoon }
+  })
+
+  // The first bar leaves 1.2 m of storm 1, and storm 2 starts behind it.
+  for pulse in divided(aimed(1, 4.0, 6.0, 0.0), each(1, 4)) { sea.add_pulse(pulse) }
+  sea.add_pulse(Pulse { ..aimed(2, 0.9, 6.0, 0.0), x: 400.0 })
+  found = run_to(edit sea, 1)[0]
+  expect found.storms.map(part => part.storm) == [1, 2]
+  expect is_about(found.storms[0].height, 0.8) and is_about(found.storms[1].height, 0.6)
+}
+
+test "swells that cross a reef side by side don't break each other" {
+  south = Pulse { ..westerly(1.5, 1), y: 500.0, width: 1000.0 }
+  var sea = reef([south, Pulse { ..south, storm: 2, y: 1500.0 }])
+  expect is_about(run_to(edit sea, 2)[1].height, 1.66) and sea.census().broken == 0
+}
+
+test "swell that's just under the limit isn't broken, however few packets it has" (
+  packets: u8,
+  bearing: u8,
+) {
+  settings = Settings { ..touchy, packets_per_hour: Int(packets) / 2 + 1 }
+  var sea = sea_over(24, 24, settings, [], (_, _) => 100.0)
+  for storm in 0..2 {
+    sea.add_pulse(aimed(storm, 0.7, 6.0, F64(bearing) * 1.40625 + 30.0 * F64(storm)))
+  }
+
+  _ = run_to(edit sea, 2)
+  expect sea.census().broken == 0
+}
+
+test "swell that stays in one cell from hour to hour is only cut once" {
+  grid = Grid { columns: 3, rows: 1, cell_size: 20_000.0, depths: [100.0; 3] }
+  var sea = Sea.new(grid, [Spot { x: 50_000.0, y: 10_000.0, radius: 5000.0 }], touchy)
+  for pulse in divided(Pulse { ..westerly(2.0), period: 6.0 }, each(1, 9)) { sea.add_pulse(pulse) }
+  expect is_about(run_to(edit sea, 6)[0].height, 1.0)
+}

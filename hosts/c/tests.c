@@ -93,6 +93,33 @@ static void test_bad_numbers_are_refused(void) {
   swell_drop_Sea(&sea);
 }
 
+// Four pulses of 2 m, with the default number of packets, cross a reef that's 3 m deep. The tide
+// lifts them over it for three hours, and then falls.
+static void test_pulses_break_together(void) {
+  enum { COLUMNS = 120, ROWS = 40 };
+  static double depths[COLUMNS * ROWS];
+  for (int i = 0; i < COLUMNS * ROWS; i++) {
+    double x = (i % COLUMNS + 0.5) * 50;
+    depths[i] = x < 3000 ? 3 + (3000 - x) / 10 : x < 3600 ? 3 : 10;
+  }
+
+  swell_Grid grid = {.columns = COLUMNS, .rows = ROWS, .cell_size = 50, .depths = {depths, COLUMNS * ROWS}};
+  swell_Spot behind = {.x = 4500, .y = 1000, .radius = 100};
+  swell_Settings settings = swell_default_settings();
+  swell_SeaOrProblem made = swell_Sea_new(&grid, (swell_SpotSlice){&behind, 1}, &settings);
+  EXPECT(made.kind == swell_SeaOrProblem_ok);
+  swell_Pulse pulse = {.x = -5000, .y = 1000, .width = 100e3, .direction = 270, .height = 2, .period = 14, .hours = 8};
+  for (int i = 0; i < 4; i++) EXPECT(swell_Sea_add_pulse(&made.ok, &pulse).kind == swell_NothingOrProblem_ok);
+
+  struct { int hours; double tide, height; } stages[] = {{3, 5, 4.10}, {1, 0, 1.90}, {1, 0, 1.80}};
+  for (int i = 0; i < 3; i++) {
+    swell_ReportList reports = run(&made.ok, stages[i].hours, stages[i].tide);
+    EXPECT(fabs(reports.data[0].height - stages[i].height) < 0.02);
+    swell_drop_ReportList(&reports);
+  }
+  swell_drop_Sea(&made.ok);
+}
+
 // A coast of 200 km at 50 m, with a spot every 200 m.
 static void test_a_large_map(void) {
   enum { SPOTS = 1000 };
@@ -116,5 +143,6 @@ static void test_a_large_map(void) {
 int main(void) {
   test_seas_on_several_threads_agree();
   test_bad_numbers_are_refused();
+  test_pulses_break_together();
   test_a_large_map();
 }
