@@ -136,6 +136,14 @@ fn aimed(storm: Int, height: F64, period: F64, angle: F64) -> Pulse {
   }
 }
 
+// A straight bar, which swell at this angle crosses squarely on its way to the middle.
+fn bar(facing: F64, thickness: F64, limit: F64) -> Sea {
+  sea_over(24, 24, touchy, [middle], (x, y) => {
+    ahead = (middle.x - x) * facing.to_radians().cos() + (middle.y - y) * facing.to_radians().sin()
+    if 150.0 <= ahead < 150.0 + thickness { limit * 100.0 } else { 5000.0 }
+  })
+}
+
 data Swell { storm: u8, height: u8, period: u8, angle: i8 }
 type Swells = List<Swell> where it.size <= 8
 
@@ -147,11 +155,7 @@ test "behind any bar, the swell is what the bar's depth allows, and each storm h
 ) {
   facing = F64(bearing) * 1.40625
   limit = 1.0 + F64(depth) / 128.0
-  var sea = sea_over(24, 24, touchy, [middle], (x, y) => {
-    ahead = (middle.x - x) * facing.to_radians().cos() + (middle.y - y) * facing.to_radians().sin()
-    if 150.0 <= ahead < 200.0 + F64(thickness) / 2.0 { limit * 100.0 } else { 5000.0 }
-  })
-
+  var sea = bar(facing, 50.0 + F64(thickness) / 2.0, limit)
   var sent = [0.0; 3]
   for swell in swells {
     height = 0.3 + F64(swell.height) / 100.0
@@ -161,13 +165,31 @@ test "behind any bar, the swell is what the bar's depth allows, and each storm h
   }
 
   total = sent.sum(square => square).sqrt()
-  found = run_to(edit sea, 1)[0]
+  found = run_to(edit sea, 2)[0]
+  expect found.height <= 1.02 * min(total, limit)
+  if total < 0.98 * limit { expect sea.census().broken == 0 }
+
+  // A slanting bar has steps. Swell that heads into another quadrant than the bar does can cross
+  // one step, reach deep water, and rightly lose again at the next.
+  quadrant = (facing / 90.0).floor()
+  meets_bar_once = facing.floor_mod(90.0) == 0.0
+    or swells.all(swell => ((facing + F64(swell.angle) / 4.0) / 90.0).floor() == quadrant)
+  if not meets_bar_once and total > limit {
+    expect found.height > 0.85 * limit
+    return
+  }
+
   expect is_about(found.height, min(total, limit))
   for part in found.storms {
     expect is_about(part.height, sent[part.storm].sqrt() * min(limit / total, 1.0))
   }
+}
 
-  if total < 0.98 * limit { expect sea.census().broken == 0 }
+test "swell that meets two steps of a bar is only a little under its limit" {
+  var sea = bar(174.375, 102.0, 1.0)
+  sea.add_pulse(aimed(0, 0.52, 5.0, 174.375))
+  sea.add_pulse(aimed(0, 1.88, 5.0, 201.625))
+  expect 0.97 < run_to(edit sea, 2)[0].height < 1.0
 }
 
 test "swells that meet head on over a wide bar share its limit" {
