@@ -26,7 +26,8 @@
 - A pulse's front makes swell wherever there's water under it, so keep it seaward of the coast.
 - Where all the swell in a cell is over the limit, on average over the hour, it's cut down to the limit,
   and each storm loses the same share. The packets that were cut are broken, and the loss is for good.
-- Swell that has just been cut in the next cell isn't cut twice: the fresh swell beside it is cut first.
+- Where fresh swell joins swell that has just been cut in a neighboring cell, the fresh swell is cut first,
+  until both have lost the same share. Otherwise swell that crosses a reef aslant would be cut twice.
 - A packet that's too high by itself breaks too, however briefly it passes.
 - Swell breaks where it enters a cell that's too shallow, even if it only cuts the corner.
 - Focusing at most doubles a packet's own height, so that it doesn't break wherever two rays cross.

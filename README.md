@@ -65,8 +65,29 @@ the compass bearing that swell comes *from*. `swell_Sea_census` counts the packe
 - **It's a ray model on a flat earth,** with no diffraction, reflection, wind, currents or bottom
   friction. So a deep shadow reads flatter than it really is.
 
-A packet takes about 0.4 µs for each cell that it crosses. The demo's four days take 12 s, and a map
-of 4,000 × 4,000 cells with 1,000 spots takes 3 s for each hour of a pulse.
+A packet takes about 0.8 µs for each cell that it crosses. The demo's four days take 25 s, and a map
+of 4,000 × 4,000 cells with 1,000 spots takes 6 s for each hour of a pulse. A map that's surf from
+edge to edge can take twice as long for each cell. Shallow cells also take memory, up to 170 bytes
+for each one that a packet crosses in an hour, though packets that take the same route share it. Two
+pulses over 1,000 × 1,000 cells of surf take 750 MB.
+
+## Breaking
+
+Waves break when all the swell in a cell, averaged over the hour, is higher than the breaking fraction
+of its depth. The swell is cut down to that limit for good, and each storm loses the same share. A
+pulse that's too high by itself also breaks, however briefly it passes. This has some limits:
+
+- **Each pulse needs a packet or two across every cell.** Set `packets_per_hour` to at least 1.5 times
+  the map's diagonal, counted in cells, and more if swell fans out on its way to a reef. The default
+  is enough for 900 × 900 cells. With too few, pulses miss each other, and swell gets over too high.
+- **The hour and the cell are the smallest units.** Swell that only fills part of an hour, or part of
+  a cell, is judged by its average over the whole. Two that pass in the same hour count together.
+- **A reef that's rough or aslant** focuses swell within its cells, and a step in its edge can cut the
+  same swell twice. There, one pulse and the same swell in several can differ by a tenth or more.
+- **Swells that meet head on** in wide surf are held to the limit to within about 5%, and their
+  shares are rough.
+- **Deep water isn't measured.** That's water which could hold all the pulses at once, shoaled and
+  then focused to four times their height. Only a packet's own height can break it there.
 
 ## How sure it is
 
@@ -78,7 +99,9 @@ of 4,000 × 4,000 cells with 1,000 spots takes 3 s for each hour of a pulse.
 - In deep water, the speed for a longer period is higher, if it's longer by a millisecond or more.
   That packets move at that speed is only tested.
 - After each step, a packet is no higher than the breaking fraction of its cell's depth, tide
-  included. The test for breaking breaks it exactly when it's higher than that, and it stays broken.
+  included. The test of its own height breaks it exactly when it's higher than that. A packet that's
+  cut with the rest of a cell's swell is broken too, and either way it stays broken. That all the
+  swell together is held to the limit is only tested.
 - No report is higher than the breaking fraction of the depth in its spot's cell, tide included, and
   a dry spot's is 0. That heights are never NaN is only tested.
 - A refused pulse or tide changes nothing.
@@ -86,6 +109,7 @@ of 4,000 × 4,000 cells with 1,000 spots takes 3 s for each hour of a pulse.
 **Only tested**
 - Speeds, turning and heights, against the dispersion relation, Snell's law and the textbook's
   shoaling and refraction factors. Nothing has been compared with a real buoy.
+- That swells break together, and lose the same share, on bars of any bearing and however they're divided.
 - That swell goes right up to the land, and passes a corner that it doesn't touch.
 - Fading, aiming a pulse at the map, and a report's height, direction and storms.
 - That bad numbers are refused, and that those at the ends of their ranges give sound reports.
