@@ -6,6 +6,9 @@
 - **What's left of a wave that breaks?** If nothing were, a spot inside the surf would read flat on
   the biggest day of the year. So the packet is counted as broken for good, but it rolls on as
   whitewater, cut down to the height that the depth allows.
+- **What about a mark for a missing value that could be real?** A depth of 9999, -999 or -99, a
+  direction of 99 and a tide of 9.99 are all found on Earth, so they're accepted. The feed's reader
+  has to turn such a mark into NaN.
 
 ## Rules that must always hold
 1. Swell reaches the water's edge, and none gets through land, even where two cells of land only
@@ -34,4 +37,6 @@
 - A spot averages the water in its circle that's joined to its middle. While its own cell is dry, it's flat.
 - A pulse can't start in an hour that has been run, so begin hour 0 before the oldest storm that matters.
 - The same calls always give the same reports.
-- A number outside its range in src/problem.stet is refused. The ranges are wider than any real sea's.
+- A number outside its range in src/problem.stet is refused. The ranges are wider than any real sea's,
+  but leave out the usual marks for a missing value: ground is at most 9,000 m high, a tide is within
+  50 m of 0, and a pulse is at most 50 m high with a period of at most 50 s.

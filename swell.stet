@@ -33,6 +33,13 @@ pub data Settings {
   packets_per_hour: Int = 2000,
 }
 
+spec fn Settings.is_sound(self) -> Bool {
+  0.01 <= @breaking_fraction <= 10.0
+    and 1e-6 <= @fade_height <= 100.0
+    and 1.0 <= @halving_distance <= 1e12
+    and 1 <= @packets_per_hour <= 10_000_000
+}
+
 export fn default_settings() -> Settings { Settings {} }
 
 // A stretch of sea, and the swell that's on its way across it.
@@ -45,9 +52,16 @@ pub type Sea {
   sources: List<Source> = [],
   fleet: Fleet = Fleet.new(),
 }
+  claim @settings.is_sound()
 
 // Makes a calm sea, at the start of hour 0. It keeps its own copy of the depths and the spots.
 export fn Sea.new(grid: Grid, surf_spots: [Spot], settings: Settings) -> Sea fails Problem {
+  // **Bad numbers.** The ranges are written out, so that a slip in their table can't go unnoticed.
+  claim succeeds
+    == (settings.is_sound()
+      and grid.is_sound()
+      and every spot in surf_spots { spot.is_on(grid.columns, grid.rows, grid.cell_size) })
+
   check(:breaking_fraction, settings.breaking_fraction)
   check(:fade_height, settings.fade_height)
   check(:halving_distance, settings.halving_distance)
@@ -62,6 +76,7 @@ export fn Sea.hour(self) -> Int { @hour }
 // Adds a pulse, which may start in the next hour to be run or in any later one.
 export fn Sea.add_pulse(edit self, new_pulse: Pulse) fails Problem {
   claim if fails { identical(self, old self) }
+  claim succeeds == (new_pulse.is_sound() and new_pulse.start_hour >= @hour)
 
   source = Source.new(new_pulse, @map, @pulses_added)
   if new_pulse.start_hour < @hour { fail :hour_is_past }
@@ -73,7 +88,7 @@ export fn Sea.add_pulse(edit self, new_pulse: Pulse) fails Problem {
 // that hour's mean level, which is added to every depth.
 export fn Sea.advance(edit self, tide: F64) -> List<Report> fails Problem {
   claim if fails { identical(self, old self) }
-  claim succeeds == (-100.0 <= tide <= 100.0)
+  claim succeeds == (-50.0 <= tide <= 50.0)
   claim if succeeds { @hour == old @hour + 1 and result.size == @spots.all.size }
 
   // **Breaking.** No spot is forecast a wave that's too high for its depth.

@@ -102,6 +102,29 @@ test "a refused call changes nothing" {
   expect sea == before
 }
 
+test "a feed's marks for a missing value are refused, and change nothing" {
+  mark = each(99.0, 99.9, 99.99, 999.0, 9999.0) * each(1.0, -1.0)
+  var sea = beach()
+  sea.add_pulse(westerly)
+  before = sea
+  expect sea.advance(mark) fails :out_of_range(:tide)
+  expect sea.add_pulse(Pulse { ..westerly, height: mark }) fails :out_of_range(:height)
+  expect sea.add_pulse(Pulse { ..westerly, period: mark }) fails :out_of_range(:period)
+  expect sea.add_pulse(Pulse { ..westerly, spread: mark }) fails :out_of_range(:spread)
+  expect sea == before
+}
+
+test "a map with a missing depth is refused" {
+  mark = each(-9999.0, -9999.9, -32767.0, 32767.0, 99_999.0, 9.97e36)
+  expect sea_over(2, few, [], (x, y) => if x < y { mark } else { 20.0 }) fails :bad_depth(2)
+}
+
+test "the highest mountain, the deepest trench and the greatest tides and swells are accepted" {
+  var sea = sea_over(2, few, [], (x, _) => if x < 5000.0 { 10_935.0 } else { -8849.0 })
+  expect sea.add_pulse(Pulse { ..westerly, height: 20.0, period: 30.0 }) succeeds
+  expect sea.advance(each(-17.0, 17.0)) succeeds
+}
+
 test "bad settings are refused by name" {
   bad = each(0.0, -1.0, F64.nan(), F64.infinity())
   expect ocean(Settings { breaking_fraction: bad }) fails :out_of_range(:breaking_fraction)
@@ -110,7 +133,7 @@ test "bad settings are refused by name" {
   expect ocean(Settings { packets_per_hour: 0 }) fails :out_of_range(:packets_per_hour)
 }
 
-expect describe(:out_of_range(:tide)) == "tide must be from -100 to 100"
+expect describe(:out_of_range(:tide)) == "tide must be from -50 to 50"
 
 const enough = Settings { packets_per_hour: 200 }
 const steady = Pulse { ..westerly, hours: 9 }
@@ -242,7 +265,7 @@ data OddSettings { fraction: Level, fade: Level, halving: Level, cell: Level, ra
 
 fn odd_sea(floor: [u8; 9], odd: OddSettings) -> Sea {
   cell_size = odd.cell.pick(:cell_size, 200.0)
-  depths = floor.map(kind => [12.0, 0.01, 1.5, -0.5, 300.0, 20000.0, -20000.0][kind % 7])
+  depths = floor.map(kind => [12.0, 0.01, 1.5, -0.5, 300.0, 20000.0, -9000.0][kind % 7])
   spot = Spot { x: 1.5 * cell_size, y: 1.5 * cell_size, radius: odd.radius.pick(:radius, 150.0) }
   settings = Settings {
     breaking_fraction: odd.fraction.pick(:breaking_fraction, 0.78),
@@ -285,7 +308,7 @@ test "any numbers that are accepted give a sound report and census" (
       <= found.height
       <= sea.settings.breaking_fraction * max(sea.map.depths[4] + tide, 0.0)
     expect found.storms.sum(part => part.height * part.height).sqrt().is_near(found.height, 1e-9)
-    expect found.storms.all(part => 0.0 <= part.direction < 360.0 and 0.99 < part.period < 300.01)
+    expect found.storms.all(part => 0.0 <= part.direction < 360.0 and 0.99 < part.period < 50.01)
     expect sea.fleet.packets.all(
       one => one.height.is_finite() and one.heading.length().is_near(1.0, 1e-6)
     )

@@ -13,6 +13,14 @@ pub data Grid {
   depths: [F64],
 }
 
+pub spec fn Grid.is_sound(self) -> Bool {
+  0.1 <= @cell_size <= 1e6
+    and @columns >= 1
+    and @rows >= 1
+    and @depths.size == @columns * @rows
+    and every depth in @depths { -9000.0 <= depth <= 20000.0 }
+}
+
 // A cell with less water than this is land.
 pub const min_water = 0.01
 
@@ -26,6 +34,14 @@ pub type DepthMap {
 } where columns > 0 and rows > 0 and depths.size == columns * rows
 
 pub fn DepthMap.new(grid: Grid) -> DepthMap fails Problem {
+  claim succeeds == grid.is_sound()
+  claim if succeeds {
+    result.columns == grid.columns
+      and result.rows == grid.rows
+      and identical(result.cell_size, grid.cell_size)
+      and identical(result.depths[..], grid.depths)
+  }
+
   check(:cell_size, grid.cell_size)
   if grid.columns < 1 or grid.rows < 1 or grid.columns.checked_mul(grid.rows) != grid.depths.size {
     fail :wrong_map_size

@@ -11,13 +11,13 @@ test "a map needs one depth for each cell" {
 }
 
 test "a feed's fill values are refused" {
-  bad = each(F64.nan(), F64.infinity(), -32768.0, 1e20)
+  bad = each(F64.nan(), F64.infinity(), -9999.0, -32768.0, 1e20)
   expect square([5.0, 5.0, bad, 5.0]) fails :bad_depth(2)
   grid = Grid { columns: 1, rows: 1, cell_size: bad, depths: [5.0] }
   expect DepthMap.new(grid) fails :out_of_range(:cell_size)
 }
 
-expect "{Problem.bad_depth(2)}" == "depth 2 must be from -20000 to 20000"
+expect "{Problem.bad_depth(2)}" == "depth 2 must be from -9000 to 20000"
 
 test "rows run from the south, and each from the west" {
   map = square([1.0, 2.0, 3.0, 4.0])

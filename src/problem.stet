@@ -1,17 +1,17 @@
 // What the library refuses, and the range of each number that it's given.
 
 // The ranges are wider than any real sea needs. They keep the arithmetic finite, and catch the NaNs
-// and fill values that data feeds send.
+// and fill values that data feeds send, so they have to stop short of marks such as 99 and -9999.
 pub table Quantity  | low: F64 | high: F64 {
   cell_size         | 0.1      | 1e6
-  depth             | -20000.0 | 20000.0
+  depth             | -9000.0  | 20000.0
   coordinate        | -1e8     | 1e8
   width             | 1.0      | 1e8
   direction         | 0.0      | 360.0
   spread            | 0.0      | 80.0
-  height            | 0.0      | 100.0
-  period            | 1.0      | 300.0
-  tide              | -100.0   | 100.0
+  height            | 0.0      | 50.0
+  period            | 1.0      | 50.0
+  tide              | -50.0    | 50.0
   breaking_fraction | 0.01     | 10.0
   fade_height       | 1e-6     | 100.0
   halving_distance  | 1.0      | 1e12

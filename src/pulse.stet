@@ -29,6 +29,18 @@ pub data Pulse {
   hours: Int,
 }
 
+pub spec fn Pulse.is_sound(self) -> Bool {
+  -1e8 <= @x <= 1e8
+    and -1e8 <= @y <= 1e8
+    and 1.0 <= @width <= 1e8
+    and 0.0 <= @direction <= 360.0
+    and 0.0 <= @spread <= 80.0
+    and 0.0 <= @height <= 50.0
+    and 1.0 <= @period <= 50.0
+    and @hours >= 1
+    and @start_hour + @hours <= Int.max_value()
+}
+
 // A pulse that has been checked, and aimed at a map. A place on its front runs from -1 at the right
 // end to 1 at the left.
 pub type Source {
@@ -47,6 +59,8 @@ data Front { middle: Vector, forward: Vector, half_width: F64, fan: F64 }
 
 // The number tells its packets from those of the sea's other pulses.
 pub fn Source.new(pulse: Pulse, map: DepthMap, number: Int = 0) -> Source fails Problem {
+  claim succeeds == pulse.is_sound()
+
   check(:coordinate, pulse.x)
   check(:coordinate, pulse.y)
   check(:width, pulse.width)

@@ -19,6 +19,12 @@ pub data Spot {
   radius: F64,
 }
 
+pub spec fn Spot.is_on(self, columns: Int, rows: Int, cell_size: F64) -> Bool {
+  0.0 <= @x <= F64(columns) * cell_size
+    and 0.0 <= @y <= F64(rows) * cell_size
+    and 1.0 <= @radius <= 1e6
+}
+
 pub type Spots {
   pub readonly all: List<Spot>,
   // For each square block of cells, the spots that a leg which starts there could touch.
@@ -28,6 +34,8 @@ pub type Spots {
 const cells_per_block = 8
 
 pub fn Spots.new(spots: [Spot], map: DepthMap) -> Spots fails Problem {
+  claim succeeds == every spot in spots { spot.is_on(map.columns, map.rows, map.cell_size) }
+
   var nearby = List.filled(blocks(map.columns) * blocks(map.rows), List<Size>())
   for index, spot in spots {
     if not map.contains(spot.middle()) or not Quantity.radius.allows(spot.radius) {

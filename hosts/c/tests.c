@@ -84,10 +84,11 @@ static void test_bad_numbers_are_refused(void) {
   EXPECT(made.failed.bad_depth == 1);
 
   swell_Sea sea = new_beach(10, 100, (swell_SpotSlice){NULL, 0});
+  EXPECT(swell_Sea_advance(&sea, -99.9).kind == swell_ReportListOrProblem_failed);
   swell_ReportListOrProblem reports = swell_Sea_advance(&sea, NAN);
   EXPECT(reports.kind == swell_ReportListOrProblem_failed && swell_Sea_hour(&sea) == 0);
   swell_Text message = swell_describe(&reports.failed);
-  const char *expected = "tide must be from -100 to 100";
+  const char *expected = "tide must be from -50 to 50";
   EXPECT(message.size == strlen(expected) && memcmp(message.data, expected, message.size) == 0);
   swell_drop_Text(&message);
   swell_drop_Sea(&sea);
