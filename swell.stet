@@ -76,6 +76,7 @@ export fn Sea.hour(self) -> Int { @hour }
 // Adds a pulse, which may start in the next hour to be run or in any later one.
 export fn Sea.add_pulse(edit self, new_pulse: Pulse) fails Problem {
   claim if fails { identical(self, old self) }
+  claim identical(@fleet, old @fleet)
   claim succeeds == (new_pulse.is_sound() and new_pulse.start_hour >= @hour)
 
   source = Source.new(new_pulse, @map, @pulses_added)
@@ -90,6 +91,15 @@ export fn Sea.advance(edit self, tide: F64) -> List<Report> fails Problem {
   claim if fails { identical(self, old self) }
   claim succeeds == (-50.0 <= tide <= 50.0)
   claim if succeeds { @hour == old @hour + 1 and result.size == @spots.all.size }
+
+  // **Counting.** Each pulse launches its packets in its own hours, and no packet is taken back.
+  claim if succeeds {
+    @fleet.launched
+      == old @fleet.launched
+        + @settings.packets_per_hour * (old @sources).count(source => source.is_active(old @hour))
+  }
+
+  claim @census().follows((old self).census())
 
   // **Breaking.** No spot is forecast a wave that's too high for its depth.
   claim if succeeds {
@@ -107,7 +117,11 @@ export fn Sea.advance(edit self, tide: F64) -> List<Report> fails Problem {
 
   var gauges = @spots.new_gauges(@map, tide)
   @fleet.travel(@map, conditions, (moved, leg) => @spots.record(edit gauges, @map, moved, leg))
-  for source in active {
+  for done, source in active {
+    invariant @fleet.launched == old @fleet.launched + packets_per_hour * done
+    invariant @fleet.broken() >= (old @fleet).broken()
+    invariant @fleet.faded() >= (old @fleet).faded() and @fleet.off_map() >= (old @fleet).off_map()
+
     @fleet.launch(
       source,
       packets_per_hour,
@@ -125,6 +139,10 @@ export fn Sea.advance(edit self, tide: F64) -> List<Report> fails Problem {
 // Counts every packet that has been launched.
 export fn Sea.census(self) -> Census {
   claim result.launched == result.traveling + result.broken + result.faded + result.off_map
+  claim result.launched == @fleet.launched
+  claim result.traveling == @fleet.packets.count(moving => not moving.has_broken)
+  claim result.broken == @fleet.broken()
+  claim result.faded == @fleet.faded() and result.off_map == @fleet.off_map()
 
   @fleet.census()
 }

@@ -79,6 +79,13 @@ test "packets that break on a shelf are broken from then on, unless the tide lif
   expect sea.census() == Census { ..nothing_left, broken, off_map: 100 - broken }
 }
 
+test "whitewater that fades is still counted as broken" {
+  var sea = sea_over(10, Settings { ..few, halving_distance: 1000.0 }, [], (_, _) => 2.0)
+  sea.add_pulse(Pulse { ..westerly, x: 1.0, height: 4.0 })
+  sea.run(3)
+  expect sea.census() == Census { ..nothing_left, broken: 100 } and sea.fleet.packets.is_empty()
+}
+
 test "packets that the ebb strands are broken" {
   var sea = sea_over(10, few, [], (_, _) => -1.0)
   sea.add_pulse(Pulse { ..westerly, height: 0.2, hours: 1 })
@@ -303,6 +310,7 @@ test "any numbers that are accepted give a sound report and census" (
 
   for hour, level in tides {
     tide = level.pick(:tide, 0.0)
+    before = sea.census()
     found = sea.advance(tide)[0]
     expect 0.0
       <= found.height
@@ -315,5 +323,7 @@ test "any numbers that are accepted give a sound report and census" (
 
     census = sea.census()
     expect census.traveling + census.broken + census.faded + census.off_map == 9 * (hour + 1)
+    expect census.broken >= before.broken and census.faded >= before.faded
+    expect census.off_map >= before.off_map
   }
 }

@@ -65,6 +65,16 @@ pub type Packet {
 // Why a packet goes no further.
 pub type Ending = ashore | faded | off_map
 
+// Whether a packet is in the state that its ending says.
+pub spec fn Packet.fits(self, ending: Ending?, map: DepthMap, conditions: Conditions) -> Bool {
+  match ending {
+    some(:off_map) => not map.contains(@position)
+    some(:faded) => @height < conditions.fade_height
+    some(:ashore) => true
+    none => true
+  }
+}
+
 // A straight part of a packet's path.
 pub data Leg { from: Vector, to: Vector, seconds: F64 }
 
@@ -111,6 +121,11 @@ pub fn Packet.travel(
 ) -> Ending? {
   // **Land.** It only moves without looking for land while it's off the map.
   claim if map.contains(old @position) { Packet.approach never called }
+
+  // **Counting.** A packet only ends for the reason that's given, and one that has faded ends.
+  claim @fits(result, map, conditions)
+  claim if result == :ashore { Packet.step returned false }
+  claim if result is none and seconds > 0.0 { not @height < conditions.fade_height }
 
   var remaining = seconds
   if not map.contains(@position) {
