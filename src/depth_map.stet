@@ -1,5 +1,7 @@
 // The sea floor: where there's water at a given tide, how much, and which way the bottom slopes.
 
+part water
+
 import ./problem { Problem, Quantity, check }
 import ./vector { Vector }
 
@@ -32,6 +34,7 @@ pub type DepthMap {
   pub readonly cell_size: F64,
   pub readonly depths: List<F64>,
 } where columns > 0 and rows > 0 and depths.size == columns * rows
+  claim 0.1 <= @cell_size <= 1e6
 
 pub fn DepthMap.new(grid: Grid) -> DepthMap fails Problem {
   claim succeeds == grid.is_sound()
@@ -102,6 +105,18 @@ pub fn DepthMap.cell_at(self, point: Vector) -> Cell {
     column: (point.x / @cell_size).to_int_clamped(0, @columns - 1),
     row: (point.y / @cell_size).to_int_clamped(0, @rows - 1),
   }
+}
+
+pub proof fn point_is_in_its_cell(map: DepthMap, point: Vector) {
+  claim is_place_of(map.cell_at(point).column, point.x / map.cell_size, map.columns)
+  claim is_place_of(map.cell_at(point).row, point.y / map.cell_size, map.rows)
+}
+
+// Whether a coordinate, counted in cells, is in this column or row. The outer ones go on for ever.
+spec fn is_place_of(place: Int, coordinate: F64, count: Int) -> Bool {
+  coordinate.is_nan()
+    or ((place == 0 or F64(place) <= coordinate)
+      and (place == count - 1 or coordinate < F64(place + 1)))
 }
 
 // The depth of the water in a cell, tide included. It's 0 on land.

@@ -122,6 +122,14 @@ pub fn Packet.travel(
   // **Land.** It only moves without looking for land while it's off the map.
   claim if map.contains(old @position) { Packet.approach never called }
 
+  // **Land.** Water joins the place where it starts, or enters the map, to the place where it
+  // stops.
+  spec start = map.cell_at((old self).start_on(map))
+
+  claim if map.contains(old @position) or Packet.step called {
+    map.joins(start, map.cell_at(@position), conditions.tide)
+  }
+
   // **Counting.** A packet only ends for the reason that's given, and one that has faded ends.
   claim @fits(result, map, conditions)
   claim if result == :ashore { Packet.step returned false }
@@ -134,7 +142,13 @@ pub fn Packet.travel(
     if @height < conditions.fade_height { return :faded }
   }
 
+  proof depth_map.joins_itself(map, start, conditions.tide)
   while remaining > 0.0 {
+    invariant if map.contains(old @position) or Packet.step called or remaining > 0.0 {
+      map.joins(start, map.cell_at(@position), conditions.tide)
+    }
+
+    spec first = map.cell_at(@position)
     var stride = @plan(map, conditions.tide, remaining)
     course = @heading.turned(stride.half_turn)
     if not @step(map, conditions, stride, course, watch) {
@@ -142,15 +156,22 @@ pub fn Packet.travel(
       clear = map.clearance(@position, course, stride.length, conditions.tide)
       stride = @stride(map, conditions.tide, clear.length, remaining)
       has_moved = @step(map, conditions, stride, course, watch)
+      proof depth_map.joins_on(map, start, first, map.cell_at(@position), conditions.tide)
       if not has_moved or (clear.is_shore and stride.seconds < remaining) { return :ashore }
     }
 
+    proof depth_map.joins_on(map, start, first, map.cell_at(@position), conditions.tide)
     if not map.contains(@position) { return :off_map }
     if @height < conditions.fade_height { return :faded }
     remaining -= stride.seconds
   }
 
   none
+}
+
+// Where the packet is, or else where it will enter the map.
+pub spec fn Packet.start_on(self, map: DepthMap) -> Vector {
+  if map.contains(@position) { @position } else { map.entry(@position, @heading) else @position }
 }
 
 // Crosses the open ocean toward the map's edge, and returns the time that's left on reaching it.
@@ -237,6 +258,15 @@ fn Packet.step(
     identical(self, old self)
   }
 
+  claim if result {
+    map.joins(map.cell_at(old @position), map.cell_at(@position), conditions.tide)
+  }
+
+  // **Land.** Nothing but land stops it.
+  spec target = (old @position).plus(course.times(stride.length))
+
+  claim result == map.has_no_land(map.cell_at(old @position), map.cell_at(target), conditions.tide)
+
   // **Breaking.** The packet is left no higher than the fraction of the depth, tide included.
   claim if result {
     end = map.cell_at(@position)
@@ -246,6 +276,7 @@ fn Packet.step(
 
   from = @position
   if not @advance(map, conditions.tide, stride, course) { return false }
+  proof depth_map.open_water_joins(map, map.cell_at(from), map.cell_at(@position), conditions.tide)
   @decay(stride.length, conditions)
 
   var leg = Leg { from, to: @position, seconds: stride.seconds }
