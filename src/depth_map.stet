@@ -152,6 +152,8 @@ pub fn DepthMap.is_clear(self, from: Vector, to: Vector, tide: F64) -> Bool {
 }
 
 pub spec fn DepthMap.has_no_land(self, a: Cell, b: Cell, tide: F64) -> Bool {
+  opaque
+
   every row in min(a.row, b.row)..=max(a.row, b.row) {
     every column in min(a.column, b.column)..=max(a.column, b.column) {
       @is_under_water(column, row, tide)

@@ -54,7 +54,7 @@ pub type Packet {
   energy_ratio: F64 = 1.0,
 }
   // **Land.** Nothing else moves a packet.
-  claim every method except [travel, approach, step, advance] {
+  claim every method except [travel, approach, cross, move_on, step, advance] {
     identical(@position, old @position)
   }
   // **Breaking.** A packet that has broken stays broken.
@@ -78,7 +78,17 @@ pub spec fn Packet.fits(self, ending: Ending?, map: DepthMap, conditions: Condit
 // A straight part of a packet's path.
 pub data Leg { from: Vector, to: Vector, seconds: F64 }
 
-pub fn Leg.point_at(self, share: F64) -> Vector { @from.plus(@to.minus(@from).times(share)) }
+pub fn Leg.point_at(self, share: F64) -> Vector {
+  claim vector.is_between(result.x, @from.x, @to.x) and vector.is_between(result.y, @from.y, @to.y)
+
+  Vector { x: vector.partway(@from.x, @to.x, share), y: vector.partway(@from.y, @to.y, share) }
+}
+
+// Whether the leg spans no land, and water joins it to a cell.
+pub spec fn Leg.is_reached_from(self, start: Cell, map: DepthMap, tide: F64) -> Bool {
+  map.has_no_land(map.cell_at(@from), map.cell_at(@to), tide)
+    and map.joins(start, map.cell_at(@from), tide)
+}
 
 pub fn Leg.heading(self) -> Vector {
   step = @to.minus(@from)
@@ -122,12 +132,13 @@ pub fn Packet.travel(
   // **Land.** It only moves without looking for land while it's off the map.
   claim if map.contains(old @position) { Packet.approach never called }
 
-  // **Land.** Water joins the place where it starts, or enters the map, to the place where it
-  // stops.
-  spec start = map.cell_at((old self).start_on(map))
+  // **Land.** From there on, water joins the place where it started to each leg that's shown, and
+  // to the place where it stops.
+  spec start = map.cell_at(old @position)
 
-  claim if map.contains(old @position) or Packet.step called {
-    map.joins(start, map.cell_at(@position), conditions.tide)
+  claim if map.contains(old @position) { map.joins(start, map.cell_at(@position), conditions.tide) }
+  claim before show(_, shown, _) {
+    if map.contains(old @position) { shown.is_reached_from(start, map, conditions.tide) }
   }
 
   // **Counting.** A packet only ends for the reason that's given, and one that has faded ends.
@@ -142,37 +153,72 @@ pub fn Packet.travel(
     if @height < conditions.fade_height { return :faded }
   }
 
+  @cross(map, conditions, remaining, watch)
+}
+
+// The part of `travel` that's on the map, from the packet's place there or its way in at the edge.
+fn Packet.cross(
+  edit self,
+  map: DepthMap,
+  conditions: Conditions,
+  seconds: F64,
+  watch: fn(Packet, Leg),
+) -> Ending? {
+  spec start = map.cell_at(old @position)
+
+  claim map.joins(start, map.cell_at(@position), conditions.tide)
+  claim before show(_, shown, _) { shown.is_reached_from(start, map, conditions.tide) }
+  claim @fits(result, map, conditions)
+  claim if result == :ashore { Packet.step returned false }
+  claim if result is none and (seconds > 0.0 or not old @height < conditions.fade_height) {
+    not @height < conditions.fade_height
+  }
+
+  var remaining = seconds
   proof depth_map.joins_itself(map, start, conditions.tide)
   while remaining > 0.0 {
-    invariant if map.contains(old @position) or Packet.step called or remaining > 0.0 {
-      map.joins(start, map.cell_at(@position), conditions.tide)
-    }
+    invariant map.joins(start, map.cell_at(@position), conditions.tide)
 
-    spec first = map.cell_at(@position)
-    var stride = @plan(map, conditions.tide, remaining)
-    course = @heading.turned(stride.half_turn)
-    if not @step(map, conditions, stride, course, watch) {
-      // A step may be far wider than a spot, so the water before the land has to be crossed too.
-      clear = map.clearance(@position, course, stride.length, conditions.tide)
-      stride = @stride(map, conditions.tide, clear.length, remaining)
-      has_moved = @step(map, conditions, stride, course, watch)
-      proof depth_map.joins_on(map, start, first, map.cell_at(@position), conditions.tide)
-      if not has_moved or (clear.is_shore and stride.seconds < remaining) { return :ashore }
-    }
-
-    proof depth_map.joins_on(map, start, first, map.cell_at(@position), conditions.tide)
+    if not @move_on(map, conditions, edit remaining, proof_only(start), watch) { return :ashore }
     if not map.contains(@position) { return :off_map }
     if @height < conditions.fade_height { return :faded }
-    remaining -= stride.seconds
   }
 
   none
 }
 
-// Where the packet is, or else where it will enter the map.
-pub spec fn Packet.start_on(self, map: DepthMap) -> Vector {
-  if map.contains(@position) { @position } else { map.entry(@position, @heading) else @position }
+// Takes the next step, or as much of it as land leaves room for, and takes its time from
+// `remaining`. Returns false if the packet has run ashore.
+inline fn Packet.move_on(
+  edit self,
+  map: DepthMap,
+  conditions: Conditions,
+  edit remaining: F64,
+  start: ProofOnly<Cell>,
+  watch: fn(Packet, Leg),
+) -> Bool {
+  proved require map.joins(start, map.cell_at(@position), conditions.tide)
+
+  claim map.joins(start, map.cell_at(@position), conditions.tide)
+  claim result or Packet.step returned false
+  claim before show(_, shown, _) { shown.is_reached_from(start, map, conditions.tide) }
+
+  var stride = @plan(map, conditions.tide, remaining)
+  course = @heading.turned(stride.half_turn)
+  if not @step(map, conditions, stride, course, start, watch) {
+    // A step may be far wider than a spot, so the water before the land has to be crossed too.
+    clear = map.clearance(@position, course, stride.length, conditions.tide)
+    stride = @stride(map, conditions.tide, clear.length, remaining)
+    has_moved = @step(map, conditions, stride, course, start, watch)
+    if not has_moved or (clear.is_shore and stride.seconds < remaining) { return false }
+  }
+
+  remaining -= stride.seconds
+  true
 }
+
+// Every leg goes to `watch` by way of this, so that claims can say which are shown.
+inline fn show(packet: Packet, leg: Leg, watch: fn(Packet, Leg)) { watch(packet, leg) }
 
 // Crosses the open ocean toward the map's edge, and returns the time that's left on reaching it.
 fn Packet.approach(edit self, entry: Vector, conditions: Conditions, seconds: F64) -> F64 {
@@ -249,8 +295,11 @@ fn Packet.step(
   conditions: Conditions,
   stride: Stride,
   course: Vector,
+  start: ProofOnly<Cell>,
   watch: fn(Packet, Leg),
 ) -> Bool {
+  proved require map.joins(start, map.cell_at(@position), conditions.tide)
+
   // **Land.** No cell that the step spans is land.
   claim if result {
     map.has_no_land(map.cell_at(old @position), map.cell_at(@position), conditions.tide)
@@ -258,9 +307,8 @@ fn Packet.step(
     identical(self, old self)
   }
 
-  claim if result {
-    map.joins(map.cell_at(old @position), map.cell_at(@position), conditions.tide)
-  }
+  claim map.joins(start, map.cell_at(@position), conditions.tide)
+  claim before show(_, shown, _) { shown.is_reached_from(start, map, conditions.tide) }
 
   // **Land.** Nothing but land stops it.
   spec target = (old @position).plus(course.times(stride.length))
@@ -277,15 +325,16 @@ fn Packet.step(
   from = @position
   if not @advance(map, conditions.tide, stride, course) { return false }
   proof depth_map.open_water_joins(map, map.cell_at(from), map.cell_at(@position), conditions.tide)
+  proof depth_map.joins_on(map, start, map.cell_at(from), map.cell_at(@position), conditions.tide)
   @decay(stride.length, conditions)
 
   var leg = Leg { from, to: @position, seconds: stride.seconds }
   if map.cut_corner(from, @position) is some(corner) {
-    @break_in(corner, map, conditions, edit leg, watch)
+    @break_in(corner, map, conditions, edit leg, start, watch)
   }
 
-  @break_in(map.cell_at(@position), map, conditions, edit leg, watch)
-  watch(self, leg)
+  @break_in(map.cell_at(@position), map, conditions, edit leg, start, watch)
+  show(self, leg, watch)
   true
 }
 
@@ -298,8 +347,15 @@ inline fn Packet.break_in(
   map: DepthMap,
   conditions: Conditions,
   edit leg: Leg,
+  start: ProofOnly<Cell>,
   watch: fn(Packet, Leg),
 ) {
+  proved require leg.is_reached_from(start, map, conditions.tide)
+
+  claim leg.is_reached_from(start, map, conditions.tide)
+  claim before show(_, shown, _) { shown.is_reached_from(start, map, conditions.tide) }
+  claim not @height > conditions.breaking_fraction * map.water(cell, conditions.tide)
+
   arriving = self
 
   // The shared cut comes first, or a storm that's too high by itself would lose more than the rest.
@@ -308,7 +364,15 @@ inline fn Packet.break_in(
   if @energy < arriving.energy {
     share = map.share_before(cell, leg.from, leg.to)
     before = Leg { ..leg, to: leg.point_at(share), seconds: leg.seconds * share }
-    if share > 0.0 { watch(arriving, before) }
+    proof depth_map.between_is_open(map, leg.from, leg.to, before.to, conditions.tide)
+    proof depth_map.joins_on(
+      map,
+      start,
+      map.cell_at(leg.from),
+      map.cell_at(before.to),
+      conditions.tide,
+    )
+    if share > 0.0 { show(arriving, before, watch) }
     leg = Leg { ..leg, from: before.to, seconds: leg.seconds - before.seconds }
   }
 }

@@ -26,3 +26,16 @@ pub fn heading_from(direction: F64) -> Vector {
 // The compass direction that swell with this heading comes from, from 0 up to but not
 // including 360.
 pub fn Vector.compass_origin(self) -> F64 { (@x.atan2(@y).to_degrees() + 180.0).floor_mod(360.0) }
+
+// The number that's this share of the way from one to another. Rounding can't carry it past the
+// end.
+pub fn partway(from: F64, to: F64, share: F64) -> F64 {
+  claim is_between(result, from, to)
+
+  value = from + (to - from) * share
+  if from <= value <= to or to <= value <= from { value } else { to }
+}
+
+pub spec fn is_between(value: F64, from: F64, to: F64) -> Bool {
+  from <= value <= to or to <= value <= from or identical(value, to)
+}

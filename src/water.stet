@@ -75,3 +75,29 @@ pub proof fn open_water_joins(map: DepthMap, a: Cell, b: Cell, tide: F64) {
   open_water_joins(map, next, b, tide)
   joins_on(map, a, next, b, tide)
 }
+
+// Each end of a line that's clear of land has a clear line to any point between them.
+pub proof fn between_is_open(map: DepthMap, from: Vector, to: Vector, point: Vector, tide: F64) {
+  require map.has_no_land(map.cell_at(from), map.cell_at(to), tide)
+  require vector.is_between(point.x, from.x, to.x), vector.is_between(point.y, from.y, to.y)
+
+  claim map.has_no_land(map.cell_at(from), map.cell_at(point), tide)
+  claim map.has_no_land(map.cell_at(point), map.cell_at(to), tide)
+  claim map.joins(map.cell_at(from), map.cell_at(point), tide)
+
+  places_keep_order(point.x, from.x, to.x, map.cell_size, map.columns)
+  places_keep_order(point.y, from.y, to.y, map.cell_size, map.rows)
+  open_water_joins(map, map.cell_at(from), map.cell_at(point), tide)
+}
+
+proof fn places_keep_order(value: F64, a: F64, b: F64, cell_size: F64, count: Size) {
+  require vector.is_between(value, a, b), 0.1 <= cell_size <= 1e6, count > 0
+
+  spec first = (a / cell_size).to_int_clamped(0, count - 1)
+  spec last = (b / cell_size).to_int_clamped(0, count - 1)
+
+  claim min(first, last) <= (value / cell_size).to_int_clamped(0, count - 1) <= max(first, last)
+
+  prove if a <= value <= b { a / cell_size <= value / cell_size <= b / cell_size }
+  prove if b <= value <= a { b / cell_size <= value / cell_size <= a / cell_size }
+}
