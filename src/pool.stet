@@ -10,26 +10,73 @@ pub type Pool { low: Cell, high: Cell, members: List<Bool> }
 // The cells that water joins to a circle's middle, by way of cells that touch the circle. There are
 // none if the middle is dry.
 pub fn Pool.new(map: DepthMap, middle: Vector, radius: F64, tide: F64) -> Pool {
+  claim result.is_joined_to(map.cell_at(middle), map, tide)
+
+  spec start = map.cell_at(middle)
   low = map.cell_at(middle.minus(Vector { x: radius, y: radius }))
   high = map.cell_at(middle.plus(Vector { x: radius, y: radius }))
   size = (high.column - low.column + 1) * (high.row - low.row + 1)
   var pool = Pool { low, high, members: List.filled(size, false) }
   var pending: List<Cell> = [map.cell_at(middle)]
+  proof depth_map.joins_itself(map, start, tide)
   while pending.pop() is some(cell) {
+    invariant pool.is_joined_to(start, map, tide) and pool.low == low and pool.high == high
+    invariant every next in pending {
+      if map.is_water(next, tide) { map.joins(start, next, tide) }
+    }
+
     index = pool.index_of(cell) else continue
     if pool.members[index] or not map.is_wet(cell, tide) { continue }
     if distance(middle, cell, map.cell_size) > radius { continue }
 
-    pool.members[index] = true
+    prove map.is_water(cell, tide) and map.joins(start, cell, tide)
+    pool.add(cell)
     for (east, north) in [(1, 0), (-1, 0), (0, 1), (0, -1)] {
-      pending.push(Cell { column: cell.column + east, row: cell.row + north })
+      invariant every next in pending {
+        if map.is_water(next, tide) { map.joins(start, next, tide) }
+      }
+
+      neighbor = Cell { column: cell.column + east, row: cell.row + north }
+      proof depth_map.neighbors_join(map, cell, neighbor, tide)
+      proof depth_map.joins_on(map, start, cell, neighbor, tide)
+      pending.push(neighbor)
     }
   }
 
   pool
 }
 
+pub spec fn Pool.is_joined_to(self, start: Cell, map: DepthMap, tide: F64) -> Bool {
+  every cell: Cell {
+    if @has(cell) { map.joins(start, cell, tide) }
+  }
+}
+
+pub spec fn Pool.has(self, cell: Cell) -> Bool {
+  opaque
+
+  @low.column <= cell.column <= @high.column
+    and @low.row <= cell.row <= @high.row
+    and @members.get(@place_of(cell)) == true
+}
+
+spec fn Pool.place_of(self, cell: Cell) -> Int {
+  (cell.row - @low.row) * (@high.column - @low.column + 1) + cell.column - @low.column
+}
+
+fn Pool.add(edit self, cell: Cell) {
+  claim @low == old @low and @high == old @high
+  claim every other: Cell {
+    if @has(other) { other == cell or (old self).has(other) }
+  }
+
+  index = @index_of(cell) else panic("a pool's cells are in its rectangle")
+  @members[index] = true
+}
+
 pub fn Pool.contains(self, map: DepthMap, point: Vector) -> Bool {
+  claim if result { @has(map.cell_at(point)) }
+
   map.contains(point) and @index_of(map.cell_at(point)) is some(index) and @members[index]
 }
 

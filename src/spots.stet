@@ -62,19 +62,75 @@ fn blocks(cells: Size) -> Int { cells.ceil_div(cells_per_block) }
 pub type Gauge { pool: Pool, tally: Tally = Tally.new() }
 
 pub fn Spots.new_gauges(self, map: DepthMap, tide: F64) -> List<Gauge> {
+  claim result.size == @all.size
+  claim every index, gauge in result {
+    gauge.pool.is_joined_to(map.cell_at(@all[index].middle()), map, tide)
+  }
+
   @all.map(spot => Gauge { pool: Pool.new(map, spot.middle(), spot.radius, tide) })
 }
 
 // Adds a leg of a packet's path to the tally of each spot that it passes through.
 pub fn Spots.record(self, edit gauges: [Gauge], map: DepthMap, packet: Packet, leg: Leg) {
+  claim gauges.size == (old gauges).size
+  claim every index, gauge in gauges { gauge.follows((old gauges)[index], leg, map) }
+
   Cell { column, row } = map.cell_at(leg.from)
   for index in @nearby[row / cells_per_block * blocks(map.columns) + column / cells_per_block] {
+    invariant every at, gauge in gauges { gauge.follows((old gauges)[at], leg, map) }
+
     (enters, leaves) = @all[index].part_of(leg) else continue
     edit gauge = gauges[index]
-    if not gauge.pool.contains(map, leg.point_at((enters + leaves) / 2.0)) { continue }
+    point = leg.point_at((enters + leaves) / 2.0)
+    if not gauge.pool.contains(map, point) { continue }
+    prove touches(leg, point, gauge.pool, map)
 
     // The packet's own heading is the one at the leg's end, which has turned further.
     gauge.tally.add(packet, leg.heading(), leg.seconds * (leaves - enters))
+  }
+}
+
+// A leg leaves a gauge as it was, unless it has a point in that gauge's water.
+spec fn Gauge.follows(self, before: Gauge, leg: Leg, map: DepthMap) -> Bool {
+  identical(@pool, before.pool)
+    and (identical(@tally, before.tally) or any point: Vector { touches(leg, point, @pool, map) })
+}
+
+spec fn touches(leg: Leg, point: Vector, pool: Pool, map: DepthMap) -> Bool {
+  vector.is_between(point.x, leg.from.x, leg.to.x)
+    and vector.is_between(point.y, leg.from.y, leg.to.y)
+    and pool.has(map.cell_at(point))
+}
+
+// **Land.** A leg adds nothing to a spot that no water joins to where its packet started.
+pub fn Spots.land_shelters(
+  self,
+  edit gauges: [Gauge],
+  map: DepthMap,
+  tide: F64,
+  start: Cell,
+  packet: Packet,
+  leg: Leg,
+  index: Size,
+) {
+  proved require index < gauges.size and index < @all.size
+  proved require gauges[index].pool.is_joined_to(map.cell_at(@all[index].middle()), map, tide)
+  proved require leg.is_reached_from(start, map, tide)
+
+  spec home = map.cell_at(@all[index].middle())
+
+  claim map.joins(start, home, tide) or identical(gauges[index], (old gauges)[index])
+
+  @record(edit gauges, map, packet, leg)
+  prove every point: Vector {
+    if touches(leg, point, gauges[index].pool, map) { map.joins(start, home, tide) }
+  } by {
+    if touches(leg, point, gauges[index].pool, map) {
+      depth_map.between_is_open(map, leg.from, leg.to, point, tide)
+      depth_map.joins_on(map, start, map.cell_at(leg.from), map.cell_at(point), tide)
+      depth_map.joins_back(map, home, map.cell_at(point), tide)
+      depth_map.joins_on(map, start, map.cell_at(point), home, tide)
+    }
   }
 }
 
