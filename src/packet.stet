@@ -1,5 +1,7 @@
 // A packet of wave energy, which follows a ray across the map.
 
+part paths
+
 import ./depth_map { Bottom, Cell, DepthMap }
 import ./surf { Cut, Surf }
 import ./vector { Vector }
@@ -61,6 +63,14 @@ pub type Packet {
   claim every method {
     if old @has_broken { @has_broken }
   }
+
+// All that decides a packet's path. Steps are planned from this alone, so they can't depend on how
+// much of the packet has broken.
+data Ray { period: Period, position: Vector, heading: Vector }
+
+inline fn Packet.ray(self) -> Ray {
+  Ray { period: @period, position: @position, heading: @heading }
+}
 
 // Why a packet goes no further.
 pub type Ending = ashore | faded | off_map
@@ -203,12 +213,12 @@ inline fn Packet.move_on(
   claim result or Packet.step returned false
   claim before show(_, shown, _) { shown.is_reached_from(start, map, conditions.tide) }
 
-  var stride = @plan(map, conditions.tide, remaining)
+  var stride = @ray().plan(map, conditions.tide, remaining)
   course = @heading.turned(stride.half_turn)
   if not @step(map, conditions, stride, course, start, watch) {
     // A step may be far wider than a spot, so the water before the land has to be crossed too.
     clear = map.clearance(@position, course, stride.length, conditions.tide)
-    stride = @stride(map, conditions.tide, clear.length, remaining)
+    stride = @ray().stride(map, conditions.tide, clear.length, remaining)
     has_moved = @step(map, conditions, stride, course, start, watch)
     if not has_moved or (clear.is_shore and stride.seconds < remaining) { return false }
   }
@@ -254,7 +264,7 @@ const longest_step = 0.5
 const shortest_step = 1.0 / 64.0
 const max_speed_change = 0.1
 
-fn Packet.plan(self, map: DepthMap, tide: F64, max_seconds: F64) -> Stride {
+fn Ray.plan(self, map: DepthMap, tide: F64, max_seconds: F64) -> Stride {
   var length = map.cell_size * longest_step
   loop {
     stride = @stride(map, tide, length, max_seconds)
@@ -267,7 +277,7 @@ fn Packet.plan(self, map: DepthMap, tide: F64, max_seconds: F64) -> Stride {
 }
 
 // A step of this length, or as much of it as there's time for.
-inline fn Packet.stride(self, map: DepthMap, tide: F64, length: F64, max_seconds: F64) -> Stride {
+inline fn Ray.stride(self, map: DepthMap, tide: F64, length: F64, max_seconds: F64) -> Stride {
   bottom = map.bottom_at(@position.plus(@heading.times(length * 0.5)), tide)
   shoaling = waves.shoaling(@period, bottom.depth)
   gradient = bottom.slope.times(shoaling.first_derivative / bottom.depth)
@@ -313,6 +323,12 @@ fn Packet.step(
   // **Land.** Nothing but land stops it.
   spec target = (old @position).plus(course.times(stride.length))
 
+  claim if result { identical(@position, target) }
+  claim if result {
+    identical(@heading, (old @heading).turned(stride.half_turn).turned(stride.half_turn))
+  }
+
+  claim identical(@period, old @period)
   claim result == map.has_no_land(map.cell_at(old @position), map.cell_at(target), conditions.tide)
 
   // **Breaking.** The packet is left no higher than the fraction of the depth, tide included.
@@ -353,6 +369,7 @@ inline fn Packet.break_in(
   proved require leg.is_reached_from(start, map, conditions.tide)
 
   claim leg.is_reached_from(start, map, conditions.tide)
+  claim @is_in_step_with(old self)
   claim before show(_, shown, _) { shown.is_reached_from(start, map, conditions.tide) }
   claim not @height > conditions.breaking_fraction * map.water(cell, conditions.tide)
 

@@ -107,6 +107,33 @@ test "no point of a path is on land, and no energy is made" (
   })
 }
 
+test "breaking doesn't change a packet's hour, or any cell that it crosses" (
+  ground: [Ground; 16],
+  cuts: [u8; 16],
+  x: u8,
+  y: u8,
+  bearing: u8,
+) {
+  map = rugged(ground)
+  var breaking = Conditions { ..calm, fade_height: 0.0, surf: surf.calm(4) }
+  for index, cut in cuts {
+    share = 1.0 - F64(cut) / 256.0
+    breaking.surf.put(Cell { column: index % 4, row: index / 4 }, Cut { most: share, kept: share })
+  }
+
+  unbreaking = Conditions { ..calm, fade_height: 0.0, breaking_fraction: F64.infinity() }
+  seconds = each(20.0, 3600.0)
+  packet = swell(15.0, at(F64(x) * 2.0 - 50.0, F64(y) * 1.5), F64(bearing) * 1.40625, 5.0)
+  var real = copy packet, scout = copy packet
+  var real_ends = List<Vector>(), scout_ends = List<Vector>()
+  ending = real.travel(map, breaking, seconds, (_, leg) => real_ends.push(leg.to))
+  expect ending == scout.travel(map, unbreaking, seconds, (_, leg) => scout_ends.push(leg.to))
+  expect real.ray() == scout.ray() and real.width == scout.width and not scout.has_broken
+
+  // A leg is shown in two parts where it breaks, so the real packet has more of them.
+  expect scout_ends.all(end => real_ends.has(end))
+}
+
 // How far a straight line goes before it's inside a square of side 1, if it ever is.
 fn distance_to_square(start: Vector, heading: Vector, corner: Vector) -> F64? {
   xs = [corner.x, corner.x + 1.0].map(x => (x - start.x) / heading.x).sorted_by(x => x)
