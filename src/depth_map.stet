@@ -205,8 +205,12 @@ pub fn DepthMap.clearance(
   length: F64,
   tide: F64,
 ) -> Clearance {
+  claim if length >= 0.0 { not result.length < 0.0 }
+
+  // Rounding can leave a point just past its cell's edge. A line that nearly follows that edge
+  // then seems to have crossed it a long way back.
   ((_, x_out), (_, y_out)) = @crossings(@cell_at(from), from, heading)
-  (near, far) = (min(x_out, y_out), max(x_out, y_out))
+  (near, far) = (max(min(x_out, y_out), 0.0), max(x_out, y_out))
   beyond = min((near + far) / 2.0, length)
   margin = @cell_size * shore_margin
   if far - near > margin and @is_clear(from, from.plus(heading.times(beyond)), tide) {

@@ -173,6 +173,26 @@ test "swell crosses all the deep water ahead of it at its full height, and no mo
   expect ahead.min_by(distance => distance) is some(nearest) and crossed.is_near(nearest, 1e-4)
 }
 
+// Rounding can put such a packet in one row, and just beyond that row's edge. A heading that's
+// worked out from a compass point isn't quite along the row, either.
+test "swell that runs along the edge of a row goes right up to the land, and never backward" {
+  size = each(0.1, 30.87, 92.6, 463.3)
+  is_eastward = each(true, false)
+  map = sounded(9, 60, size, (x, _) => if 4.0 < x / size < 5.0 { -5.0 } else { 4000.0 })
+  for row in 1..60 {
+    for nudge in [1.0 - F64.epsilon() / 2.0, 1.0, 1.0 + F64.epsilon()] {
+      start = at(size * if is_eastward { 3.3 } else { 5.7 }, F64(row) * size * nudge)
+      for drift in [-2e-16, 0.0, 2e-16] {
+        var packet = swell(8.0, start, 0.0)
+        packet.heading = at(if is_eastward { 1.0 } else { -1.0 }, drift)
+        ending = packet.travel(map, calm, 3600.0, (_, leg) => { expect leg.seconds >= 0.0 })
+        expect ending == :ashore
+        expect (packet.position.x / size).is_near(if is_eastward { 4.0 } else { 5.0 }, 1e-6)
+      }
+    }
+  }
+}
+
 test "on a straight beach, the height follows the textbook's shoaling and refraction" {
   degrees = each(0.0, 45.0)
   var packet = swell(10.0, at(100.0, 500.0), degrees, 0.5)

@@ -17,17 +17,18 @@ spec fn Packet.is_in_step_with(self, other: Packet) -> Bool {
 // **Breaking.** The survey relies on this: a packet and its copy take the same step in the same
 // time, and run ashore together, however much either has broken or now breaks.
 pub fn breaking_keeps_a_step(
-  take real: Packet,
-  take scout: Packet,
+  packet: Packet,
+  twin: Packet,
   map: DepthMap,
   breaking: Conditions,
   unbreaking: Conditions,
   seconds: F64,
 ) -> ProofOnly<Bool> {
-  proved require real.is_in_step_with(scout) and identical(breaking.tide, unbreaking.tide)
+  proved require packet.is_in_step_with(twin) and identical(breaking.tide, unbreaking.tide)
 
   claim result
 
+  var real = copy packet, scout = copy twin
   spec start = map.cell_at(real.position)
   proof depth_map.joins_itself(map, start, breaking.tide)
   var real_time = seconds, scout_time = seconds
@@ -42,17 +43,18 @@ pub fn breaking_keeps_a_step(
 
 // The same is true on the way to the map.
 pub fn breaking_keeps_an_approach(
-  take real: Packet,
-  take scout: Packet,
+  packet: Packet,
+  twin: Packet,
   entry: Vector,
   breaking: Conditions,
   unbreaking: Conditions,
   seconds: F64,
 ) -> ProofOnly<Bool> {
-  proved require real.is_in_step_with(scout)
+  proved require packet.is_in_step_with(twin)
 
   claim result
 
+  var real = copy packet, scout = copy twin
   real_time = real.approach(entry, breaking, seconds)
   scout_time = scout.approach(entry, unbreaking, seconds)
   proof_only(real.is_in_step_with(scout) and identical(real_time, scout_time))
