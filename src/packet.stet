@@ -5,7 +5,7 @@ part paths
 import ./depth_map { Bottom, Cell, DepthMap }
 import ./surf { Cut, Surf }
 import ./vector { Vector }
-import ./waves { Period, Shoaling }
+import ./waves { Amount, Period, Shoaling }
 
 // What a packet meets during one hour. The middle three are described in the library's Settings.
 pub data Conditions {
@@ -40,13 +40,13 @@ pub type Packet {
   pub readonly position: Vector,
   pub readonly heading: Vector,
   // The significant height of the waves in the strip.
-  pub readonly height: F64,
+  pub readonly height: Amount,
   // Energy is measured as height² × area, so the energies of two packets add up.
-  pub readonly energy: F64,
+  pub readonly energy: Amount,
   // A packet that has broken rolls on as whitewater.
   pub readonly has_broken: Bool = false,
   // The share of its energy that the swell around it has kept since it came into the surf.
-  pub readonly kept: F64 = 1.0,
+  pub readonly kept: Amount = 1.0,
   // The strip's width, as a share of the widest that it has been. It's negative once the strip's
   // sides have crossed.
   width: F64 = 1.0,
@@ -332,10 +332,10 @@ fn Packet.step(
   claim result == map.has_no_land(map.cell_at(old @position), map.cell_at(target), conditions.tide)
 
   // **Breaking.** The packet is left no higher than the fraction of the depth, tide included.
-  claim if result {
+  claim if result and conditions.breaking_fraction > 0.0 {
     end = map.cell_at(@position)
     depth = map.depths[end.row * map.columns + end.column] + conditions.tide
-    not @height > conditions.breaking_fraction * depth
+    @height <= conditions.breaking_fraction * depth
   }
 
   from = @position
@@ -445,7 +445,15 @@ fn Packet.decay(edit self, distance: F64, conditions: Conditions) {
 
 // Breaks the packet if the swell in its cell has to lose more than the packet has lost so far.
 fn Packet.take_cut(edit self, cut: Cut) {
+  spec is_cut = old @kept > cut.most
+
   claim @has_broken or identical(self, Packet { ..old self, kept: cut.kept })
+  claim if not is_cut { identical(self, Packet { ..old self, kept: cut.kept }) }
+  claim if is_cut and cut.most / old @kept < 1.0 {
+    @has_broken and @energy == old @energy * (cut.most / old @kept)
+  }
+
+  claim @kept == cut.kept
 
   share = cut.leaves(@kept)
   if share < 1.0 {
@@ -462,7 +470,11 @@ fn Packet.limit_height(edit self, water: F64, conditions: Conditions) {
   spec is_too_high = old @height > conditions.breaking_fraction * water
 
   claim @has_broken == (old @has_broken or is_too_high)
-  claim if not is_too_high { identical(self, old self) }
+  claim if is_too_high {
+    @height == conditions.breaking_fraction * water
+  } else {
+    identical(self, old self)
+  }
 
   limit = conditions.breaking_fraction * water
   if @height > limit {

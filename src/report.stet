@@ -2,6 +2,7 @@
 
 import ./packet { Packet }
 import ./vector { Vector }
+import ./waves { Amount }
 
 // The waves at one spot, averaged over one hour.
 pub data Report {
@@ -31,7 +32,14 @@ pub data Contribution {
 }
 
 // Each amount is a sum over packets of energy × seconds spent at the spot.
-pub type Tally { storms: Map<Int, Arrival> = Map(), total: F64 = 0.0, broken: F64 = 0.0 }
+pub type Tally {
+  storms: Map<Int, Arrival> = Map(),
+  pub readonly total: Amount = 0.0,
+  broken: F64 = 0.0,
+}
+  claim @storms.is_empty() == (@total == 0.0)
+
+pub spec fn Tally.has(self, storm: Int) -> Bool { @storms.has(storm) }
 
 // The heading and the period are weighted by the amount.
 data Arrival { amount: F64 = 0.0, heading: Vector = Vector { x: 0.0, y: 0.0 }, period: F64 = 0.0 }
@@ -39,7 +47,13 @@ data Arrival { amount: F64 = 0.0, heading: Vector = Vector { x: 0.0, y: 0.0 }, p
 pub fn Tally.new() -> Tally { Tally {} }
 
 pub fn Tally.add(edit self, packet: Packet, heading: Vector, seconds: F64) {
-  amount = packet.energy * seconds
+  claim @total == old @total + packet.energy * seconds
+  claim every storm: Int {
+    @has(storm)
+      == ((old self).has(storm) or (storm == packet.storm and packet.energy * seconds > 0.0))
+  }
+
+  amount: Amount = packet.energy * seconds
   if amount == 0.0 { return }
 
   edit arrival = @storms.get_or_insert(packet.storm, Arrival {})
@@ -50,9 +64,28 @@ pub fn Tally.add(edit self, packet: Packet, heading: Vector, seconds: F64) {
   if packet.has_broken { @broken += amount }
 }
 
+// The height of the waves that were counted, or the limit if that's lower.
+pub spec fn Tally.height(self, exposure: F64, limit: F64) -> F64 {
+  if limit == 0.0 { 0.0 } else { min((@total / exposure).sqrt(), limit) }
+}
+
 // `exposure` is the area of water that was watched, times the seconds for which it was.
 pub fn Tally.report(self, exposure: F64, depth: F64, breaking_fraction: F64) -> Report {
-  claim result.height == 0.0 or (depth != 0.0 and not result.height > breaking_fraction * depth)
+  require depth >= 0.0, breaking_fraction > 0.0, breaking_fraction.is_finite()
+  require depth == 0.0 or (exposure > 0.0 and exposure.is_finite())
+
+  claim 0.0 <= result.height <= breaking_fraction * depth
+  claim result.height == @height(exposure, breaking_fraction * depth)
+  claim result.depth == depth
+
+  // **Storms.** It lists each storm that was counted and no other, and has no height without one.
+  claim every part in result.storms { @has(part.storm) }
+  claim every storm: Int {
+    if depth > 0.0 and @has(storm) { result.storms.any(part => part.storm == storm) }
+  }
+
+  claim result.storms.size == if depth > 0.0 { @storms.size } else { 0 }
+  claim if result.storms.is_empty() { result.height == 0.0 }
 
   if @storms.is_empty() or depth == 0.0 {
     return Report {

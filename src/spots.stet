@@ -140,6 +140,16 @@ pub fn Spots.reports(self, gauges: [Gauge], map: DepthMap, conditions: Condition
     is_limited(@all[index], found, map, conditions.tide, conditions.breaking_fraction)
   }
 
+  // Each report is the one for its own spot's gauge.
+  claim every index, found in result {
+    spot = @all[index]
+    gauges.get(index) is some(gauge)
+      and found.height == gauge.tally.height(
+        spot.wet_area(map, gauge.pool) * seconds_per_hour,
+        conditions.breaking_fraction * map.water(map.cell_at(spot.middle()), conditions.tide),
+      )
+  }
+
   var reports = List<Report>()
   for index, spot in @all {
     invariant reports.size == index
@@ -157,7 +167,7 @@ pub spec fn is_limited(spot: Spot, found: Report, map: DepthMap, tide: F64, frac
   Cell { column, row } = map.cell_at(spot.middle())
   map.depths.get(row * map.columns + column) is some(depth)
     and (found.height == 0.0
-      or (depth + tide > 0.0 and not found.height > fraction * (depth + tide)))
+      or (depth + tide > 0.0 and 0.0 < found.height <= fraction * (depth + tide)))
 }
 
 fn Spot.middle(self) -> Vector { Vector { x: @x, y: @y } }

@@ -7,6 +7,7 @@
 // those that have kept more than it allows.
 
 import ./cell_table { CellTable }
+import ./waves { Amount }
 
 pub type Surf = CellTable<Cut>
 
@@ -16,10 +17,10 @@ pub fn calm(columns: Size = 0) -> Surf { CellTable.new(columns, Cut { most: 1.0,
 // Each share is of the energy that the swell had before it came into the surf.
 pub data Cut {
   // The most that a packet may keep.
-  most: F64,
+  most: Amount,
   // What the cell's swell has kept as a whole. Packets carry this on, so that swells which have run
   // together lose the same share from then on, whatever each lost before.
-  kept: F64,
+  kept: Amount,
 }
 
 // The share of its present energy that's left to swell which has kept this much so far.

@@ -7,6 +7,10 @@ const gravity = 9.80665
 // The time between crests. The range takes in everything from wind chop to surf beat.
 pub type Period = F64 where 1.0 <= it <= 300.0
 
+// A height, an energy or a share of one. No comparison is true of a NaN, so one would slip under
+// every limit. It stops the program instead.
+pub type Amount = F64 where it >= 0.0
+
 // How the bottom changes a wave, compared with the same wave in deep water.
 pub data Shoaling {
   // The crests' speed, as a share of their speed in deep water.
