@@ -66,11 +66,14 @@ pub fn Fleet.new() -> Fleet { Fleet {} }
 // Moves each packet on for an hour.
 pub fn Fleet.travel(edit self, map: DepthMap, conditions: Conditions, watch: fn(Packet, Leg)) {
   claim @launched == old @launched
+  claim Packet.travel.calls.size == (old @packets).size
+  claim before Packet.travel(seconds: seconds) { seconds == 3600.0 }
   claim before Ended.count(_, moved, ending) { moved.fits(ending, map, conditions) }
 
   var kept = 0
   for index in 0..@packets.size {
     invariant @launched == kept + (@packets.size - index) + @ended.total()
+    invariant Packet.travel.calls.size == index
     invariant kept <= index and @packets.size == (old @packets).size
     invariant every later in index..@packets.size {
       @packets[later].has_broken == (old @packets)[later].has_broken

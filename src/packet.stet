@@ -178,6 +178,7 @@ fn Packet.cross(
 
   claim map.joins(start, map.cell_at(@position), conditions.tide)
   claim before show(_, shown, _) { shown.is_reached_from(start, map, conditions.tide) }
+  claim if seconds == 0.0 { identical(self, old self) }
   claim @fits(result, map, conditions)
   claim if result == :ashore { Packet.step returned false }
   claim if result is none and (seconds > 0.0 or not old @height < conditions.fade_height) {
@@ -211,6 +212,14 @@ inline fn Packet.move_on(
 
   claim map.joins(start, map.cell_at(@position), conditions.tide)
   claim result or Packet.step returned false
+
+  // **Periods.** The time that's used up is that of the step that was taken.
+  claim before Packet.step(stride: taken) { taken.keeps_pace(old @period) }
+  claim if result {
+    last Packet.step(stride: taken) returned true
+      and identical(remaining, old remaining - taken.seconds)
+  }
+
   claim before show(_, shown, _) { shown.is_reached_from(start, map, conditions.tide) }
 
   var stride = @ray().plan(map, conditions.tide, remaining)
@@ -232,6 +241,12 @@ inline fn show(packet: Packet, leg: Leg, watch: fn(Packet, Leg)) { watch(packet,
 
 // Crosses the open ocean toward the map's edge, and returns the time that's left on reaching it.
 fn Packet.approach(edit self, entry: Vector, conditions: Conditions, seconds: F64) -> F64 {
+  spec reach = waves.deep_speed(old @period) * seconds
+
+  claim if entry.minus(old @position).length() > reach {
+    result == 0.0 and identical(@position, (old @position).plus((old @heading).times(reach)))
+  }
+
   speed = waves.deep_speed(@period)
   gap = entry.minus(@position).length()
   distance = min(gap, speed * seconds)
@@ -258,6 +273,16 @@ data Stride {
   half_turn: F64,
 }
 
+// In deep water, a step covers 0.7804 m in each of its seconds, for each second of the period. No
+// step is longer than the largest cell, or than an hour.
+spec fn Stride.keeps_pace(self, period: Period) -> Bool {
+  if @bottom.depth >= 1.57 * period * period
+      and 0.0 <= @length <= 1e6
+      and 0.0 <= @seconds <= 3600.0 {
+    (@length - 0.78038841133607 * period * @seconds).abs() <= 1e-6
+  }
+}
+
 // Steps are measured in cells. One is halved while the crests' speed changes too much along it, but
 // only so far, so that no sea floor can bring the forecast to a standstill.
 const longest_step = 0.5
@@ -265,6 +290,8 @@ const shortest_step = 1.0 / 64.0
 const max_speed_change = 0.1
 
 fn Ray.plan(self, map: DepthMap, tide: F64, max_seconds: F64) -> Stride {
+  claim result.keeps_pace(@period)
+
   var length = map.cell_size * longest_step
   loop {
     stride = @stride(map, tide, length, max_seconds)
@@ -278,11 +305,16 @@ fn Ray.plan(self, map: DepthMap, tide: F64, max_seconds: F64) -> Stride {
 
 // A step of this length, or as much of it as there's time for.
 inline fn Ray.stride(self, map: DepthMap, tide: F64, length: F64, max_seconds: F64) -> Stride {
+  claim result.keeps_pace(@period)
+
   bottom = map.bottom_at(@position.plus(@heading.times(length * 0.5)), tide)
   shoaling = waves.shoaling(@period, bottom.depth)
   gradient = bottom.slope.times(shoaling.first_derivative / bottom.depth)
   speed = waves.speed(@period, shoaling)
   seconds = min(length / speed, max_seconds)
+  proof waves.deep_water_keeps_speed(@period, bottom.depth)
+  proof deep_pace(@period, speed, length, length / speed)
+  proof deep_pace(@period, speed, seconds * speed, seconds)
 
   // Over a level or deep bottom, this lets the next step start before this one's speed is known.
   if gradient.x == 0.0 and gradient.y == 0.0 and seconds < max_seconds {

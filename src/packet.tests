@@ -31,6 +31,27 @@ test "in deep water a packet goes straight, and a longer period goes further" {
   expect long.position.x.is_near(7591.7, 0.1) and long.position.y == 700.0
 }
 
+// The floor is uneven, but deep for any of these periods. A packet may start on the map or off it.
+test "in an hour of deep water, a packet goes 2,809 m for each second of its period" (
+  floor: [u8; 16],
+  period: u8,
+  bearing: u8,
+  distance: u8,
+) {
+  map = sounded(
+    40,
+    40,
+    10_000.0,
+    (x, y) => 4000.0 + 20.0 * F64(floor[(x * 3.0 + y * 7.0).to_int_clamped() / 10_000 % 16]),
+  )
+  degrees = F64(bearing) * 1.40625
+  start = at(200_000.0, 200_000.0).minus(angled(degrees).times(F64(distance) * 1500.0))
+  var packet = swell(1.0 + F64(period) * 49.0 / 255.0, start, degrees)
+  expect packet.run(map, 3600.0) is none
+  expected = start.plus(angled(degrees).times(2809.3983 * packet.period))
+  expect packet.position.minus(expected).length() < 0.01
+}
+
 test "a packet leaves by any edge" {
   var packet = swell(12.0, at(5000.0, 5000.0), each(0.0, 45.0, 90.0, 180.0, 270.0))
   expect packet.run(ocean(), 3600.0) == :off_map

@@ -59,3 +59,65 @@ pub fn breaking_keeps_an_approach(
   scout_time = scout.approach(entry, unbreaking, seconds)
   proof_only(real.is_in_step_with(scout) and identical(real_time, scout_time))
 }
+
+// **Periods.** Of two packets that set out together over the open ocean, and don't reach the map in
+// the hour, the one whose period is longer by a millisecond or more is over 2 m ahead at its end.
+pub fn longer_period_gets_further(
+  shorter: Packet,
+  longer: Packet,
+  map: DepthMap,
+  conditions: Conditions,
+) -> ProofOnly<Bool> {
+  spec from = shorter.position
+  spec heading = shorter.heading
+
+  proved require longer.period - shorter.period >= 0.001
+  proved require identical(longer.position, from) and identical(longer.heading, heading)
+  proved require from.x.abs() <= 1e9 and from.y.abs() <= 1e9
+  proved require heading.x.abs() <= 1.001
+    and heading.y.abs() <= 1.001
+    and 0.99 <= heading.dot(heading) <= 1.01
+  proved require not map.contains(from)
+  proved require map.entry(from, heading) is some(entry)
+    and entry.minus(from).length() > 2810.0 * longer.period
+
+  claim result
+
+  proof longer_reach(shorter.period, longer.period, from, heading)
+  var slow = copy shorter, fast = copy longer
+  _ = slow.travel(map, conditions, 3600.0, (_, _) => {})
+  _ = fast.travel(map, conditions, 3600.0, (_, _) => {})
+  proof_only(fast.position.minus(slow.position).dot(heading) > 2.0)
+}
+
+proof fn longer_reach(shorter: Period, longer: Period, from: Vector, heading: Vector) {
+  require longer - shorter >= 0.001, from.x.abs() <= 1e9, from.y.abs() <= 1e9
+  require heading.x.abs() <= 1.001, heading.y.abs() <= 1.001, 0.99 <= heading.dot(heading) <= 1.01
+
+  spec near = waves.deep_speed(shorter) * 3600.0
+  spec far = waves.deep_speed(longer) * 3600.0
+  spec lead = from.plus(heading.times(far)).minus(from.plus(heading.times(near)))
+
+  claim near < far < 2810.0 * longer
+  claim lead.dot(heading) > 2.0
+
+  prove 2.8 <= far - near <= 1e6
+  prove (lead.x - heading.x * (far - near)).abs() <= 1e-5
+  prove (lead.y - heading.y * (far - near)).abs() <= 1e-5
+  prove (lead.dot(heading) - heading.dot(heading) * (far - near)).abs() <= 1e-3
+}
+
+proof fn deep_pace(period: Period, speed: F64, length: F64, seconds: F64) {
+  claim if speed == waves.deep_speed(period)
+      and 0.0 <= length <= 1e6
+      and 0.0 <= seconds <= 3600.0
+      and (seconds == length / speed or length == seconds * speed) {
+    (length - 0.78038841133607 * period * seconds).abs() <= 1e-6
+  }
+
+  if speed == waves.deep_speed(period) and 0.0 <= length <= 1e6 and 0.0 <= seconds <= 3600.0 {
+    prove 0.7 <= speed <= 240.0 and (speed - 0.78038841133607 * period).abs() <= 1e-11
+    if seconds == length / speed { prove (length - seconds * speed).abs() <= 1e-8 }
+    prove (seconds * speed - 0.78038841133607 * period * seconds).abs() <= 1e-7
+  }
+}

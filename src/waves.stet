@@ -106,3 +106,10 @@ pub proof fn longer_period_is_faster(shorter: Period, longer: Period, depth: F64
 
   claim speed(longer, shoaling(longer, depth)) > speed(shorter, shoaling(shorter, depth))
 }
+
+pub proof fn deep_water_keeps_speed(period: Period, depth: F64) {
+  claim if depth >= 1.57 * period * period { identical(shoaling(period, depth), unshoaled) }
+  claim speed(period, unshoaled) == deep_speed(period)
+
+  prove deep_wavelength(period) <= 1.57 * period * period
+}
