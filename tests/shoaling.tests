@@ -1,0 +1,126 @@
+// Swells that shoal, turn and break together on a reef, against the textbook's formulas. The spot
+// is in the lagoon, where its own limit is too high to hide a fault.
+
+import math { tau }
+import swell { Grid, Pulse, Report, Sea, Settings, Spot }
+
+// The speeds of the crests and of the energy, from ω² = g k tanh kh by bisection.
+fn speeds(period: F64, depth: F64) -> (F64, F64) {
+  frequency = tau / period
+  var low = 0.0, high = 10.0
+  for _ in 0..50 {
+    middle = (low + high) / 2.0
+    if 9.80665 * middle * (middle * depth).tanh() < frequency * frequency {
+      low = middle
+    } else {
+      high = middle
+    }
+  }
+
+  crests = frequency / low
+  (crests, crests * (0.5 + low * depth / (2.0 * low * depth).sinh()))
+}
+
+// The angle is in radians, counterclockwise from straight at the reef.
+data Swell { storm: Int, height: F64, period: F64, angle: F64 }
+
+const offshore = 300.0
+
+// What the swell is at another depth if it doesn't break, by Snell's law and its flow of energy.
+fn Swell.at(self, depth: F64) -> Swell {
+  (deep_crests, deep_energy) = speeds(@period, offshore)
+  (crests, energy) = speeds(@period, depth)
+  angle = (@angle.sin() * crests / deep_crests).asin()
+  Swell {
+    ..self,
+    angle,
+    height: @height * (deep_energy * @angle.cos() / (energy * angle.cos())).sqrt(),
+  }
+}
+
+fn total(swells: [Swell]) -> F64 { swells.sum(one => one.height * one.height).sqrt() }
+
+// The floor rises for 1,200 m to a flat reef, and then falls to a lagoon that's three times as
+// deep.
+fn depth_at(ahead: F64, reef: F64) -> F64 {
+  if ahead < 1200.0 { return reef * (offshore / reef).pow(1.0 - ahead / 1200.0) }
+  reef * (1.0 + (ahead - 1400.0) / 100.0).clamp(1.0, 3.0)
+}
+
+// The depths include the tide. The swell comes from the west, turned counterclockwise by
+// `quarters`.
+fn forecast(swells: [Swell], reef: F64, tide: F64, fraction: F64, quarters: Int) -> (Report, Int) {
+  (east, north) = [(1.0, 0.0), (0.0, 1.0), (-1.0, 0.0), (0.0, -1.0)][quarters]
+  depths = List.filled_by(48 * 48, index => {
+    (x, y) = (F64(index % 48) * 50.0 - 1175.0, F64(index / 48) * 50.0 - 1175.0)
+    depth_at(1200.0 + x * east + y * north, reef) - tide
+  })
+
+  spot = Spot { x: 1200.0 + 850.0 * east, y: 1200.0 + 850.0 * north, radius: 250.0 }
+  settings = Settings { breaking_fraction: fraction, packets_per_hour: 90 }
+  var sea = Sea.new(Grid { columns: 48, rows: 48, cell_size: 50.0, depths }, [spot], settings)
+
+  // Each front only meets the map's seaward edge. Swell that came in by a side wouldn't be turned,
+  // and would cross the rest.
+  for one in swells {
+    heading = one.angle + F64(quarters) * tau / 4.0
+    sea.add_pulse(Pulse {
+      storm: one.storm,
+      x: 1200.0 - 600.0 * east - 2000.0 * heading.cos(),
+      y: 1200.0 - 600.0 * north - 2000.0 * heading.sin(),
+      width: 1500.0,
+      direction: (270.0 - heading.to_degrees()).floor_mod(360.0),
+      spread: 0.0,
+      height: one.height,
+      period: one.period,
+      start_hour: 0,
+      hours: 3,
+    })
+  }
+
+  // Swell only fills part of hour 0, so it's cut less then, and some of that is left in hour 1.
+  for _ in 0..2 { _ = sea.advance(tide) }
+  (sea.advance(tide)[0], sea.census().broken)
+}
+
+data Drawn { storm: u8, height: u8, period: u8, angle: i8 }
+type Others = List<Drawn> where it.size <= 4
+
+test "behind a sloping reef, each storm has shoaled and turned, and has lost the same share" (
+  first: Drawn,
+  others: Others,
+  depth: u8,
+  level: i8,
+  steepness: u8,
+  quarters: u8,
+) {
+  set_time_limit(120s)
+  swells = ([first] + others).map(one => Swell {
+    storm: one.storm % 3,
+    height: 0.8 + F64(one.height) / 100.0,
+    period: 7.0 + F64(one.period) / 25.0,
+    angle: (F64(one.angle) / 5.0).to_radians(),
+  })
+
+  reef = 2.0 + F64(depth) / 64.0
+  fraction = 0.5 + F64(steepness) / 512.0
+  (found, broken) = forecast(swells, reef, F64(level) / 32.0, fraction, quarters % 4)
+
+  room = fraction * reef / total(swells.map(one => one.at(reef)))
+  if room > 1.03 { expect broken == 0 }
+  if room < 0.97 { expect found.is_breaking }
+
+  behind = swells.map(one => one.at(3.0 * reef))
+  expect (found.height / total(behind) / min(room, 1.0)).is_near(1.0, 0.015)
+  expect found.storms.map(part => part.storm).sorted()
+    == Set.of(swells.map(one => one.storm)).keys().sorted()
+  for part in found.storms {
+    own = behind.filter(one => one.storm == part.storm)
+    expect (part.height / total(own) / min(room, 1.0)).is_near(1.0, 0.015)
+
+    // The directions that are mixed are close, so their mean is nearly that of their headings.
+    angle = own.sum(one => one.angle * one.height * one.height) / total(own).powi(2)
+    from = 270.0 - angle.to_degrees() - 90.0 * F64(quarters % 4)
+    expect (part.direction - from + 180.0).floor_mod(360.0).is_near(180.0, 0.5)
+  }
+}
