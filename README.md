@@ -62,6 +62,8 @@ the compass bearing that swell comes *from*. `swell_Sea_census` counts the packe
 - **Let enough packets through each spot.** An hour's packets are spread across the whole map, so
   choose `packets_per_hour` and the radius to put twenty or more across a spot, and more if it's
   sheltered. With too few, it reads uneven or flat.
+- **Turn a feed's marks for a missing value into NaN** if they could be real, as a depth of 9999 or
+  -999 could. A depth of -9999, and a tide, height or period of ±99 or beyond, are refused.
 - **It's a ray model on a flat earth,** with no diffraction, reflection, wind, currents or bottom
   friction. So a deep shadow reads flatter than it really is.
 
@@ -81,7 +83,8 @@ pulse that's too high by itself also breaks, however briefly it passes. This has
   the map's diagonal, counted in cells, and more if swell fans out on its way to a reef. The default
   is enough for 900 × 900 cells. With too few, pulses miss each other, and swell gets over too high.
 - **The hour and the cell are the smallest units.** Swell that only fills part of an hour, or part of
-  a cell, is judged by its average over the whole. Two that pass in the same hour count together.
+  a cell, is judged by its average over the whole. Two that pass in the same hour count together. In
+  the hour when it arrives, a pulse that's too high by itself can lose a larger share than the rest.
 - **A reef that's rough or aslant** focuses swell within its cells, and a step in its edge can cut the
   same swell twice. There, one pulse and the same swell in several can differ by a tenth or more.
 - **Swells that meet head on** in wide surf are held to the limit to within about 5%, and their
@@ -91,29 +94,51 @@ pulse that's too high by itself also breaks, however briefly it passes. This has
 
 ## How sure it is
 
-**Proved**
-- Every packet that was launched is counted once: traveling, broken, faded and off the map add up to
-  the number launched. Which count a packet goes in is only tested.
-- A packet's step on the map never spans a cell that's land at that hour's tide, even at a corner.
-  Finding which cell a point is in, and stopping at the edge on the way in, are only tested.
-- In deep water, the speed for a longer period is higher, if it's longer by a millisecond or more.
-  That packets move at that speed is only tested.
-- After each step, a packet is no higher than the breaking fraction of its cell's depth, tide
-  included. The test of its own height breaks it exactly when it's higher than that. A packet that's
-  cut with the rest of a cell's swell is broken too, and either way it stays broken. That all the
-  swell together is held to the limit is only tested.
-- No report is higher than the breaking fraction of the depth in its spot's cell, tide included, and
-  a dry spot's is 0. That heights are never NaN is only tested.
-- A refused pulse or tide changes nothing.
+**Proved,** with where each proof stops
+- **Land.** Water joins a packet's place at the start of its hour, or its way in at the map's edge, to
+  every leg that it then travels and to the place where it stops. That's through the sides of cells,
+  at that hour's tide, and never through a corner. A leg adds nothing to a spot that no water joins to
+  that start. Each point is put in the cell that it's in. That a packet from outside comes in at the
+  edge, and that `advance` gives each spot's gauge those legs and no others, are only tested.
+- **Periods.** In an hour of open ocean, of two packets that set out together, the one whose period is
+  longer by a millisecond or more ends ahead. On the map, each step in deep water covers the distance
+  for its period and its time. Each packet that's on its way is given the whole hour. That its steps
+  on the map add up to that hour's distance is only tested.
+- **A packet's breaking.** After each step, a packet is no higher than the breaking fraction of its
+  cell's depth, tide included. The test of its own height breaks it exactly when it's higher than
+  that. It takes the cut that was worked out for its cell, and once it has broken it stays broken.
+  Working out that cut, which holds all the swell together to the limit, is only tested.
+- **Paths.** Two packets that differ only in how much they've broken take the same next step in the same
+  time, so copies can measure the swell. That they agree for the whole hour is tested. A packet that
+  has broken may fade sooner than its copy.
+- **Reports.** A height is a number from 0 up to the breaking fraction of the depth in its spot's cell,
+  tide included, and a dry spot's is 0. It's the height of the energy that the spot's gauge counted,
+  or that limit if it's lower. A wet spot lists each storm that its gauge counted and no other, and
+  has no height without one. That a gauge counts all that passes, the area that it's spread over, and
+  each storm's part of the height are only tested.
+- **The census.** Each pulse that's active launches `packets_per_hour` packets, and traveling, broken,
+  faded and off the map add up to the number launched. The last three never fall. A packet that has
+  broken, or has been stopped by land, is counted as broken. Any other is only counted as faded if it's
+  below the fade height, and as off the map if it's outside it. That a packet which is still outside
+  is only given up if it will never meet the map is only tested.
+- **Bad numbers.** A map, a spot, a setting, a pulse or a tide is accepted exactly when its numbers are in
+  range, and a pulse doesn't start in the past. A refused pulse or tide changes nothing. Which problem
+  is named is only tested.
+
+**Checked at run time**
+- A packet's height and energy, a cell's cut and a gauge's total are never NaN or negative. The proofs
+  about heights rest on this. That no accepted numbers trip the check is only tested.
+- Indexes and counts that aren't proved.
+
+If such a check fails, or memory runs out, the process aborts, unless the call is inside `swell_TRY`.
 
 **Only tested**
 - Speeds, turning and heights, against the dispersion relation, Snell's law and the textbook's
   shoaling and refraction factors. Nothing has been compared with a real buoy.
-- That swells break together, and lose the same share, on bars of any bearing and however they're divided.
+- That swells break together, and lose the same share, however they're divided: on deep bars of any
+  bearing, and on sloping reefs that shoal and turn them.
 - That swell goes right up to the land, and passes a corner that it doesn't touch.
-- Fading, aiming a pulse at the map, and a report's height, direction and storms.
-- That bad numbers are refused, and that those at the ends of their ranges give sound reports.
+- That whole forecasts are flat wherever a flood fill says that land cuts the water off.
+- Fading, aiming a pulse at the map, and a report's direction and period.
+- That numbers at the ends of their ranges give sound reports.
 - The C interface, by hosts/c/tests.c.
-
-Indexes and counts that aren't proved are checked at run time. If such a check fails, or memory runs
-out, the process aborts, unless the call is inside `swell_TRY`.
