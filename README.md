@@ -89,6 +89,8 @@ pulse that's too high by itself also breaks, however briefly it passes. This has
   same swell twice. There, one pulse and the same swell in several can differ by a tenth or more.
 - **Swells that meet head on** in wide surf are held to the limit to within about 5%, and their
   shares are rough.
+- **A shallow cell on the map's rim** can be over its limit, by a quarter in tests, since swell that
+  enters the map there is only cut from the next cell on if its first step leaves that one.
 - **Deep water isn't measured.** That's water which could hold all the pulses at once, shoaled and
   then focused to four times their height. Only a packet's own height can break it there.
 
@@ -137,6 +139,8 @@ If such a check fails, or memory runs out, the process aborts, unless the call i
   shoaling and refraction factors. Nothing has been compared with a real buoy.
 - That swells break together, and lose the same share, however they're divided: on deep bars of any
   bearing, and on sloping reefs that shoal and turn them.
+- That over a shoal which focuses swell, all the swell in each cell inside the map's rim is within a
+  tenth of the limit, or under it.
 - That swell goes right up to the land, and passes a corner that it doesn't touch.
 - That whole forecasts are flat wherever a flood fill says that land cuts the water off.
 - Fading, aiming a pulse at the map, and a report's direction and period.

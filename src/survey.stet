@@ -17,7 +17,7 @@ pub fn find_surf(swell: Swell, map: DepthMap, conditions: Conditions) -> Surf {
   survey = Survey {
     map,
     conditions,
-    unbreaking: Conditions { ..conditions, breaking_fraction: F64.infinity() },
+    unbreaking: Conditions { ..conditions, breaking_fraction: F64.infinity(), surf: surf.calm() },
     depth: swell.safe_depth(map, conditions),
   }
 

@@ -1,0 +1,108 @@
+import ./coasts { sounded }
+import ./fleet { Fleet }
+import ./packet { Leg }
+import ./pulse { Pulse }
+
+const side = 20
+
+// Adds a leg's energy × seconds to the cells that it's in. This shares nothing with the survey's
+// way of measuring.
+fn add_exposure(edit totals: [F64], packet: Packet, leg: Leg) {
+  for part in 0..8 {
+    point = leg.from.plus(leg.to.minus(leg.from).times((F64(part) + 0.5) / 8.0))
+    if (point.x / 50.0).floor().to_int(0, side - 1) is some(column)
+        and (point.y / 50.0).floor().to_int(0, side - 1) is some(row) {
+      totals[row * side + column] += packet.energy * leg.seconds / 8.0
+    }
+  }
+}
+
+data Drawn { height: u8, period: u8, angle: i8 }
+
+// The highest that the swell is in any inner cell of a round shoal, as a share of that cell's
+// limit. The water is a meter deeper than `top` at `breadth` from the middle.
+fn worst_cell(swells: [Drawn], bearing: F64, middle: F64, top: F64, breadth: F64) -> F64 {
+  map = sounded(
+    side,
+    side,
+    50.0,
+    (x, y) => min(top + ((x - middle).hypot(y - middle) / breadth).powi(2), 40.0),
+  )
+
+  var sources = List<Source>()
+  for number, swell in swells {
+    direction = (bearing + F64(swell.angle) / 4.0).floor_mod(360.0)
+    sources.push(
+      Source.new(
+        Pulse {
+          storm: number,
+          x: 500.0 + 800.0 * direction.to_radians().sin(),
+          y: 500.0 + 800.0 * direction.to_radians().cos(),
+          width: 800.0,
+          direction,
+          spread: 0.0,
+          height: 1.0 + F64(swell.height) / 128.0,
+          period: 8.0 + F64(swell.period) / 25.0,
+          start_hour: 0,
+          hours: 2,
+        },
+        map,
+        number,
+      )
+    )
+  }
+
+  var moving = Fleet.new(), totals = List<F64>()
+  for _ in 0..2 {
+    var conditions = Conditions {
+      tide: 0.0,
+      breaking_fraction: 0.78,
+      fade_height: 0.01,
+      halving_distance: 1e7,
+    }
+
+    totals = List.filled(side * side, 0.0)
+    conditions.surf =
+      find_surf(Swell { packets: moving.packets, sources, count: 200 }, map, conditions)
+    moving.travel(map, conditions, (packet, leg) => add_exposure(edit totals, packet, leg))
+    for source in sources {
+      moving.launch(
+        source,
+        200,
+        map,
+        conditions,
+        (packet, leg) => add_exposure(edit totals, packet, leg),
+      )
+    }
+  }
+
+  var worst = 0.0
+  for index, total in totals {
+    // A packet isn't cut in the cell by which it enters the map, if its first step leaves that
+    // cell.
+    if not (0 < index % side < side - 1 and 0 < index / side < side - 1) { continue }
+    worst = max(worst, (total / (2500.0 * 3600.0)).sqrt() / (0.78 * map.depths[index]))
+  }
+
+  worst
+}
+
+// A report is held to its own limit whatever the packets carry, so this looks at the packets.
+test "over a shoal that focuses swell, no cell's swell is much over its limit" (
+  swells: [Drawn; 3],
+  bearing: u8,
+  shift: u8,
+  top: u8,
+  breadth: u8,
+) {
+  set_time_limit(120s)
+  middle = 500.0 + F64(shift) / 5.0
+  worst = worst_cell(
+    swells,
+    F64(bearing) * 1.40625,
+    middle,
+    2.0 + F64(top) / 100.0,
+    50.0 + 3.0 * F64(breadth),
+  )
+  expect 0.4 < worst < 1.1
+}
