@@ -108,6 +108,10 @@ export fn Sea.advance(edit self, tide: F64) -> List<Report> fails Problem {
     }
   }
 
+  claim if succeeds {
+    last Spots.reports returned found and identical(result, found)
+  }
+
   check(:tide, tide)
   Settings { breaking_fraction, fade_height, halving_distance, packets_per_hour } = @settings
   var conditions = Conditions { tide, breaking_fraction, fade_height, halving_distance }

@@ -370,6 +370,12 @@ fn Packet.step(
     @height <= conditions.breaking_fraction * depth
   }
 
+  // **Breaking.** It takes the cut of the cell that it ends in.
+  claim if result {
+    last Packet.take_cut(_, cut) returned _
+      and identical(cut, conditions.surf.get(map.cell_at(@position)))
+  }
+
   from = @position
   if not @advance(map, conditions.tide, stride, course) { return false }
   proof depth_map.open_water_joins(map, map.cell_at(from), map.cell_at(@position), conditions.tide)
@@ -404,6 +410,7 @@ inline fn Packet.break_in(
   claim @is_in_step_with(old self)
   claim before show(_, shown, _) { shown.is_reached_from(start, map, conditions.tide) }
   claim not @height > conditions.breaking_fraction * map.water(cell, conditions.tide)
+  claim last Packet.take_cut(_, cut) returned _ and identical(cut, conditions.surf.get(cell))
 
   arriving = self
 

@@ -144,9 +144,13 @@ pub fn Spots.reports(self, gauges: [Gauge], map: DepthMap, conditions: Condition
   claim every index, found in result {
     spot = @all[index]
     gauges.get(index) is some(gauge)
-      and found.height == gauge.tally.height(
-        spot.wet_area(map, gauge.pool) * seconds_per_hour,
-        conditions.breaking_fraction * map.water(map.cell_at(spot.middle()), conditions.tide),
+      and identical(
+        found,
+        gauge.tally.report(
+          spot.wet_area(map, gauge.pool) * seconds_per_hour,
+          map.water(map.cell_at(spot.middle()), conditions.tide),
+          conditions.breaking_fraction,
+        ),
       )
   }
 
