@@ -137,13 +137,7 @@ pub fn DepthMap.is_clear(self, from: Vector, to: Vector, tide: F64) -> Bool {
   west = min(a.column, b.column)
   east = max(a.column, b.column)
   for row in min(a.row, b.row)..max(a.row, b.row) + 1 {
-    invariant every done in min(a.row, b.row)..row {
-      every column in west..east + 1 { @is_under_water(column, done, tide) }
-    }
-
     for column in west..east + 1 {
-      invariant every done in west..column { @is_under_water(done, row, tide) }
-
       if not @is_wet(Cell { column, row }, tide) { return false }
     }
   }

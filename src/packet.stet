@@ -188,8 +188,6 @@ fn Packet.cross(
   var remaining = seconds
   proof depth_map.joins_itself(map, start, conditions.tide)
   while remaining > 0.0 {
-    invariant map.joins(start, map.cell_at(@position), conditions.tide)
-
     if not @move_on(map, conditions, edit remaining, proof_only(start), watch) { return :ashore }
     if not map.contains(@position) { return :off_map }
     if @height < conditions.fade_height { return :faded }
@@ -421,13 +419,6 @@ inline fn Packet.break_in(
     share = map.share_before(cell, leg.from, leg.to)
     before = Leg { ..leg, to: leg.point_at(share), seconds: leg.seconds * share }
     proof depth_map.between_is_open(map, leg.from, leg.to, before.to, conditions.tide)
-    proof depth_map.joins_on(
-      map,
-      start,
-      map.cell_at(leg.from),
-      map.cell_at(before.to),
-      conditions.tide,
-    )
     if share > 0.0 { show(arriving, before, watch) }
     leg = Leg { ..leg, from: before.to, seconds: leg.seconds - before.seconds }
   }

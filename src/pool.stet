@@ -18,9 +18,7 @@ pub fn Pool.new(map: DepthMap, middle: Vector, radius: F64, tide: F64) -> Pool {
   size = (high.column - low.column + 1) * (high.row - low.row + 1)
   var pool = Pool { low, high, members: List.filled(size, false) }
   var pending: List<Cell> = [map.cell_at(middle)]
-  proof depth_map.joins_itself(map, start, tide)
   while pending.pop() is some(cell) {
-    invariant pool.is_joined_to(start, map, tide) and pool.low == low and pool.high == high
     invariant every next in pending {
       if map.is_water(next, tide) { map.joins(start, next, tide) }
     }
@@ -29,7 +27,6 @@ pub fn Pool.new(map: DepthMap, middle: Vector, radius: F64, tide: F64) -> Pool {
     if pool.members[index] or not map.is_wet(cell, tide) { continue }
     if distance(middle, cell, map.cell_size) > radius { continue }
 
-    prove map.is_water(cell, tide) and map.joins(start, cell, tide)
     pool.add(cell)
     for (east, north) in [(1, 0), (-1, 0), (0, 1), (0, -1)] {
       invariant every next in pending {

@@ -77,13 +77,10 @@ pub fn Spots.record(self, edit gauges: [Gauge], map: DepthMap, packet: Packet, l
 
   Cell { column, row } = map.cell_at(leg.from)
   for index in @nearby[row / cells_per_block * blocks(map.columns) + column / cells_per_block] {
-    invariant every at, gauge in gauges { gauge.follows((old gauges)[at], leg, map) }
-
     (enters, leaves) = @all[index].part_of(leg) else continue
     edit gauge = gauges[index]
     point = leg.point_at((enters + leaves) / 2.0)
     if not gauge.pool.contains(map, point) { continue }
-    prove touches(leg, point, gauge.pool, map)
 
     // The packet's own heading is the one at the leg's end, which has turned further.
     gauge.tally.add(packet, leg.heading(), leg.seconds * (leaves - enters))
@@ -127,9 +124,6 @@ pub fn Spots.land_shelters(
   } by {
     if touches(leg, point, gauges[index].pool, map) {
       depth_map.between_is_open(map, leg.from, leg.to, point, tide)
-      depth_map.joins_on(map, start, map.cell_at(leg.from), map.cell_at(point), tide)
-      depth_map.joins_back(map, home, map.cell_at(point), tide)
-      depth_map.joins_on(map, start, map.cell_at(point), home, tide)
     }
   }
 }

@@ -61,6 +61,7 @@ pub proof fn open_water_joins(map: DepthMap, a: Cell, b: Cell, tide: F64) {
   decreases (a.column - b.column).abs() + (a.row - b.row).abs()
 
   if a == b {
+    // The walk has arrived.
     joins_itself(map, a, tide)
     return
   }
@@ -71,9 +72,10 @@ pub proof fn open_water_joins(map: DepthMap, a: Cell, b: Cell, tide: F64) {
     Cell { ..a, row: if a.row < b.row { a.row + 1 } else { a.row - 1 } }
   }
 
+  // The first cell joins the next, which joins the last.
   neighbors_join(map, a, next, tide)
   open_water_joins(map, next, b, tide)
-  joins_on(map, a, next, b, tide)
+  joins_on(map, a, next, b, tide)  // So the two ways make one.
 }
 
 // Each end of a line that's clear of land has a clear line to any point between them.
