@@ -1,0 +1,50 @@
+// Swell over an uneven floor. Each bump parts neighboring rays a little more, until their strips
+// are vast and low. But the strips then overlap, and the sea is as high as it was.
+
+import random
+import swell { Grid, Pulse, Report, Sea, Settings, Spot }
+
+// The shelf is 80 cells of 50 m across and 12 m deep, and each cell is off that by up to `bumps`.
+data Shelf { seed: u64, bumps: F64 }
+
+// The depths of the columns beyond the shelf are given, and a spot fills the last ten of those.
+fn sea_over(shelf: Shelf, beyond: [F64], settings: Settings) -> Sea {
+  columns = 80 + beyond.size
+  var rng = random.new(shelf.seed)
+  depths = List.filled_by(
+    columns * 60,
+    index => beyond.get(index % columns - 80) else (12.0 + shelf.bumps * (2.0 * rng.float() - 1.0)),
+  )
+
+  spot = Spot { x: F64(columns - 5) * 50.0, y: 1500.0, radius: 250.0 }
+  Sea.new(Grid { columns, rows: 60, cell_size: 50.0, depths }, [spot], settings)
+}
+
+fn westerly(height: F64) -> Pulse {
+  Pulse {
+    storm: 1,
+    x: -100.0,
+    y: 1500.0,
+    width: 100_000.0,
+    direction: 270.0,
+    spread: 0.0,
+    height,
+    period: 14.0,
+    start_hour: 0,
+    hours: 2,
+  }
+}
+
+// The report for the second hour, by which the swell has filled the map.
+fn settled(edit sea: Sea, pulses: [Pulse]) -> Report {
+  for pulse in pulses { sea.add_pulse(pulse) }
+  _ = sea.advance(0.0)
+  sea.advance(0.0)[0]
+}
+
+test "swell gets across a bumpy shelf" {
+  settings = Settings { fade_height: 0.1, packets_per_hour: 300 }
+  var sea = sea_over(Shelf { seed: 1, bumps: 2.0 }, [12.0; 10], settings)
+  expect settled(edit sea, [westerly(0.5)]).height > 0.35
+  expect sea.census().faded == 0
+}
