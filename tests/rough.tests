@@ -48,3 +48,11 @@ test "swell gets across a bumpy shelf" {
   expect settled(edit sea, [westerly(0.5)]).height > 0.35
   expect sea.census().faded == 0
 }
+
+test "no floor makes swell fade" (seed: u64, bumps: u8, period: u8, angle: i8) {
+  settings = Settings { fade_height: 0.45, packets_per_hour: 10 }
+  var sea = sea_over(Shelf { seed, bumps: F64(bumps) / 50.0 }, [], settings)
+  direction = 270.0 + F64(angle) / 2.0
+  _ = settled(edit sea, [Pulse { ..westerly(0.5), period: 6.0 + F64(period) / 16.0, direction }])
+  expect sea.census().faded == 0
+}
