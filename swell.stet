@@ -24,7 +24,8 @@ pub type Spot = spots.Spot
 pub data Settings {
   // Waves break when their height passes this fraction of the depth, tide included.
   breaking_fraction: F64 = 0.78,
-  // A packet whose waves fall below this height has faded.
+  // A packet whose waves fall below this height has faded, unless that's only because the bottom
+  // has spread them out.
   fade_height: F64 = 0.01,
   // The distance in which swell loses half of its height, quite apart from spreading out.
   halving_distance: F64 = 10_000_000.0,

@@ -54,6 +54,10 @@ pub type Packet {
   widening: F64,
   // The shoaling that `height` already allows for.
   energy_ratio: F64 = 1.0,
+  // The area that the strip would cover if it had met nothing but deep water, and what each meter
+  // adds to that.
+  open_area: F64,
+  fanning: F64,
 }
   // **Land.** Nothing else moves a packet.
   claim every method except [travel, approach, cross, move_on, step, advance] {
@@ -79,7 +83,7 @@ pub type Ending = ashore | faded | off_map
 pub spec fn Packet.fits(self, ending: Ending?, map: DepthMap, conditions: Conditions) -> Bool {
   match ending {
     some(:off_map) => not map.contains(@position)
-    some(:faded) => @height < conditions.fade_height
+    some(:faded) => @height < conditions.fade_height and @deep_height() < conditions.fade_height
     some(:ashore) => true
     none => true
   }
@@ -116,12 +120,18 @@ pub fn Packet.new(launch: Launch) -> Packet {
     height,
     energy: height * height * area,
     widening,
+    open_area: area,
+    fanning: area * widening,
   }
 }
 
-// The height that it would have with no shoaling or focusing.
-pub fn Packet.deep_height(self) -> F64 {
-  @height * (max(@width.abs(), min_width) * @energy_ratio).sqrt()
+// The height that it would have if the bottom had never shoaled, focused or scattered it.
+pub fn Packet.deep_height(self) -> F64 { (@energy / @open_area).sqrt() }
+
+// A low strip isn't enough. Those that an uneven bottom has widened overlap, and together they're
+// as high as ever.
+fn Packet.has_faded(self, conditions: Conditions) -> Bool {
+  @height < conditions.fade_height and @deep_height() < conditions.fade_height
 }
 
 // The area of sea that the strip covers now.
@@ -154,13 +164,13 @@ pub fn Packet.travel(
   // **Counting.** A packet only ends for the reason that's given, and one that has faded ends.
   claim @fits(result, map, conditions)
   claim if result == :ashore { Packet.step returned false }
-  claim if result is none and seconds > 0.0 { not @height < conditions.fade_height }
+  claim if result is none and seconds > 0.0 { not @has_faded(conditions) }
 
   var remaining = seconds
   if not map.contains(@position) {
     entry = map.entry(@position, @heading) else return :off_map
     remaining = @approach(entry, conditions, seconds)
-    if @height < conditions.fade_height { return :faded }
+    if @has_faded(conditions) { return :faded }
   }
 
   @cross(map, conditions, remaining, watch)
@@ -181,8 +191,8 @@ fn Packet.cross(
   claim if seconds == 0.0 { identical(self, old self) }
   claim @fits(result, map, conditions)
   claim if result == :ashore { Packet.step returned false }
-  claim if result is none and (seconds > 0.0 or not old @height < conditions.fade_height) {
-    not @height < conditions.fade_height
+  claim if result is none and (seconds > 0.0 or not (old self).has_faded(conditions)) {
+    not @has_faded(conditions)
   }
 
   var remaining = seconds
@@ -190,7 +200,7 @@ fn Packet.cross(
   while remaining > 0.0 {
     if not @move_on(map, conditions, edit remaining, proof_only(start), watch) { return :ashore }
     if not map.contains(@position) { return :off_map }
-    if @height < conditions.fade_height { return :faded }
+    if @has_faded(conditions) { return :faded }
   }
 
   none
@@ -467,7 +477,9 @@ fn Packet.reshape(edit self, strip: Strip, energy_ratio: F64) {
   @widening = strip.widening / widest
 }
 
+// What distance alone does to a packet.
 fn Packet.decay(edit self, distance: F64, conditions: Conditions) {
+  @open_area += @fanning * distance
   kept = (-distance / conditions.halving_distance).exp2()
   @height *= kept
   @energy *= kept * kept

@@ -43,6 +43,7 @@ test "a distant storm's packets all head for the map, and spread on the way" {
     expect ocean().entry(one.position, one.heading) is not none
     _ = one.travel(ocean(), conditions, 38_000.0, (_, _) => {})
     expect one.height.is_near(1.0, 0.01)  // The front is four times as wide by now.
+    expect one.deep_height().is_near(1.0, 0.01)
   }
 }
 
