@@ -56,3 +56,12 @@ test "no floor makes swell fade" (seed: u64, bumps: u8, period: u8, angle: i8) {
   _ = settled(edit sea, [Pulse { ..westerly(0.5), period: 6.0 + F64(period) / 16.0, direction }])
   expect sea.census().faded == 0
 }
+
+// A reef that's 3 m deep, and a lagoon. Swell that's at the reef's limit of 2.34 m is 1.72 m high
+// in the lagoon.
+const reef = [9.0, 6.0, 4.0, 3.0, 3.0, 3.0, 4.0, 6.0, 9.0] + List.filled(10, 12.0)
+
+test "swell that has crossed a bumpy shelf breaks on the reef behind it" {
+  var sea = sea_over(Shelf { seed: 1, bumps: 1.0 }, reef, Settings { packets_per_hour: 600 })
+  expect settled(edit sea, [westerly(4.0)]).height.is_near(1.72, 0.17)
+}
