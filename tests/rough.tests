@@ -65,3 +65,17 @@ test "swell that has crossed a bumpy shelf breaks on the reef behind it" {
   var sea = sea_over(Shelf { seed: 1, bumps: 1.0 }, reef, Settings { packets_per_hour: 600 })
   expect settled(edit sea, [westerly(4.0)]).height.is_near(1.72, 0.17)
 }
+
+// The swell is far over the limit, so even the thin places that the bumps leave in it are cut. It
+// has ten packets across each cell, which is what the README asks for over an uneven floor.
+test "whatever floor it has crossed, the swell behind a reef is what the reef allows" (
+  seed: u64,
+  bumps: u8,
+  is_divided: Bool,
+) {
+  set_time_limit(120s)
+  var sea =
+    sea_over(Shelf { seed, bumps: F64(bumps) / 200.0 }, reef, Settings { packets_per_hour: 600 })
+  pulses = if is_divided { [westerly(3.0), westerly(4.0)] } else { List.filled(1, westerly(5.0)) }
+  expect 1.4 < settled(edit sea, pulses).height < 2.0
+}
