@@ -56,7 +56,7 @@ pub type Packet {
   energy_ratio: F64 = 1.0,
   // The area that the strip would cover if it had met nothing but deep water, and what each meter
   // adds to that.
-  open_area: F64,
+  pub readonly open_area: F64,
   fanning: F64,
 }
   // **Land.** Nothing else moves a packet.

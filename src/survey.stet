@@ -21,12 +21,12 @@ pub fn find_surf(swell: Swell, map: DepthMap, conditions: Conditions) -> Surf {
     depth: swell.safe_depth(map, conditions),
   }
 
-  var found = Routes.new(), steps = 0
+  var found = Findings {}, steps = 0
   swell.each_nearby(map, (packet, seconds, is_new) => {
     steps += survey.follow(packet, seconds, is_new, edit found)
   })
 
-  crowds.settle(found.passes, steps, map, conditions)
+  crowds.settle(found.routes.passes, steps, map, conditions)
 }
 
 // Visits the packets that may be on the map in this hour, with the time for which each will move,
@@ -74,8 +74,15 @@ fn Swell.safe_depth(self, map: DepthMap, conditions: Conditions) -> F64 {
 // Only cells with less water than `depth` are measured.
 type Survey { map: read DepthMap, conditions: read Conditions, unbreaking: Conditions, depth: F64 }
 
+type Findings {
+  routes: Routes = Routes.new(),
+  // Each pulse's number, with each cell that one of its scattered strips has crossed.
+  scattered: Set<(Int, Cell)> = Set(),
+}
+
 // What's known of one packet, as its copy goes from cell to cell.
 type Scout {
+  pulse: Int,
   trail: Trail,
   // The share of its energy that it would have left, if it only broke by its own height.
   left: F64 = 1.0,
@@ -94,11 +101,13 @@ type Visit {
   // middle, and how far from abreast that was.
   coverage: F64 = 0.0,
   distance: F64 = F64.infinity(),
+  // If the strip is scattered, the coverage that would put all of its energy in this cell.
+  gathered: F64? = none,
 }
 
 // Adds a packet's route to those found, and returns the number of steps that it took.
-fn Survey.follow(self, packet: Packet, seconds: F64, is_new: Bool, edit found: Routes) -> Int {
-  var scout = Scout { trail: Trail { last: none, kept: packet.kept } }
+fn Survey.follow(self, packet: Packet, seconds: F64, is_new: Bool, edit found: Findings) -> Int {
+  var scout = Scout { pulse: packet.pulse, trail: Trail { last: none, kept: packet.kept } }
   if not is_new and @map.contains(packet.position) {
     scout.visit = @begin(@map.cell_at(packet.position), false)
   }
@@ -122,7 +131,7 @@ fn Survey.begin(self, cell: Cell, has_entered: Bool) -> Visit {
 }
 
 // Notes a step that took a packet into a cell, or on through it.
-inline fn Survey.note(self, packet: Packet, cell: Cell, edit scout: Scout, edit found: Routes) {
+inline fn Survey.note(self, packet: Packet, cell: Cell, edit scout: Scout, edit found: Findings) {
   if scout.visit?.cell != cell {
     @finish(edit scout, edit found)
     scout.visit = @begin(cell, true)
@@ -136,6 +145,7 @@ inline fn Survey.note(self, packet: Packet, cell: Cell, edit scout: Scout, edit 
     if visit.has_entered and distance < visit.distance {
       width = packet.area() / (packet.speed() * seconds_per_hour)
       visit.coverage = coverage(offset.dot(packet.heading.left()), width, @map.cell_size)
+      visit.gathered = gathered(packet, width, @map.cell_size)
       visit.distance = distance
     }
   }
@@ -144,19 +154,27 @@ inline fn Survey.note(self, packet: Packet, cell: Cell, edit scout: Scout, edit 
 // A packet that only skirts a cell is still cut there, so its route needs a load to take shares of.
 const min_load = 1e-30
 
-fn Survey.finish(self, edit scout: Scout, edit found: Routes) {
+fn Survey.finish(self, edit scout: Scout, edit found: Findings) {
   visit = scout.visit else return
   if visit.water >= @depth {
     scout.trail.kept = 1.0
     return
   }
 
-  load = max(visit.height * visit.height * visit.coverage, min_load)
+  // One scattered strip may be part of an even fan, which its own height describes. But strips that
+  // wide can't share a cell side by side, so any more from that pulse overlap it, and they stand
+  // for all those that cover the cell without passing through it.
+  var covered = visit.coverage
+  if visit.gathered is some(whole) and not found.scattered.add((scout.pulse, visit.cell)) {
+    covered = whole
+  }
+
+  load = max(visit.height * visit.height * covered, min_load)
   entering = load * scout.left
   limit = @conditions.breaking_fraction * visit.water
   if visit.height > limit { scout.left = min(scout.left, (limit / visit.height).powi(2)) }
   traffic = Traffic { load, entering, leaving: load * scout.left }
-  scout.trail = found.extend(scout.trail, visit.cell, traffic)
+  scout.trail = found.routes.extend(scout.trail, visit.cell, traffic)
 }
 
 // The share of a gate in the middle of a cell that a strip covers, if it passes this far from
@@ -170,4 +188,16 @@ fn coverage(offset: F64, width: F64, cell_size: F64) -> F64 {
   gate = max(cell_size - width, cell_size / 4.0)
   overlap = min(offset + width / 2.0, gate / 2.0) - max(offset - width / 2.0, -gate / 2.0)
   max(overlap, 0.0) / gate
+}
+
+// Widths aren't exact, so a strip has to be this many times as wide as a cell to be scattered.
+const scatter_margin = 1.1
+
+// How many times a strip would cover a cell if it were gathered into it, or none unless it's
+// scattered: wider than the cell, and than it would be in open ocean. It's never gathered to less
+// than that width, or a pulse with few packets would count as higher than it was sent.
+fn gathered(packet: Packet, width: F64, cell_size: F64) -> F64? {
+  cell_width = cell_size * (packet.heading.x.abs() + packet.heading.y.abs())
+  room = max(cell_width, packet.open_area / (waves.deep_speed(packet.period) * seconds_per_hour))
+  if width > room * scatter_margin { width / room } else { none }
 }
