@@ -9,6 +9,12 @@
 - **What about a mark for a missing value that could be real?** A depth of 9999, -999 or -99, a
   direction of 99 and a tide of 9.99 are all found on Earth, so they're accepted. The feed's reader
   has to turn such a mark into NaN.
+- **Should swell turn as it crosses a shallow edge of the map?** It doesn't, since at a side edge the
+  step from deep ocean isn't real. So a map whose seaward edge is 30 m deep can be 8 degrees out.
+- **Is the hour's average enough when swell arrives or ends?** It's what's used. In such an hour, a
+  swell that's given as sixteen pulses can read twice as high behind a reef as it does as one.
+- **Should fresh swell be cut first where it joins swell that has just been cut?** It is, as below. So
+  in that cell the storms don't lose the same share, but swell that crosses aslant isn't cut twice.
 
 ## Rules that must always hold
 1. Swell reaches the water's edge, and none gets through land, even where two cells of land only
@@ -33,6 +39,8 @@
   until both have lost the same share. Otherwise swell that crosses a reef aslant would be cut twice.
 - A packet that's too high by itself breaks too, however briefly it passes.
 - Swell breaks where it enters a cell that's too shallow, even if it only cuts the corner.
+- A packet fades by distance, by fanning out from its storm or by breaking, and never just because the
+  bottom has spread it out.
 - Focusing at most doubles a packet's own height, so that it doesn't break wherever two rays cross.
 - A spot averages the water in its circle that's joined to its middle. While its own cell is dry, it's flat.
 - A pulse can't start in an hour that has been run, so begin hour 0 before the oldest storm that matters.

@@ -82,6 +82,9 @@ pulse that's too high by itself also breaks, however briefly it passes. This has
 - **Each pulse needs a packet or two across every cell.** Set `packets_per_hour` to at least 1.5 times
   the map's diagonal, counted in cells, and more if swell fans out on its way to a reef. The default
   is enough for 900 × 900 cells. With too few, pulses miss each other, and swell gets over too high.
+- **Over an uneven floor, it needs about ten.** Bumps scatter the packets, and the swell in a cell is
+  then measured by those that happen to cross it. With five, swell got over a reef up to a fifth too
+  high in trials, and with under two, up to two thirds. It can also be cut by a tenth or so too much.
 - **The hour and the cell are the smallest units.** Swell that only fills part of an hour, or part of
   a cell, is judged by its average over the whole. Two that pass in the same hour count together. In
   the hour when it arrives, a pulse that's too high by itself can lose a larger share than the rest.
@@ -89,10 +92,18 @@ pulse that's too high by itself also breaks, however briefly it passes. This has
   same swell twice. There, one pulse and the same swell in several can differ by a tenth or more.
 - **Swells that meet head on** in wide surf are held to the limit to within about 5%, and their
   shares are rough.
-- **A shallow cell on the map's rim** can be over its limit, by a quarter in tests, since swell that
-  enters the map there is only cut from the next cell on if its first step leaves that one.
 - **Deep water isn't measured.** That's water which could hold all the pulses at once, shoaled and
   then focused to four times their height. Only a packet's own height can break it there.
+
+## Known bugs
+
+- **Swell doesn't break in the cell where it enters the map or is launched,** if its first step leaves
+  that cell. A cell on the rim can be a quarter over its limit, and a front that's on the last half
+  cell of a reef gets away whole.
+- **A packet that leaves the map aslant** can break in a cell of the rim that it never crossed, and is
+  then counted as broken, and not as off the map.
+- **A spot's area is only sampled,** so its height is wrong if its water is much narrower than its
+  circle. With a radius of 900 m on a channel 20 m wide, 2 m of swell reads 1.4 m.
 
 ## How sure it is
 
@@ -121,8 +132,9 @@ pulse that's too high by itself also breaks, however briefly it passes. This has
 - **The census.** Each pulse that's active launches `packets_per_hour` packets, and traveling, broken,
   faded and off the map add up to the number launched. The last three never fall. A packet that has
   broken, or has been stopped by land, is counted as broken. Any other is only counted as faded if it's
-  below the fade height, and as off the map if it's outside it. That a packet which is still outside
-  is only given up if it will never meet the map is only tested.
+  below the fade height, both by its own height and by the one that it carries for open ocean, and as
+  off the map if it's outside it. Working out those heights, and that a packet which is still outside
+  is only given up if it will never meet the map, are only tested.
 - **Bad numbers.** A map, a spot, a setting, a pulse or a tide is accepted exactly when its numbers are in
   range, and a pulse doesn't start in the past. A refused pulse or tide changes nothing. Which problem
   is named is only tested.
@@ -141,6 +153,8 @@ If such a check fails, or memory runs out, the process aborts, unless the call i
   bearing, and on sloping reefs that shoal and turn them.
 - That over a shoal which focuses swell, all the swell in each cell inside the map's rim is within a
   tenth of the limit, or under it.
+- That a bumpy shelf makes no swell fade, and that a reef behind it holds swell to within a fifth of
+  what its depth allows.
 - That swell goes right up to the land, and passes a corner that it doesn't touch.
 - That whole forecasts are flat wherever a flood fill says that land cuts the water off.
 - Fading, aiming a pulse at the map, and a report's direction and period.
