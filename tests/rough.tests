@@ -79,3 +79,20 @@ test "whatever floor it has crossed, the swell behind a reef is what the reef al
   pulses = if is_divided { [westerly(3.0), westerly(4.0)] } else { List.filled(1, westerly(5.0)) }
   expect 1.4 < settled(edit sea, pulses).height < 2.0
 }
+
+// A northerly of 3 m runs down a straight channel that's one cell wide, between shallower banks.
+// Rays part there faster than on any bumpy shelf, but the middle one never leaves the channel. The
+// tide rises, so that each hour's packet gains on the one before. Returns the height at the far
+// end.
+fn down_channel(rows: Int, cell_size: F64, banks: F64, channel: F64) -> F64 {
+  depths = List.filled_by(3 * rows, index => if index % 3 == 1 { channel } else { banks })
+  spot = Spot { x: 1.5 * cell_size, y: 5.0 * cell_size, radius: cell_size }
+  grid = Grid { columns: 3, rows, cell_size, depths }
+  var sea = Sea.new(grid, [spot], Settings { packets_per_hour: 1 })
+  y = F64(rows) * cell_size
+  sea.add_pulse(Pulse { ..westerly(3.0), x: spot.x, y, width: cell_size, direction: 0.0, hours: 9 })
+  for hour in 0..4 { _ = sea.advance(F64(hour) / 4.0) }
+  sea.advance(1.0)[0].height
+}
+
+test "swell gets to the end of a long channel" { expect down_channel(3000, 8.0, 2.0, 12.0) > 2.0 }
