@@ -244,6 +244,21 @@ test "a strip widens as the rays beside it part" {
   expect middle.height.is_near(1.0 / (width * middle.energy_ratio).sqrt(), 0.01)
 }
 
+// The floor is the same on both sides of the packet, so it goes straight however its strip widens.
+test "a packet has a height and an area, however long the floor that widens it" (
+  floor: [(u8, u8); 4],
+  period: u8,
+) {
+  map = sounded(3000, 3, 8.0, (x, y) => {
+    (middle, sides) = floor[(x / 8.0).to_int_clamped() % 4]
+    2.0 + F64(if y == 12.0 { middle } else { sides }) / 10.0
+  })
+
+  var packet = swell(6.0 + F64(period) / 16.0, at(0.0, 12.0), 0.0)
+  expect packet.run(map, 36_000.0) == :off_map
+  expect packet.height > 0.0 and packet.area().is_finite()
+}
+
 // Returns where a packet first breaks on its way straight up the beach.
 fn break_point(height: F64, conditions: Conditions) -> F64 {
   var packet = swell(12.0, at(100.0, 5000.0), 0.0, height), place = F64.infinity()
