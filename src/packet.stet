@@ -465,11 +465,15 @@ data Strip { width: F64, widening: F64 }
 // a strip counts as at least this wide, and focusing at most doubles a height.
 const min_width = 0.25
 
+// An uneven floor widens a strip exponentially, so its area would overflow. It stops at this, which
+// is far more than any storm's fan can cover.
+const max_area = 1e30
+
 // The same energy makes higher waves when it's in a narrower strip, or has slowed down.
 fn Packet.reshape(edit self, strip: Strip, energy_ratio: F64) {
   room_before = max(@width.abs(), min_width) * @energy_ratio
   room = max(strip.width.abs(), min_width) * energy_ratio
-  @height *= (room_before / room).sqrt()
+  @height = max(@height * (room_before / room).sqrt(), (@energy / max_area).sqrt())
   @energy_ratio = energy_ratio
 
   widest = max(strip.width.abs(), 1.0)
