@@ -3,40 +3,9 @@
 
 import math { tau }
 import swell { Grid, Pulse, Report, Sea, Settings, Spot }
-
-// The speeds of the crests and of the energy, from ω² = g k tanh kh by bisection.
-fn speeds(period: F64, depth: F64) -> (F64, F64) {
-  frequency = tau / period
-  var low = 0.0, high = 10.0
-  for _ in 0..50 {
-    middle = (low + high) / 2.0
-    if 9.80665 * middle * (middle * depth).tanh() < frequency * frequency {
-      low = middle
-    } else {
-      high = middle
-    }
-  }
-
-  crests = frequency / low
-  (crests, crests * (0.5 + low * depth / (2.0 * low * depth).sinh()))
-}
-
-// The angle is in radians, counterclockwise from straight at the reef.
-data Swell { storm: Int, height: F64, period: F64, angle: F64 }
+import ./textbook { Swell }
 
 const offshore = 300.0
-
-// What the swell is at another depth if it doesn't break, by Snell's law and its flow of energy.
-fn Swell.at(self, depth: F64) -> Swell {
-  (deep_crests, deep_energy) = speeds(@period, offshore)
-  (crests, energy) = speeds(@period, depth)
-  angle = (@angle.sin() * crests / deep_crests).asin()
-  Swell {
-    ..self,
-    angle,
-    height: @height * (deep_energy * @angle.cos() / (energy * angle.cos())).sqrt(),
-  }
-}
 
 fn total(swells: [Swell]) -> F64 { swells.sum(one => one.height * one.height).sqrt() }
 
@@ -106,11 +75,11 @@ test "behind a sloping reef, each storm has shoaled and turned, and has lost the
   fraction = 0.5 + F64(steepness) / 512.0
   (found, broken) = forecast(swells, reef, F64(level) / 32.0, fraction, quarters % 4)
 
-  room = fraction * reef / total(swells.map(one => one.at(reef)))
+  room = fraction * reef / total(swells.map(one => one.at(reef, offshore)))
   if room > 1.03 { expect broken == 0 }
   if room < 0.97 { expect found.is_breaking }
 
-  behind = swells.map(one => one.at(3.0 * reef))
+  behind = swells.map(one => one.at(3.0 * reef, offshore))
   expect (found.height / total(behind) / min(room, 1.0)).is_near(1.0, 0.015)
   expect found.storms.map(part => part.storm).sorted()
     == Set.of(swells.map(one => one.storm)).keys().sorted()

@@ -1,0 +1,44 @@
+// Swell that comes aslant over a straight drop-off, such as the edge of an atoll on a coarse map.
+// Whatever the slope's shape, the textbook gives the swell behind it from the two depths alone.
+
+import swell { Grid, Pulse, Report, Sea, Settings, Spot }
+import ./textbook { Swell }
+
+// The floor rises from `deep` to `shallow` across this many cells of 100 m, and is level after.
+data Ledge { deep: F64, shallow: F64, cells: Int }
+
+// The report from 2 km behind a ledge that faces west, and the number of packets that broke.
+fn behind(ledge: Ledge, swell: Swell) -> (Report, Int) {
+  depths = List.filled_by(36 * 80, index => {
+    share = (F64(index % 36 - 2) / F64(ledge.cells)).clamp(0.0, 1.0)
+    ledge.deep + (ledge.shallow - ledge.deep) * share
+  })
+
+  // The front only meets the map's deep edge, and its middle ray passes the spot.
+  turned = swell.at(ledge.shallow, ledge.deep).angle
+  spot = Spot { x: 3200.0, y: 4000.0 + 2800.0 * turned.tan(), radius: 300.0 }
+  grid = Grid { columns: 36, rows: 80, cell_size: 100.0, depths }
+  var sea = Sea.new(grid, [spot], Settings { packets_per_hour: 50 })
+  sea.add_pulse(Pulse {
+    storm: swell.storm,
+    x: -2000.0 * swell.angle.cos(),
+    y: 4000.0 - 2000.0 * swell.angle.sin(),
+    width: 2000.0,
+    direction: 270.0 - swell.angle.to_degrees(),
+    spread: 0.0,
+    height: swell.height,
+    period: swell.period,
+    start_hour: 0,
+    hours: 2,
+  })
+
+  _ = sea.advance(0.0)
+  (sea.advance(0.0)[0], sea.census().broken)
+}
+
+test "swell turns where the deep ocean meets a shelf" {
+  swell = Swell { storm: 1, height: 1.0, period: 14.0, angle: 45.0.to_radians() }
+  (found, _) = behind(Ledge { deep: 4000.0, shallow: 5.0, cells: 1 }, swell)
+  expect found.direction is some(from) and from.is_near(257.1, 0.5)
+  expect found.height.is_near(1.09, 0.02)
+}
