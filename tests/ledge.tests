@@ -42,3 +42,26 @@ test "swell turns where the deep ocean meets a shelf" {
   expect found.direction is some(from) and from.is_near(257.1, 0.5)
   expect found.height.is_near(1.09, 0.02)
 }
+
+data Drawn { deep: u8, shallow: u8, cells: u8, period: u8, angle: i8 }
+
+// The deep side is from 15 m to 10 km down, and the slope is from one cell to eight across.
+fn Drawn.ledge(self) -> Ledge {
+  Ledge {
+    deep: 15.0 * 1.026.powi(@deep),
+    shallow: 2.0 + F64(@shallow) / 20.0,
+    cells: 1 + @cells % 8,
+  }
+}
+
+// The map's edge may be shallow, and swell isn't turned there. So its angle is the one at the edge.
+fn Drawn.swell(self, height: F64) -> Swell {
+  angle = (F64(@angle) * 0.4).to_radians()
+  Swell { storm: 1, height, period: 6.0 + F64(@period) / 20.0, angle }
+}
+
+test "behind any ledge, swell has turned as Snell's law says" (drawn: Drawn) {
+  (ledge, swell) = (drawn.ledge(), drawn.swell(0.1))
+  expected = 270.0 - swell.at(ledge.shallow, ledge.deep).angle.to_degrees()
+  expect behind(ledge, swell).0.direction is some(from) and from.is_near(expected, 0.5)
+}
