@@ -226,7 +226,7 @@ pub fn Bottom.bend_along(self, direction: Vector) -> F64 {
 // Fits a quadratic B-spline to the nine nearest cells, since the steps between flat cells would
 // only turn swell along the grid. Land counts as the least water, so that a cliff's height doesn't
 // matter, and the cells at the edge go on beyond it.
-pub fn DepthMap.bottom_at(self, point: Vector, tide: F64) -> Bottom {
+pub inline fn DepthMap.bottom_at(self, point: Vector, tide: F64) -> Bottom {
   cell = @cell_at(point)
   scale = 1.0 / @cell_size
   x = (point.x * scale - F64(cell.column) - 0.5).clamp(-0.5, 0.5)
@@ -245,6 +245,9 @@ pub fn DepthMap.bottom_at(self, point: Vector, tide: F64) -> Bottom {
     bend_yy: depth.bend * scale * scale,
   }
 }
+
+// The same, without the work of finding its shape.
+pub fn DepthMap.depth_at(self, point: Vector, tide: F64) -> F64 { @bottom_at(point, tide).depth }
 
 data Curve { value: F64, slope: F64, bend: F64 }
 

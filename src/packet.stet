@@ -291,11 +291,13 @@ spec fn Stride.keeps_pace(self, period: Period) -> Bool {
   }
 }
 
-// Steps are measured in cells. One is halved while the crests' speed changes too much along it, but
-// only so far, so that no sea floor can bring the forecast to a standstill.
+// Steps are measured in cells. One is halved while the crests' speed changes too much along it, or
+// differs from what its middle suggests, but only so far, so that no sea floor can bring the
+// forecast to a standstill.
 const longest_step = 0.5
-const shortest_step = 1.0 / 64.0
+const shortest_step = 1.0 / 256.0
 const max_speed_change = 0.1
+const max_speed_error = 0.005
 
 fn Ray.plan(self, map: DepthMap, tide: F64, max_seconds: F64) -> Stride {
   claim result.keeps_pace(@period)
@@ -305,10 +307,23 @@ fn Ray.plan(self, map: DepthMap, tide: F64, max_seconds: F64) -> Stride {
     stride = @stride(map, tide, length, max_seconds)
     steepness = stride.gradient.dot(stride.gradient)
     is_gentle = steepness * length * length <= max_speed_change * max_speed_change
-    if is_gentle or length <= map.cell_size * shortest_step { return stride }
+    if is_gentle and @speed_error(map, tide, stride, length) <= max_speed_error { return stride }
+    if length <= map.cell_size * shortest_step { return stride }
 
     length *= 0.5
   }
+}
+
+// A step is turned by the water at its middle, which may be level or deep with a drop-off close by.
+// This is how far the crests' speeds at its ends are from those that the middle leads one to
+// expect, as a share of the speed there.
+inline fn Ray.speed_error(self, map: DepthMap, tide: F64, stride: Stride, length: F64) -> F64 {
+  first = waves.shoaling(@period, map.depth_at(@position, tide)).crest_ratio
+  last =
+    waves.shoaling(@period, map.depth_at(@position.plus(@heading.times(length)), tide)).crest_ratio
+  middle = stride.shoaling.crest_ratio
+  change = middle * stride.gradient.dot(@heading) * length * 0.5
+  ((first - middle + change).abs() + (last - middle - change).abs()) / middle
 }
 
 // A step of this length, or as much of it as there's time for.
