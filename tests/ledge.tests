@@ -65,3 +65,10 @@ test "behind any ledge, swell has turned as Snell's law says" (drawn: Drawn) {
   expected = 270.0 - swell.at(ledge.shallow, ledge.deep).angle.to_degrees()
   expect behind(ledge, swell).0.direction is some(from) and from.is_near(expected, 0.5)
 }
+
+test "swell that's well under the limit behind a ledge doesn't break" {
+  ledge = Ledge { deep: 1000.0, shallow: 5.0, cells: 1 }
+  (found, broken) =
+    behind(ledge, Swell { storm: 1, height: 3.5, period: 8.0, angle: 45.0.to_radians() })
+  expect found.height.is_near(3.12, 0.05) and broken == 0
+}
