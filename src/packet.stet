@@ -39,7 +39,7 @@ pub type Packet {
   pub readonly period: Period,
   pub readonly position: Vector,
   pub readonly heading: Vector,
-  // The significant height of the waves in the strip.
+  // The significant height of the waves in the strip, leaving out any focusing.
   pub readonly height: Amount,
   // Energy is measured as height² × area, so the energies of two packets add up.
   pub readonly energy: Amount,
@@ -134,7 +134,7 @@ fn Packet.has_faded(self, conditions: Conditions) -> Bool {
   @height < conditions.fade_height and @deep_height() < conditions.fade_height
 }
 
-// The area of sea that the strip covers now.
+// The area of sea that the strip counts as covering now.
 pub fn Packet.area(self) -> F64 { @energy / @height / @height }
 
 // Its speed in the water that `height` allows for.
@@ -476,22 +476,19 @@ fn Packet.width_after(self, stride: Stride, course: Vector) -> Strip {
 
 data Strip { width: F64, widening: F64 }
 
-// Ray theory gives an infinite height where a strip's sides cross. Real waves blur such a focus, so
-// a strip counts as at least this wide, and focusing at most doubles a height.
-const min_width = 0.25
-
 // An uneven floor widens a strip exponentially, so its area would overflow. It stops at this, which
 // is far more than any storm's fan can cover.
 const max_area = 1e30
 
-// The same energy makes higher waves when it's in a narrower strip, or has slowed down.
+// The same energy makes lower waves in a wider strip, and higher ones when it has slowed down.
+//
+// A strip counts as the widest that it has been. After any steep slope, its sides may cross where
+// the sea is no higher, so focusing is left to the survey, which sees the strips crowd together.
 fn Packet.reshape(edit self, strip: Strip, energy_ratio: F64) {
-  room_before = max(@width.abs(), min_width) * @energy_ratio
-  room = max(strip.width.abs(), min_width) * energy_ratio
-  @height = max(@height * (room_before / room).sqrt(), (@energy / max_area).sqrt())
-  @energy_ratio = energy_ratio
-
   widest = max(strip.width.abs(), 1.0)
+  growth = (@energy_ratio / (energy_ratio * widest)).sqrt()
+  @height = max(@height * growth, (@energy / max_area).sqrt())
+  @energy_ratio = energy_ratio
   @width = strip.width / widest
   @widening = strip.widening / widest
 }
