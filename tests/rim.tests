@@ -1,0 +1,37 @@
+// The ends of a packet's path: where it's launched, and where it enters and leaves the map.
+
+import swell { Grid, Pulse, Report, Sea, Settings, Spot }
+
+// A map of 20 by 10 cells of 500 m. It's deep, apart from a reef that allows waves of 0.78 m.
+fn sea_with(spots: [Spot], is_reef: fn(Int, Int) -> Bool) -> Sea {
+  depths = List.filled_by(200, index => if is_reef(index % 20, index / 20) { 1.0 } else { 4000.0 })
+  grid = Grid { columns: 20, rows: 10, cell_size: 500.0, depths }
+  Sea.new(grid, spots, Settings { packets_per_hour: 200 })
+}
+
+const westerly = Pulse {
+  storm: 1,
+  x: -1000.0,
+  y: 2500.0,
+  width: 2000.0,
+  direction: 270.0,
+  spread: 0.0,
+  height: 2.0,
+  period: 14.0,
+  start_hour: 0,
+  hours: 2,
+}
+
+// The reports for the second hour, by which the swell has filled the map.
+fn settled(edit sea: Sea, pulses: [Pulse]) -> List<Report> {
+  for pulse in pulses { sea.add_pulse(pulse) }
+  _ = sea.advance(0.0)
+  sea.advance(0.0)
+}
+
+test "swell breaks on the reef that it's launched on, however little of that is ahead" {
+  var sea = sea_with([Spot { x: 5000.0, y: 2500.0, radius: 500.0 }], (column, _) => column == 4)
+  count = each(1, 16)
+  pulse = Pulse { ..westerly, x: each(2100.0, 2400.0, 2490.0), height: 2.0 / F64(count).sqrt() }
+  expect settled(edit sea, List.filled(count, pulse))[0].height.is_near(0.78, 0.02)
+}
