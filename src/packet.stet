@@ -386,11 +386,10 @@ fn Packet.step(
   claim identical(@period, old @period)
   claim result == map.has_no_land(map.cell_at(old @position), map.cell_at(target), conditions.tide)
 
-  // **Breaking.** The packet is left no higher than the fraction of the depth, tide included.
+  // **Breaking.** The packet is left no higher than the fraction of the depth, tide included, both
+  // where it started and where it ends.
   claim if result and conditions.breaking_fraction > 0.0 {
-    end = map.cell_at(@position)
-    depth = map.depths[end.row * map.columns + end.column] + conditions.tide
-    @height <= conditions.breaking_fraction * depth
+    @is_low_enough_at(old @position, map, conditions) and @is_low_enough_at(@position, map, conditions)
   }
 
   // **Breaking.** It takes the cut of the cell that it ends in.
@@ -413,6 +412,12 @@ fn Packet.step(
   @break_in(map.cell_at(@position), map, conditions, edit leg, start, watch)
   show(self, leg, watch)
   true
+}
+
+spec fn Packet.is_low_enough_at(self, point: Vector, map: DepthMap, conditions: Conditions) -> Bool {
+  Cell { column, row } = map.cell_at(point)
+  map.depths.get(row * map.columns + column) is some(depth)
+    and @height <= conditions.breaking_fraction * (depth + conditions.tide)
 }
 
 // Breaks the packet if a cell on its leg is too shallow, for all the swell there or for this packet

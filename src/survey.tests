@@ -19,7 +19,7 @@ fn add_exposure(edit totals: [F64], packet: Packet, leg: Leg) {
 
 data Drawn { height: u8, period: u8, angle: i8 }
 
-// The highest that the swell is in any inner cell of a round shoal, as a share of that cell's
+// The highest that the swell is in any cell of a round shoal, as a share of that cell's
 // limit. The water is a meter deeper than `top` at `breadth` from the middle.
 fn worst_cell(swells: [Drawn], bearing: F64, middle: F64, top: F64, breadth: F64) -> F64 {
   map = sounded(
@@ -78,9 +78,6 @@ fn worst_cell(swells: [Drawn], bearing: F64, middle: F64, top: F64, breadth: F64
 
   var worst = 0.0
   for index, total in totals {
-    // A packet isn't cut in the cell by which it enters the map, if its first step leaves that
-    // cell.
-    if not (0 < index % side < side - 1 and 0 < index / side < side - 1) { continue }
     worst = max(worst, (total / (2500.0 * 3600.0)).sqrt() / (0.78 * map.depths[index]))
   }
 
