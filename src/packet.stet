@@ -389,7 +389,8 @@ fn Packet.step(
   // **Breaking.** The packet is left no higher than the fraction of the depth, tide included, both
   // where it started and where it ends.
   claim if result and conditions.breaking_fraction > 0.0 {
-    @is_low_enough_at(old @position, map, conditions) and @is_low_enough_at(@position, map, conditions)
+    @is_low_enough_at(old @position, map, conditions)
+      and @is_low_enough_at(@position, map, conditions)
   }
 
   // **Breaking.** It takes the cut of the cell that it ends in.
@@ -404,17 +405,47 @@ fn Packet.step(
   proof depth_map.joins_on(map, start, map.cell_at(from), map.cell_at(@position), conditions.tide)
   @decay(stride.length, conditions)
 
-  var leg = Leg { from, to: @position, seconds: stride.seconds }
-  if map.cut_corner(from, @position) is some(corner) {
-    @break_in(corner, map, conditions, edit leg, start, watch)
-  }
-
-  @break_in(map.cell_at(@position), map, conditions, edit leg, start, watch)
-  show(self, leg, watch)
+  @break_along(Leg { from, to: @position, seconds: stride.seconds }, map, conditions, start, watch)
   true
 }
 
-spec fn Packet.is_low_enough_at(self, point: Vector, map: DepthMap, conditions: Conditions) -> Bool {
+// Breaks the packet in each cell of the leg that it has just traveled, and shows that to `watch`.
+fn Packet.break_along(
+  edit self,
+  leg: Leg,
+  map: DepthMap,
+  conditions: Conditions,
+  start: ProofOnly<Cell>,
+  watch: fn(Packet, Leg),
+) {
+  proved require leg.is_reached_from(start, map, conditions.tide)
+
+  claim @is_in_step_with(old self)
+  claim before show(_, shown, _) { shown.is_reached_from(start, map, conditions.tide) }
+  claim if conditions.breaking_fraction > 0.0 {
+    @is_low_enough_at(leg.from, map, conditions) and @is_low_enough_at(leg.to, map, conditions)
+  }
+
+  claim last Packet.take_cut(_, cut) returned _
+    and identical(cut, conditions.surf.get(map.cell_at(leg.to)))
+
+  var rest = leg
+  (first, last) = (map.cell_at(leg.from), map.cell_at(leg.to))
+  if first != last { @break_in(first, map, conditions, edit rest, start, watch) }
+  if map.cut_corner(leg.from, leg.to) is some(corner) {
+    @break_in(corner, map, conditions, edit rest, start, watch)
+  }
+
+  @break_in(last, map, conditions, edit rest, start, watch)
+  show(self, rest, watch)
+}
+
+spec fn Packet.is_low_enough_at(
+  self,
+  point: Vector,
+  map: DepthMap,
+  conditions: Conditions,
+) -> Bool {
   Cell { column, row } = map.cell_at(point)
   map.depths.get(row * map.columns + column) is some(depth)
     and @height <= conditions.breaking_fraction * (depth + conditions.tide)
@@ -438,6 +469,7 @@ inline fn Packet.break_in(
   claim @is_in_step_with(old self)
   claim before show(_, shown, _) { shown.is_reached_from(start, map, conditions.tide) }
   claim not @height > conditions.breaking_fraction * map.water(cell, conditions.tide)
+  claim @height <= old @height
   claim last Packet.take_cut(_, cut) returned _ and identical(cut, conditions.surf.get(cell))
 
   arriving = self
@@ -517,6 +549,7 @@ fn Packet.take_cut(edit self, cut: Cut) {
   }
 
   claim @kept == cut.kept
+  claim @height <= old @height
 
   share = cut.leaves(@kept)
   if share < 1.0 {

@@ -115,11 +115,13 @@ fn Survey.follow(self, packet: Packet, seconds: F64, is_new: Bool, edit found: F
   var ahead = packet, steps = 0
   _ = ahead.travel(@map, @unbreaking, seconds, (now, leg) => {
     steps += 1
+    (first, last) = (@map.cell_at(leg.from), @map.cell_at(leg.to))
+    if first != last { @note(now, first, edit scout, edit found) }
     if @map.cut_corner(leg.from, leg.to) is some(corner) {
       @note(now, corner, edit scout, edit found)
     }
 
-    @note(now, @map.cell_at(leg.to), edit scout, edit found)
+    @note(now, last, edit scout, edit found)
   })
 
   @finish(edit scout, edit found)
@@ -130,7 +132,7 @@ fn Survey.begin(self, cell: Cell, has_entered: Bool) -> Visit {
   Visit { cell, water: @map.water(cell, @conditions.tide), has_entered }
 }
 
-// Notes a step that took a packet into a cell, or on through it.
+// Notes a step that was in a cell for some of its length.
 inline fn Survey.note(self, packet: Packet, cell: Cell, edit scout: Scout, edit found: Findings) {
   if scout.visit?.cell != cell {
     @finish(edit scout, edit found)
