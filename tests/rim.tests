@@ -35,3 +35,16 @@ test "swell breaks on the reef that it's launched on, however little of that is 
   pulse = Pulse { ..westerly, x: each(2100.0, 2400.0, 2490.0), height: 2.0 / F64(count).sqrt() }
   expect settled(edit sea, List.filled(count, pulse))[0].height.is_near(0.78, 0.02)
 }
+
+test "swell that leaves the map just short of a reef isn't broken" {
+  var sea = sea_with([], (column, row) => column == 4 and row == 9)
+  _ = settled(edit sea, [
+    Pulse { ..westerly, x: 1300.0, y: 4350.0, width: 40.0, direction: 225.0, period: 5.0 },
+  ])
+  expect sea.census().broken == 0 and sea.census().off_map > 300
+}
+
+test "a spot at the edge where swell leaves the map reads the swell that was sent" {
+  var sea = sea_with([Spot { x: 9990.0, y: 2500.0, radius: 100.0 }], (_, _) => false)
+  expect settled(edit sea, [Pulse { ..westerly, x: 130.0 }])[0].height.is_near(2.0, 0.05)
+}
