@@ -1,3 +1,4 @@
+import arrays
 import ./coasts { angled, at, beach, ocean, sounded }
 
 const calm = Conditions {
@@ -192,6 +193,36 @@ test "swell crosses all the deep water ahead of it at its full height, and no mo
   })
 
   expect ahead.min_by(distance => distance) is some(nearest) and crossed.is_near(nearest, 1e-4)
+}
+
+// The water is so deep that the path is straight, up to the first reef.
+test "a packet breaks just if its path meets a reef, and its legs end at the map's edge" (
+  is_reef: [Bool; 16],
+  x: u8,
+  y: u8,
+  bearing: u8,
+) {
+  map = rugged(arrays.map(is_reef, is_one => if is_one { Ground.reef } else { Ground.abyss }))
+  start = at((F64(x) + 0.3) / 64.0, (F64(y) + 0.6) / 64.0)
+  heading = angled(F64(bearing) * 1.41 + 0.1)
+  var packet = swell(3.0, start.times(100.0), F64(bearing) * 1.41 + 0.1, 3.0)
+  var end = packet.position, seconds = 0.0
+  _ = packet.travel(map, calm, 3600.0, (_, leg) => {
+    end = leg.to
+    seconds += leg.seconds
+  })
+
+  var meets_reef = false
+  for index, is_one in is_reef {
+    corner = at(F64(index % 4), F64(index / 4))
+    if is_one and distance_to_square(start, heading, corner) is not none { meets_reef = true }
+  }
+
+  expect packet.has_broken == meets_reef
+  if not meets_reef {
+    expect max((end.x - 200.0).abs(), (end.y - 200.0).abs()).is_near(200.0, 1e-6)
+    expect end.minus(start.times(100.0)).length().is_near(seconds * waves.deep_speed(3.0), 1e-6)
+  }
 }
 
 // Rounding can put such a packet in one row, and just beyond that row's edge. A heading that's
