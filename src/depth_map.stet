@@ -86,6 +86,14 @@ pub fn DepthMap.entry(self, point: Vector, heading: Vector) -> Vector? {
   Vector { x: entry.x.clamp(0.0, corner.x), y: entry.y.clamp(0.0, corner.y) }
 }
 
+// The share of a step that comes before it leaves the map.
+pub fn DepthMap.share_inside(self, from: Vector, to: Vector) -> F64 {
+  corner = @far_corner()
+  (_, x_out) = crossing(from.x, to.x - from.x, corner.x) else panic("a step starts on the map")
+  (_, y_out) = crossing(from.y, to.y - from.y, corner.y) else panic("a step starts on the map")
+  min(x_out, y_out).clamp(0.0, 1.0)
+}
+
 // The distances along a line between which one of its coordinates is from 0 to `end`.
 fn crossing(start: F64, rate: F64, end: F64) -> (F64, F64)? {
   if rate == 0.0 {

@@ -98,6 +98,10 @@ pub fn Leg.point_at(self, share: F64) -> Vector {
   Vector { x: vector.partway(@from.x, @to.x, share), y: vector.partway(@from.y, @to.y, share) }
 }
 
+inline fn Leg.up_to(self, share: F64) -> Leg {
+  Leg { ..self, to: @point_at(share), seconds: @seconds * share }
+}
+
 // Whether the leg spans no land, and water joins it to a cell.
 pub spec fn Leg.is_reached_from(self, start: Cell, map: DepthMap, tide: F64) -> Bool {
   map.has_no_land(map.cell_at(@from), map.cell_at(@to), tide)
@@ -140,7 +144,7 @@ pub fn Packet.area(self) -> F64 { @energy / @height / @height }
 // Its speed in the water that `height` allows for.
 pub fn Packet.speed(self) -> F64 { waves.deep_speed(@period) * @energy_ratio }
 
-// Moves the packet on for a time, or until it ends, and shows `watch` each leg that starts on
+// Moves the packet on for a time, or until it ends, and shows `watch` each leg of its path on
 // the map.
 pub fn Packet.travel(
   edit self,
@@ -387,14 +391,14 @@ fn Packet.step(
   claim result == map.has_no_land(map.cell_at(old @position), map.cell_at(target), conditions.tide)
 
   // **Breaking.** The packet is left no higher than the fraction of the depth, tide included, both
-  // where it started and where it ends.
+  // where it started and where it ends, unless that's off the map.
   claim if result and conditions.breaking_fraction > 0.0 {
     @is_low_enough_at(old @position, map, conditions)
-      and @is_low_enough_at(@position, map, conditions)
+      and (not map.contains(@position) or @is_low_enough_at(@position, map, conditions))
   }
 
   // **Breaking.** It takes the cut of the cell that it ends in.
-  claim if result {
+  claim if result and map.contains(@position) {
     last Packet.take_cut(_, cut) returned _
       and identical(cut, conditions.surf.get(map.cell_at(@position)))
   }
@@ -405,8 +409,26 @@ fn Packet.step(
   proof depth_map.joins_on(map, start, map.cell_at(from), map.cell_at(@position), conditions.tide)
   @decay(stride.length, conditions)
 
-  @break_along(Leg { from, to: @position, seconds: stride.seconds }, map, conditions, start, watch)
+  leg = Leg { from, to: @position, seconds: stride.seconds }.on(map, proof_only(conditions.tide))
+  @break_along(leg, map, conditions, start, watch)
+  proof depth_map.ends_have_water(map, map.cell_at(from), map.cell_at(@position), conditions.tide)
   true
+}
+
+// The part of a leg that's on the map. Beyond the edge there's no cell to break in, and no spot has
+// water.
+fn Leg.on(self, map: DepthMap, tide: ProofOnly<F64>) -> Leg {
+  proved require map.has_no_land(map.cell_at(@from), map.cell_at(@to), tide)
+
+  claim identical(result.from, @from)
+  claim if map.contains(@to) { identical(result, self) }
+  claim map.has_no_land(map.cell_at(@from), map.cell_at(result.to), tide)
+
+  if map.contains(@to) { return self }
+
+  inside = @up_to(map.share_inside(@from, @to))
+  proof depth_map.between_is_open(map, @from, @to, inside.to, tide)
+  inside
 }
 
 // Breaks the packet in each cell of the leg that it has just traveled, and shows that to `watch`.
@@ -422,9 +444,8 @@ fn Packet.break_along(
 
   claim @is_in_step_with(old self)
   claim before show(_, shown, _) { shown.is_reached_from(start, map, conditions.tide) }
-  claim if conditions.breaking_fraction > 0.0 {
-    @is_low_enough_at(leg.from, map, conditions) and @is_low_enough_at(leg.to, map, conditions)
-  }
+  claim not @is_too_high_in(map.cell_at(leg.from), map, conditions)
+  claim not @is_too_high_in(map.cell_at(leg.to), map, conditions)
 
   claim last Packet.take_cut(_, cut) returned _
     and identical(cut, conditions.surf.get(map.cell_at(leg.to)))
@@ -451,6 +472,10 @@ spec fn Packet.is_low_enough_at(
     and @height <= conditions.breaking_fraction * (depth + conditions.tide)
 }
 
+spec fn Packet.is_too_high_in(self, cell: Cell, map: DepthMap, conditions: Conditions) -> Bool {
+  @height > conditions.breaking_fraction * map.water(cell, conditions.tide)
+}
+
 // Breaks the packet if a cell on its leg is too shallow, for all the swell there or for this packet
 // alone. It's whole until it gets there, so `watch` is then shown the part of the leg that comes
 // before, and `leg` is left with the rest.
@@ -468,7 +493,7 @@ inline fn Packet.break_in(
   claim leg.is_reached_from(start, map, conditions.tide)
   claim @is_in_step_with(old self)
   claim before show(_, shown, _) { shown.is_reached_from(start, map, conditions.tide) }
-  claim not @height > conditions.breaking_fraction * map.water(cell, conditions.tide)
+  claim not @is_too_high_in(cell, map, conditions)
   claim @height <= old @height
   claim last Packet.take_cut(_, cut) returned _ and identical(cut, conditions.surf.get(cell))
 
@@ -479,7 +504,7 @@ inline fn Packet.break_in(
   @limit_height(map.water(cell, conditions.tide), conditions)
   if @energy < arriving.energy {
     share = map.share_before(cell, leg.from, leg.to)
-    before = Leg { ..leg, to: leg.point_at(share), seconds: leg.seconds * share }
+    before = leg.up_to(share)
     proof depth_map.between_is_open(map, leg.from, leg.to, before.to, conditions.tide)
     if share > 0.0 { show(arriving, before, watch) }
     leg = Leg { ..leg, from: before.to, seconds: leg.seconds - before.seconds }

@@ -53,6 +53,12 @@ pub proof fn neighbors_join(map: DepthMap, a: Cell, b: Cell, tide: F64) {
   }
 }
 
+pub proof fn ends_have_water(map: DepthMap, a: Cell, b: Cell, tide: F64) {
+  require map.has(a), map.has(b), map.has_no_land(a, b, tide)
+
+  claim map.is_under_water(a.column, a.row, tide) and map.is_under_water(b.column, b.row, tide)
+}
+
 // Walks across the rectangle, a cell at a time.
 pub proof fn open_water_joins(map: DepthMap, a: Cell, b: Cell, tide: F64) {
   require map.has(a), map.has(b), map.has_no_land(a, b, tide)
