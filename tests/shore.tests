@@ -68,3 +68,25 @@ test "a spot in deep water doesn't read the whitewater of the ledge behind it" {
   found = steep_shore([(7975.0, 25.0)], 0, column => if column < 16 { 400.0 } else { 0.3 })[0]
   expect found.height.is_near(2.0, 0.1) and not found.is_breaking
 }
+
+test "a spot on a channel that's much narrower than its circle reads the swell in the channel" {
+  depths = List.filled_by(100 * 100, index => if index / 100 == 50 { 4000.0 } else { -5.0 })
+  grid = Grid { columns: 100, rows: 100, cell_size: 20.0, depths }
+  spot = Spot { x: 1000.0, y: 1010.0, radius: 900.0 }
+  var sea = Sea.new(grid, [spot], Settings { packets_per_hour: 20 })
+  sea.add_pulse(Pulse {
+    storm: 1,
+    x: -1000.0,
+    y: 1010.0,
+    width: 40.0,
+    direction: 270.0,
+    spread: 0.0,
+    height: 2.0,
+    period: 14.0,
+    start_hour: 0,
+    hours: 2,
+  })
+
+  _ = sea.advance(0.0)
+  expect sea.advance(0.0)[0].height.is_near(2.0, 0.01)
+}
