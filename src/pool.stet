@@ -77,6 +77,37 @@ pub fn Pool.contains(self, map: DepthMap, point: Vector) -> Bool {
   map.contains(point) and @index_of(map.cell_at(point)) is some(index) and @members[index]
 }
 
+// The area of its cells that's inside a circle.
+pub fn Pool.area_within(self, middle: Vector, radius: F64, cell_size: F64) -> F64 {
+  var area = 0.0
+  for row in @low.row..=@high.row {
+    for column in @low.column..=@high.column {
+      if @index_of(Cell { column, row }) is some(index) and @members[index] {
+        Vector { x, y } = Vector { x: F64(column), y: F64(row) }.times(cell_size).minus(middle)
+        area += overlap(x + cell_size, y + cell_size, radius)
+          - overlap(x, y + cell_size, radius)
+          - overlap(x + cell_size, y, radius)
+          + overlap(x, y, radius)
+      }
+    }
+  }
+
+  area
+}
+
+// The area that a circle shares with the rectangle from its middle to an offset. It has the sign of
+// x times y, so that those for a cell's corners add up to the cell's own.
+fn overlap(x: F64, y: F64, radius: F64) -> F64 {
+  (width, height) = (min(x.abs(), radius), min(y.abs(), radius))
+  if width * width + height * height <= radius * radius { return (width * height).copysign(x * y) }
+
+  // The circle cuts off the far corner, which leaves two triangles with a sector between them.
+  side = (radius * radius - width * width).sqrt()
+  top = (radius * radius - height * height).sqrt()
+  sector = radius * radius * (height.atan2(top) - side.atan2(width))
+  ((width * side + height * top + sector) / 2.0).copysign(x * y)
+}
+
 fn Pool.index_of(self, cell: Cell) -> Int? {
   if not @low.column <= cell.column <= @high.column { return none }
   if not @low.row <= cell.row <= @high.row { return none }

@@ -1,6 +1,5 @@
 // The surf spots, and the time that a packet spends at each.
 
-import math { pi }
 import ./depth_map { Cell, DepthMap }
 import ./packet { Conditions, Leg, Packet }
 import ./pool { Pool }
@@ -185,21 +184,8 @@ fn Spot.part_of(self, leg: Leg) -> (F64, F64)? {
   if enters < leaves { (enters, leaves) } else { none }
 }
 
-// The circle is sampled this many times along a radius.
-const area_samples = 16
-
 // The area of the circle that's the spot's water. Land would otherwise count as flat sea, and lower
-// the height. The middle is one of the samples, so a spot that isn't dry has some area.
+// the height.
 fn Spot.wet_area(self, map: DepthMap, pool: Pool) -> F64 {
-  var inside = 0, wet = 0
-  for row in -area_samples..=area_samples {
-    for column in -area_samples..=area_samples {
-      if row * row + column * column > area_samples * area_samples { continue }
-      offset = Vector { x: F64(column), y: F64(row) }.times(@radius / F64(area_samples))
-      inside += 1
-      if pool.contains(map, @middle().plus(offset)) { wet += 1 }
-    }
-  }
-
-  pi * @radius * @radius * F64(wet) / F64(inside)
+  pool.area_within(@middle(), @radius, map.cell_size)
 }

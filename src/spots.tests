@@ -1,3 +1,4 @@
+import math { pi }
 import ./coasts { at, beach, ocean, sounded }
 
 test "a leg counts for the part of it that's in the circle" {
@@ -25,7 +26,7 @@ test "a spot's area leaves out land, and what's off the map" {
   )
 
   area = Spot { x, y, radius: 200.0 }.wet_area(beach(), Pool.new(beach(), at(x, y), 200.0, tide))
-  expect (area / (pi * 40_000.0)).is_near(share, 0.025)
+  expect (area / (pi * 40_000.0)).is_near(share, 0.004)
 }
 
 test "a spot has to be on the map, and have a radius" {
