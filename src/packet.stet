@@ -200,7 +200,6 @@ fn Packet.cross(
   }
 
   var remaining = seconds
-  proof depth_map.joins_itself(map, start, conditions.tide)
   while remaining > 0.0 {
     if not @move_on(map, conditions, edit remaining, proof_only(start), watch) { return :ashore }
     if not map.contains(@position) { return :off_map }
@@ -405,6 +404,8 @@ fn Packet.step(
 
   from = @position
   if not @advance(map, conditions.tide, stride, course) { return false }
+
+  // Water joins the step's two ends, and so it joins the far one to the start.
   proof depth_map.open_water_joins(map, map.cell_at(from), map.cell_at(@position), conditions.tide)
   proof depth_map.joins_on(map, start, map.cell_at(from), map.cell_at(@position), conditions.tide)
   @decay(stride.length, conditions)

@@ -29,13 +29,8 @@ pub fn Pool.new(map: DepthMap, middle: Vector, radius: F64, tide: F64) -> Pool {
 
     pool.add(cell)
     for (east, north) in [(1, 0), (-1, 0), (0, 1), (0, -1)] {
-      invariant every next in pending {
-        if map.is_water(next, tide) { map.joins(start, next, tide) }
-      }
-
       neighbor = Cell { column: cell.column + east, row: cell.row + north }
       proof depth_map.neighbors_join(map, cell, neighbor, tide)
-      proof depth_map.joins_on(map, start, cell, neighbor, tide)
       pending.push(neighbor)
     }
   }
