@@ -447,6 +447,9 @@ fn Packet.break_along(
   claim before show(_, shown, _) { shown.is_reached_from(start, map, conditions.tide) }
   claim not @is_too_high_in(map.cell_at(leg.from), map, conditions)
   claim not @is_too_high_in(map.cell_at(leg.to), map, conditions)
+  claim if map.cut_corner(leg.from, leg.to) is some(corner) {
+    not @is_too_high_in(corner, map, conditions)
+  }
 
   claim last Packet.take_cut(_, cut) returned _
     and identical(cut, conditions.surf.get(map.cell_at(leg.to)))
