@@ -10,9 +10,12 @@
   direction of 99 and a tide of 9.99 are all found on Earth, so they're accepted. The feed's reader
   has to turn such a mark into NaN.
 - **Should swell turn as it crosses a shallow edge of the map?** It doesn't, since at a side edge the
-  step from deep ocean isn't real. So a map whose seaward edge is 30 m deep can be 8 degrees out.
+  step from deep ocean isn't real. So if a map's seaward edge is 30 m deep, 14 s swell that meets it at
+  45 degrees is 15 degrees out and a tenth too high. The other way is for the caller to name the
+  edges that face the open sea.
 - **Is the hour's average enough when swell arrives or ends?** It's what's used. In such an hour, a
-  swell that's given as sixteen pulses can read twice as high behind a reef as it does as one.
+  swell that's given as sixteen pulses can read twice as high behind a reef as it does as one, which
+  bends rule 3. The other way is to work out the surf several times an hour, which takes more packets.
 - **Should fresh swell be cut first where it joins swell that has just been cut?** It is, as below. So
   in that cell the storms don't lose the same share, but swell that crosses aslant isn't cut twice.
 
@@ -41,7 +44,8 @@
 - Swell breaks where it enters a cell that's too shallow, even if it only cuts the corner.
 - A packet fades by distance, by fanning out from its storm or by breaking, and never just because the
   bottom has spread it out.
-- Focusing at most doubles a packet's own height, so that it doesn't break wherever two rays cross.
+- Focusing doesn't count toward a packet's own height. Focused swell breaks where it puts a cell over
+  the limit, and not wherever two rays cross.
 - A spot averages the water in its circle that's joined to its middle. While its own cell is dry, it's flat.
 - A pulse can't start in an hour that has been run, so begin hour 0 before the oldest storm that matters.
 - The same calls always give the same reports.

@@ -64,12 +64,14 @@ the compass bearing that swell comes *from*. `swell_Sea_census` counts the packe
   sheltered. With too few, it reads uneven or flat.
 - **Turn a feed's marks for a missing value into NaN** if they could be real, as a depth of 9999 or
   -999 could. A depth of -9999, and a tide, height or period of ±99 or beyond, are refused.
+- **Give a drop-off several cells** if it lies aslant of the grid. One that's a single cell wide is a
+  staircase, and swell behind it was up to 8 degrees out in trials.
 - **It's a ray model on a flat earth,** with no diffraction, reflection, wind, currents or bottom
   friction. So a deep shadow reads flatter than it really is.
 
-A packet takes about 0.8 µs for each cell that it crosses. The demo's four days take 25 s, and a map
-of 4,000 × 4,000 cells with 1,000 spots takes 6 s for each hour of a pulse. A map that's surf from
-edge to edge can take twice as long for each cell. Shallow cells also take memory, up to 170 bytes
+A packet takes about 1.1 µs for each cell that it crosses. The demo's four days take 35 s, and a map
+of 4,000 × 4,000 cells with 1,000 spots takes 8 s for each hour of a pulse. A map that's surf or
+bumps from edge to edge can take twice as long or more. Shallow cells also take memory, up to 170 bytes
 for each one that a packet crosses in an hour, though packets that take the same route share it. Two
 pulses over 1,000 × 1,000 cells of surf take 750 MB.
 
@@ -77,33 +79,25 @@ pulses over 1,000 × 1,000 cells of surf take 750 MB.
 
 Waves break when all the swell in a cell, averaged over the hour, is higher than the breaking fraction
 of its depth. The swell is cut down to that limit for good, and each storm loses the same share. A
-pulse that's too high by itself also breaks, however briefly it passes. This has some limits:
+pulse that's too high by itself, without any focusing, also breaks, however briefly it passes. This
+has some limits:
 
 - **Each pulse needs a packet or two across every cell.** Set `packets_per_hour` to at least 1.5 times
   the map's diagonal, counted in cells, and more if swell fans out on its way to a reef. The default
   is enough for 900 × 900 cells. With too few, pulses miss each other, and swell gets over too high.
-- **Over an uneven floor, it needs about ten.** Bumps scatter the packets, and the swell in a cell is
-  then measured by those that happen to cross it. With five, swell got over a reef up to a fifth too
+- **Over an uneven floor, it needs about ten.** Bumps and drop-offs scatter the packets, and a cell's
+  swell is then measured by those that happen to cross it. With five, swell got over a reef up to a fifth too
   high in trials, and with under two, up to two thirds. It can also be cut by a tenth or so too much.
 - **The hour and the cell are the smallest units.** Swell that only fills part of an hour, or part of
   a cell, is judged by its average over the whole. Two that pass in the same hour count together. In
   the hour when it arrives, a pulse that's too high by itself can lose a larger share than the rest.
-- **A reef that's rough or aslant** focuses swell within its cells, and a step in its edge can cut the
-  same swell twice. There, one pulse and the same swell in several can differ by a tenth or more.
+- **A reef that's rough or aslant** has corners that focus swell, and a step in its edge can cut the
+  same swell twice. On a wide shelf behind such an edge, swell at four fifths of the limit lost up to
+  an eighth of its height in trials, and bigger swell read up to a quarter under the limit.
 - **Swells that meet head on** in wide surf are held to the limit to within about 5%, and their
   shares are rough.
 - **Deep water isn't measured.** That's water which could hold all the pulses at once, shoaled and
-  then focused to four times their height. Only a packet's own height can break it there.
-
-## Known bugs
-
-- **Swell doesn't break in the cell where it enters the map or is launched,** if its first step leaves
-  that cell. A cell on the rim can be a quarter over its limit, and a front that's on the last half
-  cell of a reef gets away whole.
-- **A packet that leaves the map aslant** can break in a cell of the rim that it never crossed, and is
-  then counted as broken, and not as off the map.
-- **A spot's area is only sampled,** so its height is wrong if its water is much narrower than its
-  circle. With a radius of 900 m on a channel 20 m wide, 2 m of swell reads 1.4 m.
+  then focused to four times their height. Swell that's focused more than that doesn't break there.
 
 ## How sure it is
 
@@ -117,10 +111,12 @@ pulse that's too high by itself also breaks, however briefly it passes. This has
   longer by a millisecond or more ends ahead. On the map, each step in deep water covers the distance
   for its period and its time. Each packet that's on its way is given the whole hour. That its steps
   on the map add up to that hour's distance is only tested.
-- **A packet's breaking.** After each step, a packet is no higher than the breaking fraction of its
-  cell's depth, tide included. The test of its own height breaks it exactly when it's higher than
-  that. It takes the cut that was worked out for its cell, and once it has broken it stays broken.
-  Working out that cut, which holds all the swell together to the limit, is only tested.
+- **A packet's breaking.** After each step, a packet's own height is no more than the breaking fraction
+  of the depth, tide included, in each cell of the map that the step was in. The test of that height
+  breaks it exactly when it's higher. It takes the cut that was worked out for the cell that it ends in,
+  and once it has broken it stays broken. Its own height leaves out focusing and other swell. Working
+  out the cut, which holds all the swell together to the limit, is only tested, and so is finding the
+  corner that a step cuts and the place where it leaves the map.
 - **Paths.** Two packets that differ only in how much they've broken take the same next step in the same
   time, so copies can measure the swell. That they agree for the whole hour is tested. A packet that
   has broken may fade sooner than its copy.
@@ -148,15 +144,19 @@ If such a check fails, or memory runs out, the process aborts, unless the call i
 
 **Only tested**
 - Speeds, turning and heights, against the dispersion relation, Snell's law and the textbook's
-  shoaling and refraction factors. Nothing has been compared with a real buoy.
+  shoaling and refraction factors, on gentle slopes and over drop-offs that follow the grid. Nothing
+  has been compared with a real buoy.
 - That swells break together, and lose the same share, however they're divided: on deep bars of any
   bearing, and on sloping reefs that shoal and turn them.
-- That over a shoal which focuses swell, all the swell in each cell inside the map's rim is within a
-  tenth of the limit, or under it.
+- That over a shoal which focuses swell, all the swell in each cell is within a tenth of the limit, or
+  under it.
+- That swell which is under the limit behind a drop-off doesn't break, and that behind a slanting one
+  it's as high in one pulse as in four.
 - That a bumpy shelf makes no swell fade, and that a reef behind it holds swell to within a fifth of
   what its depth allows.
 - That swell goes right up to the land, and passes a corner that it doesn't touch.
 - That whole forecasts are flat wherever a flood fill says that land cuts the water off.
 - Fading, aiming a pulse at the map, and a report's direction and period.
-- That numbers at the ends of their ranges give sound reports.
+- That numbers at the ends of their ranges give sound reports, and that a floor which is uneven for
+  thousands of cells overflows nothing.
 - The C interface, by hosts/c/tests.c.
