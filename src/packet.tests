@@ -1,4 +1,3 @@
-import arrays
 import ./coasts { angled, at, beach, ocean, sounded }
 
 const calm = Conditions {
@@ -202,12 +201,16 @@ test "a packet breaks just if its path meets a reef, and its legs end at the map
   y: u8,
   bearing: u8,
 ) {
-  map = rugged(arrays.map(is_reef, is_one => if is_one { Ground.reef } else { Ground.abyss }))
+  var ground = [Ground.abyss; 16]
+  for index, is_one in is_reef {
+    if is_one { ground[index] = :reef }
+  }
+
   start = at((F64(x) + 0.3) / 64.0, (F64(y) + 0.6) / 64.0)
-  heading = angled(F64(bearing) * 1.41 + 0.1)
   var packet = swell(3.0, start.times(100.0), F64(bearing) * 1.41 + 0.1, 3.0)
+  heading = packet.heading
   var end = packet.position, seconds = 0.0
-  _ = packet.travel(map, calm, 3600.0, (_, leg) => {
+  _ = packet.travel(rugged(ground), calm, 3600.0, (_, leg) => {
     end = leg.to
     seconds += leg.seconds
   })
