@@ -278,6 +278,18 @@ test "a strip widens as the rays beside it part" {
   expect middle.height.is_near(1.0 / (width * middle.energy_ratio).sqrt(), 0.01)
 }
 
+test "a packet that sets out along the crest of a narrow reef breaks on it" {
+  map = sounded(4, 4, 100.0, (x, y) => if (x < 100.0 and y > 200.0) or (x < 200.0 and y > 300.0) {
+    2.0
+  } else {
+    20000.0
+  })
+
+  var packet = swell(3.0, at(0.47, 346.25), 91.75, 3.0)
+  _ = packet.run(map, 3600.0)
+  expect packet.has_broken
+}
+
 // The floor is the same on both sides of the packet, so it goes straight however its strip widens.
 test "a packet has a height and an area, however long the floor that widens it" (
   floor: [(u8, u8); 4],
