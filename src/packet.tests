@@ -290,6 +290,20 @@ test "a packet that sets out along the crest of a narrow reef breaks on it" {
   expect packet.has_broken
 }
 
+// The ridge is two cells wide. Its sides only turn swell back to the crest, so no strip gets wider.
+test "along the crest of any ridge, a packet keeps its height" (crest: u8, sides: u8, period: u8) {
+  depth = 2.0 + F64(crest) / 10.0
+  map = sounded(20, 4, 100.0, (_, y) => if 100.0 < y < 300.0 {
+    depth
+  } else {
+    depth * 1.025.powi(sides)
+  })
+
+  var packet = swell(6.0 + F64(period) / 16.0, at(0.0, 200.0), 0.0, 0.5)
+  expect packet.run(map, 3600.0) == :off_map
+  expect packet.height.is_near(0.5 / waves.shoaling(packet.period, depth).energy_ratio.sqrt(), 0.01)
+}
+
 // The floor is the same on both sides of the packet, so it goes straight however its strip widens.
 test "a packet has a height and an area, however long the floor that widens it" (
   floor: [(u8, u8); 4],
