@@ -294,12 +294,21 @@ spec fn Stride.keeps_pace(self, period: Period) -> Bool {
   }
 }
 
-// Steps are measured in cells. One is halved while the crests' speed changes too much along it, or
-// differs from what its middle suggests, but only so far, so that no sea floor can bring the
-// forecast to a standstill.
+// How the crests' speed curves across a course, as a share of that speed.
+inline fn Stride.lens(self, course: Vector) -> F64 {
+  across = course.left()
+  tilt = @bottom.slope.dot(across) / @bottom.depth
+  bend = @bottom.bend_along(across) / @bottom.depth
+  @shoaling.first_derivative * bend + @shoaling.second_derivative * tilt * tilt
+}
+
+// Steps are measured in cells. One is halved while the crests' speed changes too much along it,
+// curves too much across it, or differs from what its middle suggests. That only goes so far, so
+// that no sea floor can bring the forecast to a standstill.
 const longest_step = 0.5
 const shortest_step = 1.0 / 256.0
 const max_speed_change = 0.1
+const max_speed_curve = 0.25
 const max_speed_error = 0.005
 
 fn Ray.plan(self, map: DepthMap, tide: F64, max_seconds: F64) -> Stride {
@@ -310,6 +319,7 @@ fn Ray.plan(self, map: DepthMap, tide: F64, max_seconds: F64) -> Stride {
     stride = @stride(map, tide, length, max_seconds)
     steepness = stride.gradient.dot(stride.gradient)
     is_gentle = steepness * length * length <= max_speed_change * max_speed_change
+      and stride.lens(@heading).abs() * length * length <= max_speed_curve
     if is_gentle and @speed_error(map, tide, stride, length) <= max_speed_error { return stride }
     if length <= map.cell_size * shortest_step { return stride }
 
@@ -528,15 +538,10 @@ fn Packet.advance(edit self, map: DepthMap, tide: F64, stride: Stride, course: V
 // Returns the strip's width and widening after a step. This is dynamic ray tracing: where the
 // crests' speed curves from one side of the strip to the other, the bottom acts as a lens.
 fn Packet.width_after(self, stride: Stride, course: Vector) -> Strip {
-  Stride { length, bottom, shoaling, .. } = stride
-  across = course.left()
-  tilt = bottom.slope.dot(across) / bottom.depth
-  bend = bottom.bend_along(across) / bottom.depth
-  lens = shoaling.first_derivative * bend + shoaling.second_derivative * tilt * tilt
-
+  Stride { length, shoaling, .. } = stride
   half = length * 0.5 * shoaling.crest_ratio
   halfway = @width + @widening * half
-  widening = @widening - lens / shoaling.crest_ratio * halfway * length
+  widening = @widening - stride.lens(course) / shoaling.crest_ratio * halfway * length
   Strip { width: halfway + widening * half, widening }
 }
 
