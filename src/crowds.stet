@@ -153,7 +153,7 @@ fn Crowd.settle(edit self, edit flows: [Flow], edit inflows: List<Inflow>) -> Bo
   var has_changed = false
   for index in @start..@end {
     (share, kept) = flows[index].arrival(flows)
-    left = share * @cut.leaves(kept)
+    left = max(share * @cut.leaves(kept), surf.min_share)
     edit flow = flows[index]
     if differ(flow.share, left) or differ(flow.kept, @cut.kept) { has_changed = true }
     (flow.share, flow.kept) = (left, @cut.kept)

@@ -23,6 +23,14 @@ pub data Cut {
   kept: Amount,
 }
 
+// Where routes lead in a circle, cells can lower each other's shares for ever. Shares are divided
+// by, so they stop at this.
+pub const min_share = 1e-100
+
+fn floored(most: F64, kept: F64) -> Cut {
+  Cut { most: max(most, min_share), kept: max(kept, min_share) }
+}
+
 // The share of its present energy that's left to swell which has kept this much so far.
 pub fn Cut.leaves(self, kept: F64) -> F64 {
   if kept > @most { @most / kept } else { 1.0 }
@@ -40,7 +48,7 @@ pub data Inflow {
 pub fn Cut.new(inflows: [Inflow], capacity: F64) -> Cut {
   load = inflows.sum(inflow => inflow.load)
   whole = inflows.sum(inflow => inflow.whole)
-  if load <= capacity { return Cut { most: 1.0, kept: load / whole } }
+  if load <= capacity { return floored(1.0, load / whole) }
 
   // Start with an equal share for all. Swell that has less than that leaves more for the rest.
   var most = capacity / whole
@@ -51,7 +59,7 @@ pub fn Cut.new(inflows: [Inflow], capacity: F64) -> Cut {
     }
 
     raised = (capacity - spared) / rest
-    if rest == 0.0 or raised <= most { return Cut { most, kept: capacity / whole } }
+    if rest == 0.0 or raised <= most { return floored(most, capacity / whole) }
     most = raised
   }
 }
