@@ -95,7 +95,8 @@ has some limits:
   same swell twice. On a wide shelf behind such an edge, swell at four fifths of the limit lost up to
   an eighth of its height in trials, and bigger swell read up to a quarter under the limit.
 - **Swells that meet head on** in wide surf are held to the limit to within about 5%, and their
-  shares are rough.
+  shares are rough. Where swell goes round in circles in the surf, as on flats among deep pools, the
+  cuts may not settle, and only each packet's own height and each report are sure to be limited.
 - **Deep water isn't measured.** That's water which could hold all the pulses at once, shoaled and
   then focused to four times their height. Swell that's focused more than that doesn't break there.
 
