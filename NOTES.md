@@ -1,45 +1,54 @@
 # Notes
 
 ## Open questions
-- **Where is a distant storm?** A map that's fine enough to tell two beaches apart can't reach one.
-  So a storm may be off the map, and all that's off the map is taken to be flat, deep, open ocean.
-- **What's left of a wave that breaks?** If nothing were, a spot inside the surf would read flat on
-  the biggest day of the year. So the packet is counted as broken for good, but it rolls on as
-  whitewater, cut down to the height that the depth allows.
-- **What about a mark for a missing value that could be real?** A depth of 9999, -999 or -99, a
-  direction of 99 and a tide of 9.99 are all found on Earth, so they're accepted. The feed's reader
-  has to turn such a mark into NaN.
-- **Should swell turn as it crosses a shallow edge of the map?** It doesn't, since at a side edge the
-  step from deep ocean isn't real. So if a map's seaward edge is 30 m deep, 14 s swell that meets it at
-  45 degrees is 15 degrees out and a tenth too high. The other way is for the caller to name the
-  edges that face the open sea.
-- **Is the hour's average enough when swell arrives or ends?** It's what's used. In such an hour, a
-  swell that's given as sixteen pulses can read twice as high behind a reef as it does as one, which
-  bends rule 3. The other way is to work out the surf several times an hour, which takes more packets.
-- **Should fresh swell be cut first where it joins swell that has just been cut?** It is, as below. So
-  in that cell the storms don't lose the same share, but swell that crosses aslant isn't cut twice.
+- **Should swell come in over a side behind land,** as into a lagoon behind a barrier island? It doesn't.
+  The coast runs straight on past the side, so that swell would have come through land, against rules 1
+  and 8. It's kept out, and counted as off the map. The cost is that a rock in a side's outermost cells
+  shelters the rest of that side. The other way is to let it in, and have the lagoon read as open coast.
+- **Should a bar or a reef that crosses a side break the swell that comes in behind it?** It doesn't, since
+  nothing breaks on the slope. So rule 8 is taken to be about spots that have no surf seaward of them.
 
 ## Rules that must always hold
 1. Swell reaches the water's edge, and none gets through land, even where two cells of land only
    touch at a corner.
 2. In deep water, longer-period swell outruns shorter.
 3. Waves break when the height of all the swell in a place passes my chosen fraction of the depth,
-   tide included, however I divide that swell among pulses and storms. No spot is ever forecast a
-   wave that's higher than that.
+   tide included, however I divide that swell among pulses and storms. The height is the hour's
+   average, so the division can matter in an hour when swell arrives or ends. In every hour, no spot is
+   forecast a wave that's higher than that fraction of its depth.
 4. Every packet is counted exactly once, as traveling, broken, faded or off the map.
 5. Swell turns toward shallower water.
 6. A spot's height comes from the storms that it lists, and from nothing else.
 7. A bad number from one of my feeds is refused, and leaves the forecast as it was.
+8. On a straight coast with its seaward edge marked, a spot outside the surf reads the same wherever I
+   cut the map off, seaward or at the sides.
+9. With no edge marked, no swell is turned or kept out at an edge.
+
+Rules 1 and 4 hold whichever edges are marked.
 
 ## Other rules
+- A storm may be off the map. All that's off the map is flat, deep, open ocean, apart from the slope below.
+- Swell that comes in over a marked edge has crossed a gentle slope from deep water, whose contours are
+  parallel to that edge, up to the depth where it enters, tide included.
+- If just one edge is marked, the two next to it are sides. Swell that comes in over a side while heading
+  away from the marked edge has crossed the same slope, with the same contours.
+- Swell that meets a side while heading along the coast or out to sea comes in unturned if that cell's
+  water is at least half its deep wavelength, at the tide of the hour when it gets there. Elsewhere, land
+  included, it's then counted as off the map. Within a billionth of a radian is along the coast.
+- Swell isn't turned at any other unmarked edge, or where its pulse's front lies on the map.
+- The slope takes no time, and nothing breaks on it. Swell is judged for breaking from the cell where it
+  enters, by its height after turning.
 - A cell with less than 1 cm of water is land. The tide is one level for the whole map and the whole hour.
 - A packet that meets land is broken, whether it runs into it, is launched on it or is stranded by the ebb.
+- A packet that breaks is counted as broken for good, but rolls on as whitewater, cut down to the height
+  that the depth allows.
 - A packet that leaves the map, or is never going to meet it, is counted as off the map at once.
 - A pulse's front makes swell wherever there's water under it, so keep it seaward of the coast.
 - Where all the swell in a cell is over the limit, on average over the hour, it's cut down to the limit,
   and each storm loses the same share. The packets that were cut are broken, and the loss is for good.
 - Where fresh swell joins swell that has just been cut in a neighboring cell, the fresh swell is cut first,
   until both have lost the same share. Otherwise swell that crosses a reef aslant would be cut twice.
+  So in that cell the storms don't lose the same share.
 - A packet that's too high by itself breaks too, however briefly it passes.
 - Swell breaks where it enters a cell that's too shallow, even if it only cuts the corner.
 - A packet fades by distance, by fanning out from its storm or by breaking, and never just because the
@@ -52,3 +61,5 @@
 - A number outside its range in src/problem.stet is refused. The ranges are wider than any real sea's,
   but leave out the usual marks for a missing value: ground is at most 9,000 m high, a tide is within
   50 m of 0, and a pulse is at most 50 m high with a period of at most 50 s.
+- A mark for a missing value that could be real is accepted, such as a depth of 9999, -999 or -99, a
+  direction of 99 or a tide of 9.99. The feed's reader has to turn it into NaN.
