@@ -1,5 +1,5 @@
 // Forecasts two beaches that lie a mile apart, on either side of a headland. A real forecaster would
-// read the depths, the tides and the storms from its feeds.
+// read the depths, the tides and the storms from its feeds. An argument sets the packets per hour.
 #include <math.h>
 #include <stdio.h>
 #include <stdlib.h>
@@ -56,7 +56,7 @@ static void print_report(const swell_Report *report) {
          storm_names[report->storms.data[0].storm], report->storms.size > 1 ? "(mixed)" : "");
 }
 
-int main(void) {
+int main(int argc, char **argv) {
   static double depths[ROWS * COLUMNS];
   for (int row = 0; row < ROWS; row++)
     for (int column = 0; column < COLUMNS; column++)
@@ -65,6 +65,7 @@ int main(void) {
   swell_Grid grid = {.columns = COLUMNS, .rows = ROWS, .cell_size = CELL_SIZE, .depths = {depths, ROWS * COLUMNS}};
   swell_Spot spots[] = {{.x = 7050, .y = 5195, .radius = 150}, {.x = 7050, .y = 6805, .radius = 150}};
   swell_Settings settings = swell_default_settings();
+  if (argc > 1) settings.packets_per_hour = atoll(argv[1]);
   swell_SeaOrProblem made = swell_Sea_new(&grid, (swell_SpotSlice){spots, 2}, &settings);
   if (made.kind == swell_SeaOrProblem_failed) give_up(&made.failed);
   swell_Sea *sea = &made.ok;

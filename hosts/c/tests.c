@@ -122,7 +122,7 @@ static void test_pulses_break_together(void) {
 }
 
 // A coast of 200 km at 50 m, with a spot every 200 m.
-static void test_a_large_map(void) {
+static void *test_a_large_map(void *unused) {
   enum { SPOTS = 1000 };
   static swell_Spot spots[SPOTS];
   for (int i = 0; i < SPOTS; i++) spots[i] = (swell_Spot){.x = 171000, .y = 100 + 200 * i, .radius = 400};
@@ -139,11 +139,15 @@ static void test_a_large_map(void) {
   EXPECT(swell_Sea_census(&sea).broken == 6000);
   swell_drop_ReportList(&reports);
   swell_drop_Sea(&sea);
+  return unused;
 }
 
 int main(void) {
+  // The large map takes longer than all the rest, so it runs beside them.
+  pthread_t large;
+  EXPECT(pthread_create(&large, NULL, test_a_large_map, NULL) == 0);
   test_seas_on_several_threads_agree();
   test_bad_numbers_are_refused();
   test_pulses_break_together();
-  test_a_large_map();
+  EXPECT(pthread_join(large, NULL) == 0);
 }
