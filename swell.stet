@@ -4,6 +4,7 @@
 pub module
 
 import ./src/depth_map { DepthMap }
+import ./src/edges
 import ./src/fleet { Fleet }
 import ./src/packet { Conditions }
 import ./src/problem { check }
@@ -14,6 +15,7 @@ import ./src/survey
 
 pub type Census = fleet.Census
 pub type Contribution = report.Contribution
+pub type Edges = edges.Edges
 pub type Grid = depth_map.Grid
 pub type Problem = problem.Problem
 pub type Pulse = pulse.Pulse
@@ -32,6 +34,8 @@ pub data Settings {
   // The packets that each pulse sends in each of its hours. More of them take longer, and give
   // steadier heights.
   packets_per_hour: Int = 2000,
+  // The edges of the map that face the open sea.
+  open_edges: Edges = Edges {},
 }
 
 spec fn Settings.is_sound(self) -> Bool {
@@ -114,8 +118,9 @@ export fn Sea.advance(edit self, tide: F64) -> List<Report> fails Problem {
   }
 
   check(:tide, tide)
-  Settings { breaking_fraction, fade_height, halving_distance, packets_per_hour } = @settings
-  var conditions = Conditions { tide, breaking_fraction, fade_height, halving_distance }
+  Settings { breaking_fraction, fade_height, halving_distance, packets_per_hour, open_edges } =
+    @settings
+  var conditions = Conditions { tide, breaking_fraction, fade_height, halving_distance, open_edges }
   active = @sources.filter(source => source.is_active(@hour))
   moving = survey.Swell { packets: @fleet.packets, sources: active, count: packets_per_hour }
   conditions.surf = survey.find_surf(moving, @map, conditions)

@@ -86,6 +86,28 @@ pub fn DepthMap.entry(self, point: Vector, heading: Vector) -> Vector? {
   Vector { x: entry.x.clamp(0.0, corner.x), y: entry.y.clamp(0.0, corner.y) }
 }
 
+pub table Edge | inward_x: F64 | inward_y: F64 {
+  west         | 1.0           | 0.0
+  north        | 0.0           | -1.0
+  east         | -1.0          | 0.0
+  south        | 0.0           | 1.0
+}
+
+// The direction that leads straight onto the map.
+pub fn Edge.inward(self) -> Vector { Vector { x: @inward_x, y: @inward_y } }
+
+// The edge that a line from outside the map comes in over.
+pub fn DepthMap.entry_edge(self, point: Vector, heading: Vector) -> Edge {
+  corner = @far_corner()
+  (x_in, _) = crossing(point.x, heading.x, corner.x) else panic("the line meets the map")
+  (y_in, _) = crossing(point.y, heading.y, corner.y) else panic("the line meets the map")
+  if x_in > y_in {
+    if heading.x > 0.0 { :west } else { :east }
+  } else {
+    if heading.y > 0.0 { :south } else { :north }
+  }
+}
+
 // The share of a step that comes before it leaves the map.
 pub fn DepthMap.share_inside(self, from: Vector, to: Vector) -> F64 {
   corner = @far_corner()

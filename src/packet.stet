@@ -2,17 +2,19 @@
 
 part paths
 
-import ./depth_map { Bottom, Cell, DepthMap }
+import ./depth_map { Bottom, Cell, DepthMap, Edge }
+import ./edges { Edges, Slope }
 import ./surf { Cut, Surf }
 import ./vector { Vector }
 import ./waves { Amount, Period, Shoaling }
 
-// What a packet meets during one hour. The middle three are described in the library's Settings.
+// What a packet meets during one hour. The middle four are described in the library's Settings.
 pub data Conditions {
   tide: F64,
   breaking_fraction: F64,
   fade_height: F64,
   halving_distance: F64,
+  open_edges: Edges = Edges {},
   surf: Surf = surf.calm(),
 }
 
@@ -173,7 +175,12 @@ pub fn Packet.travel(
   var remaining = seconds
   if not map.contains(@position) {
     entry = map.entry(@position, @heading) else return :off_map
+    outside = @position
     remaining = @approach(entry, conditions, seconds)
+    if map.contains(@position) and not @has_faded(conditions) {
+      @come_in(map.entry_edge(outside, @heading), map, conditions)
+    }
+
     if @has_faded(conditions) { return :faded }
   }
 
@@ -270,6 +277,41 @@ fn Packet.approach(edit self, entry: Vector, conditions: Conditions, seconds: F6
 
   @position = entry
   seconds - gap / speed
+}
+
+// Brings a packet that has reached an edge of the map in over it.
+fn Packet.come_in(edit self, edge: Edge, map: DepthMap, conditions: Conditions) {
+  match edges.inlet(conditions.open_edges, edge) {
+    :unturned => {}
+    :over(slope) => @climb(slope, map.bottom_at(@position, conditions.tide))
+  }
+}
+
+// Turns and shoals the packet where it is, as if it had come up a slope from deep water.
+fn Packet.climb(edit self, slope: Slope, bottom: Bottom) {
+  shoaling = waves.shoaling(@period, bottom.depth)
+  ratio = shoaling.crest_ratio
+  (shoreward, along) = (slope.shoreward, slope.shoreward.left())
+  (deep_cosine, deep_sine) = (@heading.dot(shoreward), @heading.dot(along))
+
+  // This is Snell's law. The cosine doesn't round to 0 for swell that barely crosses the contours.
+  sine = deep_sine * ratio
+  cosine = deep_cosine.hypot(deep_sine * (1.0 - ratio * ratio).sqrt())
+  @heading = shoreward.times(cosine).plus(along.times(sine))
+
+  // Rays part as they turn, which lowers the swell.
+  parting = cosine / deep_cosine
+
+  // Where the bottom isn't level, the strip's two sides have been turned by different depths, and
+  // so they go on parting or closing. This is by how much in each meter, as a share of the width.
+  gradient = bottom.slope.times(shoaling.first_derivative / bottom.depth)
+  tangent = sine / cosine
+  splay =
+    sine * (gradient.dot(along) * (2.0 + tangent * tangent) - gradient.dot(shoreward) * tangent)
+
+  width = @width * parting
+  widening = @widening / parting + width * splay / ratio
+  @reshape(Strip { width, widening }, shoaling.energy_ratio)
 }
 
 // One step, and the water halfway along it.

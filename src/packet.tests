@@ -392,3 +392,58 @@ test "a packet can fade before it reaches the map" {
   var packet = swell(16.0, at(-9e5, 700.0), 0.0)
   expect packet.run(ocean(), 3600.0, Conditions { ..calm, halving_distance: 1000.0 }) == :faded
 }
+
+const open_west = Conditions { ..calm, open_edges: Edges { west: true } }
+
+test "a marked edge changes no arrival time" {
+  map = sounded(20, 20, 500.0, (_, _) => 5.0)
+  var marked = swell(16.0, at(-3000.0, 700.0), 40.0), plain = swell(16.0, at(-3000.0, 700.0), 40.0)
+  var marked_seconds = 0.0, plain_seconds = 0.0
+  _ = marked.travel(map, open_west, 600.0, (_, leg) => { marked_seconds += leg.seconds })
+  _ = plain.travel(map, calm, 600.0, (_, leg) => { plain_seconds += leg.seconds })
+  expect marked.heading.x > plain.heading.x and plain_seconds > 200.0
+  expect marked_seconds.is_near(plain_seconds, 1e-9)
+}
+
+test "a packet that reaches a marked edge just as its time is up has turned" {
+  var packet = swell(16.0, at(-3000.0, 700.0), 40.0)
+  map = sounded(20, 20, 500.0, (_, _) => 5.0)
+  entry = map.entry(packet.position, packet.heading) else panic("it's aimed at the map")
+  seconds = entry.minus(packet.position).length() / waves.deep_speed(16.0)
+  expect packet.run(map, seconds * each(1.0 - 2e-16, 1.0, 1.0 + 2e-16), open_west) is none
+  expect packet.run(map, 10.0, open_west) is none and packet.heading.x > 0.98
+}
+
+test "a packet that has faded on its way isn't brought back by the slope" {
+  var packet = swell(16.0, at(-3000.0, 700.0), 0.0, 0.19)
+  conditions = Conditions { ..open_west, fade_height: 0.2 }
+  expect packet.run(sounded(20, 20, 500.0, (_, _) => 2.0), 3600.0, conditions) == :faded
+}
+
+// One of a fan of rays that meet at a point 3 km before `entry`, after it has had 250 s on the map.
+fn fanned(map: DepthMap, entry: Vector, degrees: F64, nudge: F64) -> Packet {
+  focus = entry.minus(angled(degrees).times(3000.0))
+  var packet = swell(14.0, focus.plus(angled(degrees + nudge).times(1000.0)), degrees + nudge, 0.5)
+  packet.widening = 1.0 / 1000.0
+  expect packet.run(map, 2000.0 / waves.deep_speed(14.0) + 250.0, open_west) is none
+  packet
+}
+
+// The strip of the middle one of three such rays, and the gap between the other two, as it was at
+// the start and is at the end. A strip is only as wide as its widest, so the floor mustn't focus.
+fn strip_and_gap(map: DepthMap, entry: Vector, degrees: F64) -> (F64, F64) {
+  middle = fanned(map, entry, degrees, 0.0)
+  gap = fanned(map, entry, degrees, 0.05).position
+    .minus(fanned(map, entry, degrees, -0.05).position)
+  (
+    middle.area() * middle.width / middle.energy_ratio,
+    gap.dot(middle.heading.left()) / (1000.0 * 0.1.to_radians()),
+  )
+}
+
+test "behind a marked edge whose depth varies, a strip is as wide as the rays beside it are apart" {
+  tilt = each(-0.004, 0.0, 0.004)
+  map = sounded(100, 160, 50.0, (_, y) => 25.0 + (y - 4000.0) * tilt)
+  (strip, gap) = strip_and_gap(map, at(0.0, 4000.0), each(-50.0, 0.0, 30.0))
+  expect (strip / gap).is_near(1.0, 0.01)
+}

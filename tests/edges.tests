@@ -1,0 +1,139 @@
+// Swell that comes in over the edges of a map whose depths stop short of deep water.
+
+import swell { Edges, Grid, Pulse, Report, Sea, Settings, Spot }
+import ./textbook { Swell }
+
+const ocean = 10_000.0
+
+// A map of 100 m cells. It's described with the open sea to the west, and then turned clockwise by
+// `quarters`. The tide is included in the depths that it's given.
+data Chart { columns: Int, rows: Int, quarters: Int = 0, tide: F64 = 0.0, packets: Int = 150 }
+
+// Where a point is once the map has been turned.
+fn Chart.place(self, x: F64, y: F64) -> (F64, F64) {
+  (width, height) = (F64(@columns) * 100.0, F64(@rows) * 100.0)
+  [(x, y), (y, width - x), (width - x, height - y), (height - y, x)][@quarters]
+}
+
+// `marked` has the west, north, east and south edges. Each spot has a radius of 150 m.
+fn Chart.sea(self, marked: [Bool; 4], spots: [(F64, F64)], depth: fn(F64, F64) -> F64) -> Sea {
+  (columns, rows) = if @quarters % 2 == 0 { (@columns, @rows) } else { (@rows, @columns) }
+  var depths = List.filled(columns * rows, 0.0)
+  for index in 0..depths.size {
+    (x, y) = (F64(index % @columns) * 100.0 + 50.0, F64(index / @columns) * 100.0 + 50.0)
+    (east, north) = @place(x, y)
+    depths[(north / 100.0).to_int_clamped() * columns + (east / 100.0).to_int_clamped()] =
+      depth(x, y) - @tide
+  }
+
+  turned = List.filled_by(4, edge => marked[(edge + 4 - @quarters) % 4])
+  open_edges = Edges { west: turned[0], north: turned[1], east: turned[2], south: turned[3] }
+  Sea.new(
+    Grid { columns, rows, cell_size: 100.0, depths },
+    spots.map(((x, y)) => Spot { x: @place(x, y).0, y: @place(x, y).1, radius: 150.0 }),
+    Settings { packets_per_hour: @packets, halving_distance: 1e12, open_edges },
+  )
+}
+
+fn Chart.direction(self, swell: Swell) -> F64 {
+  (270.0 - swell.angle.to_degrees() + 90.0 * F64(@quarters)).floor_mod(360.0)
+}
+
+// The reports for the second hour of swell that covers the map from 3 km before its middle.
+fn Chart.forecast(self, edit sea: Sea, swell: Swell) -> List<Report> {
+  (x, y) = @place(
+    F64(@columns) * 50.0 - 3000.0 * swell.angle.cos(),
+    F64(@rows) * 50.0 - 3000.0 * swell.angle.sin(),
+  )
+
+  sea.add_pulse(Pulse {
+    storm: swell.storm,
+    x,
+    y,
+    width: 20_000.0,
+    direction: @direction(swell),
+    spread: 0.0,
+    height: swell.height,
+    period: swell.period,
+    start_hour: 0,
+    hours: 2,
+  })
+
+  _ = sea.advance(@tide)
+  sea.advance(@tide)
+}
+
+fn Chart.agrees(self, found: Report, expected: Swell) -> Bool {
+  (found.height / expected.height).is_near(1.0, 0.02)
+    and found.direction is some(from)
+    and (from - @direction(expected) + 180.0).floor_mod(360.0).is_near(180.0, 0.5)
+}
+
+data Drawn { depth: u8, period: u8, angle: i8, tide: i8, quarters: u8 }
+
+fn Drawn.chart(self, columns: Int, rows: Int) -> Chart {
+  Chart { columns, rows, quarters: @quarters % 4, tide: F64(@tide) / 32.0 }
+}
+
+// It's up to 64 degrees off straight at the shore.
+fn Drawn.swell(self, height: F64) -> Swell {
+  Swell {
+    storm: 1,
+    height,
+    period: 6.0 + F64(@period) / 16.0,
+    angle: (F64(@angle) / 2.0).to_radians(),
+  }
+}
+
+// This is from 3 m to 460 m.
+fn Drawn.water(self) -> F64 { 3.0 * 1.02.powi(@depth) }
+
+// The northern and southern rows of 20 are land, so that no swell comes in there to cross the rest.
+fn walled(y: F64, depth: F64) -> F64 {
+  if 100.0 < y < 1900.0 { depth } else { -10.0 }
+}
+
+test "over a marked edge, swell has come up from deep water as the textbook says" (
+  drawn: Drawn,
+  others: [Bool; 3],
+) {
+  (chart, swell) = (drawn.chart(4, 20), drawn.swell(0.5))
+  marked = [true, others[0], others[1], others[2]]
+  var sea = chart.sea(marked, [(200.0, 1000.0)], (_, y) => walled(y, drawn.water()))
+  expect chart.agrees(chart.forecast(edit sea, swell)[0], swell.at(drawn.water(), ocean))
+}
+
+test "an unmarked edge that isn't a side doesn't turn swell" {
+  marked = each(
+    [false, false, false, false],
+    [false, false, true, false],
+    [false, true, false, true],
+    [false, true, true, false],
+    [false, true, true, true],
+  )
+
+  chart = Chart { columns: 4, rows: 20, quarters: each(0..4) }
+  swell = Swell { storm: 1, height: 1.0, period: 15.0, angle: 0.8 }
+  var sea = chart.sea(marked, [(200.0, 1000.0)], (_, y) => walled(y, 8.0))
+  shoaled = Swell { ..swell, angle: 0.0 }.at(8.0, ocean)
+  expect chart.agrees(chart.forecast(edit sea, swell)[0], Swell { ..shoaled, angle: swell.angle })
+}
+
+test "a front that lies on the map isn't turned" {
+  chart = Chart { columns: 80, rows: 80, packets: 10 }
+  var sea = chart.sea([true; 4], [(4000.0, 4000.0)], (_, _) => 8.0)
+  sea.add_pulse(Pulse {
+    storm: 1,
+    x: 3500.0,
+    y: 3500.0,
+    width: 400.0,
+    direction: 225.0,
+    spread: 0.0,
+    height: 1.0,
+    period: 15.0,
+    start_hour: 0,
+    hours: 1,
+  })
+
+  expect sea.advance(0.0)[0].direction is some(from) and from.is_near(225.0, 1e-6)
+}
