@@ -281,7 +281,7 @@ fn Packet.approach(edit self, entry: Vector, conditions: Conditions, seconds: F6
 
 // Brings a packet that has reached an edge of the map in over it.
 fn Packet.come_in(edit self, edge: Edge, map: DepthMap, conditions: Conditions) {
-  match edges.inlet(conditions.open_edges, edge) {
+  match edges.inlet(conditions.open_edges, edge, @heading) {
     :unturned => {}
     :over(slope) => @climb(slope, map.bottom_at(@position, conditions.tide))
   }
@@ -302,6 +302,15 @@ fn Packet.climb(edit self, slope: Slope, bottom: Bottom) {
   // Rays part as they turn, which lowers the swell.
   parting = cosine / deep_cosine
 
+  // The packet stands for the swell that crosses its own length of the edge. Over a marked edge,
+  // that's all that it set out with. Swell that has turned crosses a side more obliquely, so that
+  // length takes a narrower strip of it, and less energy.
+  stretch = if slope.is_at_side { ratio } else { parting }
+  share = stretch / parting
+  @energy *= share
+  @open_area *= share
+  @fanning *= share
+
   // Where the bottom isn't level, the strip's two sides have been turned by different depths, and
   // so they go on parting or closing. This is by how much in each meter, as a share of the width.
   gradient = bottom.slope.times(shoaling.first_derivative / bottom.depth)
@@ -310,7 +319,7 @@ fn Packet.climb(edit self, slope: Slope, bottom: Bottom) {
     sine * (gradient.dot(along) * (2.0 + tangent * tangent) - gradient.dot(shoreward) * tangent)
 
   width = @width * parting
-  widening = @widening / parting + width * splay / ratio
+  widening = @widening / stretch + width * splay / ratio
   @reshape(Strip { width, widening }, shoaling.energy_ratio)
 }
 

@@ -424,7 +424,7 @@ test "a packet that has faded on its way isn't brought back by the slope" {
 fn fanned(map: DepthMap, entry: Vector, degrees: F64, nudge: F64) -> Packet {
   focus = entry.minus(angled(degrees).times(3000.0))
   var packet = swell(14.0, focus.plus(angled(degrees + nudge).times(1000.0)), degrees + nudge, 0.5)
-  packet.widening = 1.0 / 1000.0
+  (packet.widening, packet.fanning) = (1.0 / 1000.0, 1.0 / 1000.0)
   expect packet.run(map, 2000.0 / waves.deep_speed(14.0) + 250.0, open_west) is none
   packet
 }
@@ -446,4 +446,19 @@ test "behind a marked edge whose depth varies, a strip is as wide as the rays be
   map = sounded(100, 160, 50.0, (_, y) => 25.0 + (y - 4000.0) * tilt)
   (strip, gap) = strip_and_gap(map, at(0.0, 4000.0), each(-50.0, 0.0, 30.0))
   expect (strip / gap).is_near(1.0, 0.01)
+}
+
+test "behind a side, a strip is as wide as the rays beside it are apart" {
+  slope = each(0.0, 0.003)
+  map = sounded(160, 100, 50.0, (x, _) => 25.0 - x * slope)
+  (y, degrees) = each((0.0, 20.0), (0.0, 70.0), (5000.0, -45.0))
+  (strip, gap) = strip_and_gap(map, at(3000.0, y), degrees)
+  expect (strip / gap).is_near(1.0, 0.01)
+}
+
+test "swell that comes in over a side is no nearer to fading, and goes on fanning out" {
+  map = sounded(160, 100, 50.0, (_, _) => 4.0)
+  packet = fanned(map, at(3000.0, 0.0), 70.0, 0.0)
+  distance = 3000.0 + 250.0 * packet.speed()
+  expect packet.deep_height().is_near(0.5 * (1000.0 / distance).sqrt(), 1e-6)
 }

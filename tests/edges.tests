@@ -6,8 +6,10 @@ import ./textbook { Swell }
 const ocean = 10_000.0
 
 // A map of 100 m cells. It's described with the open sea to the west, and then turned clockwise by
-// `quarters`. The tide is included in the depths that it's given.
-data Chart { columns: Int, rows: Int, quarters: Int = 0, tide: F64 = 0.0, packets: Int = 150 }
+// `quarters`. The tide is included in the depths that it's given. There are twenty or more packets
+// across a spot, as the README asks, since two edges' strips can overlap by half of one at a
+// corner.
+data Chart { columns: Int, rows: Int, quarters: Int = 0, tide: F64 = 0.0, packets: Int = 400 }
 
 // Where a point is once the map has been turned.
 fn Chart.place(self, x: F64, y: F64) -> (F64, F64) {
@@ -40,13 +42,13 @@ fn Chart.direction(self, swell: Swell) -> F64 {
 }
 
 // The reports for the second hour of swell that covers the map from 3 km before its middle.
-fn Chart.forecast(self, edit sea: Sea, swell: Swell) -> List<Report> {
+fn Chart.forecast(self, edit sea: Sea, swell: Swell, pulses: Int = 1) -> List<Report> {
   (x, y) = @place(
     F64(@columns) * 50.0 - 3000.0 * swell.angle.cos(),
     F64(@rows) * 50.0 - 3000.0 * swell.angle.sin(),
   )
 
-  sea.add_pulse(Pulse {
+  pulse = Pulse {
     storm: swell.storm,
     x,
     y,
@@ -57,8 +59,9 @@ fn Chart.forecast(self, edit sea: Sea, swell: Swell) -> List<Report> {
     period: swell.period,
     start_hour: 0,
     hours: 2,
-  })
+  }
 
+  for _ in 0..pulses { sea.add_pulse(pulse) }
   _ = sea.advance(@tide)
   sea.advance(@tide)
 }
@@ -136,4 +139,48 @@ test "a front that lies on the map isn't turned" {
   })
 
   expect sea.advance(0.0)[0].direction is some(from) and from.is_near(225.0, 1e-6)
+}
+
+const west = [true, false, false, false]
+
+// The whole coast is 2.4 km wide, and shelves toward its spot. The map leaves out up to 1.5 km of
+// its seaward part, and has one side from 200 m to 900 m away from the spot.
+test "a spot on a straight coast reads as the textbook says, wherever the map is cut off" (
+  drawn: Drawn,
+  steepness: u8,
+  seaward_cut: u8,
+  side_cut: u8,
+) {
+  set_time_limit(120s)
+  (cut, beside) = (Int(seaward_cut % 16), 2 + Int(side_cut % 8))
+  (chart, swell) = (drawn.chart(24 - cut, 11), drawn.swell(0.5))
+  (x, depth) = (2000.0 - F64(cut) * 100.0, drawn.water() + 2.0)
+  var sea = chart.sea(
+    west,
+    [(x, F64(beside) * 100.0)],
+    (east, _) => depth * ((x - east) * F64(steepness) / 200_000.0).exp(),
+  )
+
+  expect chart.agrees(chart.forecast(edit sea, swell)[0], swell.at(depth, ocean))
+}
+
+// The flats get swell from the marked edge and from a side. Swell that has broken on them is
+// measured behind, in deeper water where the spot's own limit can't hide a fault.
+test "swell breaks by its height after turning, whether it's one pulse or four" (
+  drawn: Drawn,
+  is_split: Bool,
+  is_over: Bool,
+) {
+  set_time_limit(120s)
+  chart = drawn.chart(12, 14)
+  depth = 2.0 + F64(drawn.depth) / 64.0
+  fitting = 0.78 * depth / drawn.swell(1.0).at(depth, ocean).height
+  count = if is_split { 4 } else { 1 }
+  swell = drawn.swell(fitting * (if is_over { 1.3 } else { 0.9 }) / F64(count).sqrt())
+  var sea =
+    chart.sea(west, [(1000.0, 700.0)], (x, _) => if x < 700.0 { depth } else { 1.5 * depth })
+  found = chart.forecast(edit sea, swell, count)[0]
+  expect (sea.census().broken > 0) == is_over
+  behind = drawn.swell(fitting * if is_over { 1.0 } else { 0.9 }).at(1.5 * depth, ocean)
+  expect chart.agrees(found, behind)
 }
