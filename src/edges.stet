@@ -1,7 +1,8 @@
 // The map's edges, and what each does to swell that comes in over it.
 
-import ./depth_map { Edge }
+import ./depth_map { DepthMap, Edge }
 import ./vector { Vector }
+import ./waves { Period }
 
 // The edges of the map that face the open sea. Swell that comes in over one has crossed a gentle
 // slope from deep water, which has turned it. If just one is marked, the two next to it are the
@@ -28,27 +29,35 @@ fn Edges.only(self) -> Edge? {
   }
 }
 
+pub spec fn has_sides(marked: Edges) -> Bool {
+  [marked.west, marked.north, marked.east, marked.south].count(is_marked => is_marked) == 1
+}
+
 // A gentle slope from deep water, whose contours are straight. A side of the map cuts across them.
 pub data Slope { shoreward: Vector, is_at_side: Bool }
 
-// How swell comes onto the map.
-pub type Inlet = unturned | over(Slope)
+// How swell comes onto the map, if it does.
+pub type Inlet = unturned | over(Slope) | kept_out
 
 // A heading that's worked out from a compass point isn't quite along the grid. One that's within
 // this many radians of the coast's runs along it.
 const rounding = 1e-9
 
-pub fn inlet(marked: Edges, edge: Edge, heading: Vector) -> Inlet {
+// Swell at the place where it meets an edge.
+pub data Meeting { edge: Edge, position: Vector, heading: Vector, period: Period }
+
+pub fn inlet(marked: Edges, meeting: Meeting, map: DepthMap, tide: F64) -> Inlet {
+  Meeting { edge, position, heading, period } = meeting
   if marked.has(edge) {
     return :over(Slope { shoreward: edge.inward(), is_at_side: false })
   }
 
   seaward = marked.only() else return :unturned
   shoreward = seaward.inward()
-  is_side = edge.inward().dot(shoreward) == 0.0
-  if is_side and heading.dot(shoreward) > rounding {
-    return :over(Slope { shoreward, is_at_side: true })
-  }
+  if edge.inward().dot(shoreward) != 0.0 { return :unturned }
+  if heading.dot(shoreward) > rounding { return :over(Slope { shoreward, is_at_side: true }) }
 
-  :unturned
+  // No slope could have brought this swell from deep water into the shallows.
+  water = map.water(map.cell_at(position), tide)
+  if water >= waves.deep_wavelength(period) / 2.0 { :unturned } else { :kept_out }
 }

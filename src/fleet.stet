@@ -13,7 +13,7 @@ pub data Census {
   broken: Int,
   // It fell below the fade height.
   faded: Int,
-  // It left the map, or was never going to meet it.
+  // It left the map, was never going to meet it, or was kept out at a side.
   off_map: Int,
 }
 
@@ -52,12 +52,13 @@ fn Ended.count(edit self, packet: Packet, ending: Ending) {
 
   claim @broken == old @broken + if is_broken { 1 } else { 0 }
   claim @faded == old @faded + if not is_broken and ending == :faded { 1 } else { 0 }
-  claim @off_map == old @off_map + if not is_broken and ending == :off_map { 1 } else { 0 }
+  claim @off_map
+    == old @off_map + if not is_broken and ending is :off_map | :kept_out { 1 } else { 0 }
 
   match ending {
     :faded if not packet.has_broken => @faded += 1
-    :off_map if not packet.has_broken => @off_map += 1
-    :ashore | :faded | :off_map => @broken += 1
+    :off_map | :kept_out if not packet.has_broken => @off_map += 1
+    :ashore | :faded | :off_map | :kept_out => @broken += 1
   }
 }
 

@@ -3,7 +3,7 @@
 part paths
 
 import ./depth_map { Bottom, Cell, DepthMap, Edge }
-import ./edges { Edges, Slope }
+import ./edges { Edges, Meeting, Slope }
 import ./surf { Cut, Surf }
 import ./vector { Vector }
 import ./waves { Amount, Period, Shoaling }
@@ -79,13 +79,14 @@ inline fn Packet.ray(self) -> Ray {
 }
 
 // Why a packet goes no further.
-pub type Ending = ashore | faded | off_map
+pub type Ending = ashore | faded | off_map | kept_out
 
 // Whether a packet is in the state that its ending says.
 pub spec fn Packet.fits(self, ending: Ending?, map: DepthMap, conditions: Conditions) -> Bool {
   match ending {
     some(:off_map) => not map.contains(@position)
     some(:faded) => @height < conditions.fade_height and @deep_height() < conditions.fade_height
+    some(:kept_out) => edges.has_sides(conditions.open_edges)
     some(:ashore) => true
     none => true
   }
@@ -178,7 +179,7 @@ pub fn Packet.travel(
     outside = @position
     remaining = @approach(entry, conditions, seconds)
     if map.contains(@position) and not @has_faded(conditions) {
-      @come_in(map.entry_edge(outside, @heading), map, conditions)
+      if not @come_in(map.entry_edge(outside, @heading), map, conditions) { return :kept_out }
     }
 
     if @has_faded(conditions) { return :faded }
@@ -279,12 +280,16 @@ fn Packet.approach(edit self, entry: Vector, conditions: Conditions, seconds: F6
   seconds - gap / speed
 }
 
-// Brings a packet that has reached an edge of the map in over it.
-fn Packet.come_in(edit self, edge: Edge, map: DepthMap, conditions: Conditions) {
-  match edges.inlet(conditions.open_edges, edge, @heading) {
+// Brings a packet that has reached an edge of the map in over it, unless it's kept out.
+fn Packet.come_in(edit self, edge: Edge, map: DepthMap, conditions: Conditions) -> Bool {
+  meeting = Meeting { edge, position: @position, heading: @heading, period: @period }
+  match edges.inlet(conditions.open_edges, meeting, map, conditions.tide) {
     :unturned => {}
     :over(slope) => @climb(slope, map.bottom_at(@position, conditions.tide))
+    :kept_out => return false
   }
+
+  true
 }
 
 // Turns and shoals the packet where it is, as if it had come up a slope from deep water.

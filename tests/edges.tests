@@ -184,3 +184,62 @@ test "swell breaks by its height after turning, whether it's one pulse or four" 
   behind = drawn.swell(fitting * if is_over { 1.0 } else { 0.9 }).at(1.5 * depth, ocean)
   expect chart.agrees(found, behind)
 }
+
+// Half the wavelength of 10 s swell is 78.04 m. The coast's own bearings don't round to the grid's.
+test "along the coast or out to sea, a side lets swell in just where the water is deep enough" {
+  (depth, is_let_in) = each((78.1, true), (78.0, false))
+  chart = Chart { columns: 12, rows: 4, quarters: each(0..4), tide: each(-3.0, 3.0), packets: 100 }
+  angle = each(90.0, -90.0, 105.0, -120.0).to_radians()
+  swell = Swell { storm: 1, height: 1.0, period: 10.0, angle }
+  var sea = chart.sea(west, [(500.0, 200.0)], (_, _) => depth)
+  found = chart.forecast(edit sea, swell)[0]
+  if is_let_in {
+    expect chart.agrees(found, Swell { ..swell, height: 0.99 })
+  } else {
+    expect found.height == 0.0 and found.storms.is_empty()
+  }
+
+  _ = sea.advance(chart.tide)
+  census = sea.census()
+  expect census.off_map == 200 and census.launched == 200
+}
+
+test "swell from due north runs along the coast, whether that's given as 0 or as 360" {
+  chart = Chart { columns: 4, rows: 4, quarters: each(0, 2), packets: 20 }
+  var sea = chart.sea(west, [(200.0, 200.0)], (_, _) => 10.0)
+  sea.add_pulse(Pulse { ..northerly, direction: each(0.0, 360.0) })
+  expect sea.advance(0.0)[0].storms.is_empty()
+  _ = sea.advance(0.0)
+  expect sea.census().off_map == 20
+}
+
+const northerly = Pulse {
+  storm: 1,
+  x: 200.0,
+  y: 1000.0,
+  width: 400.0,
+  direction: 0.0,
+  spread: 0.0,
+  height: 1.0,
+  period: 10.0,
+  start_hour: 0,
+  hours: 1,
+}
+
+test "swell that meets land at a side is only broken if it's heading shoreward" {
+  (direction, broken) = each((350.0, 20), (0.0, 0), (10.0, 0))
+  var sea = Chart { columns: 4, rows: 4, packets: 20 }.sea(west, [], (_, _) => -5.0)
+  sea.add_pulse(Pulse { ..northerly, width: 100.0, direction })
+  for _ in 0..2 { _ = sea.advance(0.0) }
+  expect sea.census().broken == broken and sea.census().off_map == 20 - broken
+}
+
+// The swell takes 2 hours to reach the map.
+test "a side judges swell at the tide of the hour when it gets there" {
+  (early, late) = each((-1.0, 1.0), (1.0, -1.0))
+  var sea = Chart { columns: 4, rows: 4, packets: 20 }.sea(west, [(200.0, 200.0)], (_, _) => 78.0)
+  sea.add_pulse(Pulse { ..northerly, y: 57_000.0 })
+  for _ in 0..2 { _ = sea.advance(early) }
+  expect sea.census().traveling == 20
+  expect sea.advance(late)[0].storms.is_empty() == (late < 0.0)
+}
