@@ -270,7 +270,7 @@ data OddPulse {
 
 data OddSettings { fraction: Level, fade: Level, halving: Level, cell: Level, radius: Level }
 
-fn odd_sea(floor: [u8; 9], odd: OddSettings) -> Sea {
+fn odd_sea(floor: [u8; 9], odd: OddSettings, open_edges: Edges) -> Sea {
   cell_size = odd.cell.pick(:cell_size, 200.0)
   depths = floor.map(kind => [12.0, 0.01, 1.5, -0.5, 300.0, 20000.0, -9000.0][kind % 7])
   spot = Spot { x: 1.5 * cell_size, y: 1.5 * cell_size, radius: odd.radius.pick(:radius, 150.0) }
@@ -279,6 +279,7 @@ fn odd_sea(floor: [u8; 9], odd: OddSettings) -> Sea {
     fade_height: odd.fade.pick(:fade_height, 0.01),
     halving_distance: odd.halving.pick(:halving_distance, 1e7),
     packets_per_hour: 3,
+    open_edges,
   }
 
   Sea.new(Grid { columns: 3, rows: 3, cell_size, depths }, [spot], settings)
@@ -289,8 +290,9 @@ test "any numbers that are accepted give a sound report and census" (
   odd: OddSettings,
   pulses: [OddPulse; 3],
   tides: [Level; 3],
+  marked: Edges,
 ) {
-  var sea = odd_sea(floor, odd)
+  var sea = odd_sea(floor, odd, each(Edges {}, Edges { west: true }, marked))
   for storm, one in pulses {
     direction = F64(one.bearing) * 360.0 / 255.0
     start = vector.heading_from(direction).times(-[0.0, 1000.0, 9e7][Int(one.distance)])

@@ -55,9 +55,16 @@ pub fn inlet(marked: Edges, meeting: Meeting, map: DepthMap, tide: F64) -> Inlet
   seaward = marked.only() else return :unturned
   shoreward = seaward.inward()
   if edge.inward().dot(shoreward) != 0.0 { return :unturned }
-  if heading.dot(shoreward) > rounding { return :over(Slope { shoreward, is_at_side: true }) }
 
-  // No slope could have brought this swell from deep water into the shallows.
   water = map.water(map.cell_at(position), tide)
-  if water >= waves.deep_wavelength(period) / 2.0 { :unturned } else { :kept_out }
+  if heading.dot(shoreward) <= rounding {
+    // No slope could have brought this swell from deep water into the shallows.
+    return if water >= waves.deep_wavelength(period) / 2.0 { :unturned } else { :kept_out }
+  }
+
+  // Land on the side runs on past it too, and shelters the water behind.
+  offshore = position.minus(shoreward.times(map.far_corner().length()))
+  if water > 0.0 and not map.is_clear(offshore, position, tide) { return :kept_out }
+
+  :over(Slope { shoreward, is_at_side: true })
 }

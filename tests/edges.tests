@@ -243,3 +243,19 @@ test "a side judges swell at the tide of the hour when it gets there" {
   expect sea.census().traveling == 20
   expect sea.advance(late)[0].storms.is_empty() == (late < 0.0)
 }
+
+// The barrier is dry at a tide of 0, and has 4 m over it at a tide of 5 m.
+test "no swell comes in over a side behind a barrier island, until the tide covers that" (
+  drawn: Drawn,
+  is_covered: Bool,
+) {
+  chart = Chart { ..drawn.chart(8, 4), tide: if is_covered { 5.0 } else { 0.0 }, packets: 40 }
+  var sea = chart.sea(
+    west,
+    [(100.0, 200.0), (600.0, 200.0)],
+    (x, _) => chart.tide + if x == 250.0 { -1.0 } else { 6.0 },
+  )
+
+  found = chart.forecast(edit sea, drawn.swell(0.5))
+  expect found[0].height > 0.0 and found[1].storms.is_empty() == not is_covered
+}

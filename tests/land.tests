@@ -1,6 +1,6 @@
 // Whole forecasts on drawn coasts, against a flood fill that says where swell could get to.
 
-import swell { Grid, Pulse, Sea, Settings, Spot }
+import swell { Edges, Grid, Pulse, Sea, Settings, Spot }
 
 table Ground | depth: F64 {
   cliff      | -300.0
@@ -34,7 +34,9 @@ test "no swell is reported in water that land cuts off from the sea" (
   ground: [Ground; 16],
   angle: i8,
   radius: u8,
+  marked: Edges,
 ) {
+  open_edges = each(Edges {}, marked)
   depths = List.filled_by(side * side, index => {
     (column, row) = (index % side, index / side)
     is_rim = column == side - 1 or row == 0 or row == side - 1
@@ -54,7 +56,7 @@ test "no swell is reported in water that land cuts off from the sea" (
   })
 
   grid = Grid { columns: side, rows: side, cell_size: 100.0, depths }
-  var sea = Sea.new(grid, spots, Settings { packets_per_hour: 30 })
+  var sea = Sea.new(grid, spots, Settings { packets_per_hour: 30, open_edges })
   direction = 270.0 + F64(angle) / 2.0
   sea.add_pulse(Pulse {
     storm: 1,
@@ -77,5 +79,8 @@ test "no swell is reported in water that land cuts off from the sea" (
       if not is_flooded[index] { expect report.height == 0.0 and report.storms.is_empty() }
       if index % side == 0 { expect report.height > 0.0 }
     }
+
+    census = sea.census()
+    expect census.traveling + census.broken + census.faded + census.off_map == 30 * sea.hour()
   }
 }
