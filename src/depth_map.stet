@@ -96,6 +96,16 @@ pub table Edge | inward_x: F64 | inward_y: F64 {
 // The direction that leads straight onto the map.
 pub fn Edge.inward(self) -> Vector { Vector { x: @inward_x, y: @inward_y } }
 
+// Where a line from a point straight out over the edge ends.
+pub fn Edge.horizon(self, point: Vector) -> Vector {
+  match self {
+    :west => Vector { ..point, x: -F64.infinity() }
+    :north => Vector { ..point, y: F64.infinity() }
+    :east => Vector { ..point, x: F64.infinity() }
+    :south => Vector { ..point, y: -F64.infinity() }
+  }
+}
+
 // The edge that a line from outside the map comes in over.
 pub fn DepthMap.entry_edge(self, point: Vector, heading: Vector) -> Edge {
   corner = @far_corner()

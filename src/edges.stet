@@ -1,6 +1,6 @@
 // The map's edges, and what each does to swell that comes in over it.
 
-import ./depth_map { DepthMap, Edge }
+import ./depth_map { Cell, DepthMap, Edge }
 import ./vector { Vector }
 import ./waves { Period }
 
@@ -33,6 +33,14 @@ pub spec fn has_sides(marked: Edges) -> Bool {
   [marked.west, marked.north, marked.east, marked.south].count(is_marked => is_marked) == 1
 }
 
+// The cell on the one marked edge that's straight out to sea from this one.
+spec fn Edges.seaward_of(self, cell: Cell, map: DepthMap) -> Cell {
+  Cell {
+    column: if @west { 0 } else if @east { map.columns - 1 } else { cell.column },
+    row: if @south { 0 } else if @north { map.rows - 1 } else { cell.row },
+  }
+}
+
 // A gentle slope from deep water, whose contours are straight. A side of the map cuts across them.
 pub data Slope { shoreward: Vector, is_at_side: Bool }
 
@@ -47,6 +55,29 @@ const rounding = 1e-9
 pub data Meeting { edge: Edge, position: Vector, heading: Vector, period: Period }
 
 pub fn inlet(marked: Edges, meeting: Meeting, map: DepthMap, tide: F64) -> Inlet {
+  spec is_marked = marked.has(meeting.edge)
+  spec is_side = has_sides(marked)
+    and if meeting.edge is :west | :east {
+      marked.north or marked.south
+    } else {
+      marked.west or marked.east
+    }
+
+  // **Edges.** A marked edge turns all swell, and only a side keeps any out.
+  claim if is_marked {
+    result == :over(Slope { shoreward: meeting.edge.inward(), is_at_side: false })
+  }
+
+  claim if not is_marked and not is_side { result == :unturned }
+
+  // **Land.** Swell is only brought to water at a side if there's no land between that and the
+  // marked edge.
+  spec cell = map.cell_at(meeting.position)
+
+  claim if is_side and result is :over(_) and map.is_wet(cell, tide) {
+    map.has_no_land(marked.seaward_of(cell, map), cell, tide)
+  }
+
   Meeting { edge, position, heading, period } = meeting
   if marked.has(edge) {
     return :over(Slope { shoreward: edge.inward(), is_at_side: false })
@@ -63,7 +94,7 @@ pub fn inlet(marked: Edges, meeting: Meeting, map: DepthMap, tide: F64) -> Inlet
   }
 
   // Land on the side runs on past it too, and shelters the water behind.
-  offshore = position.minus(shoreward.times(map.far_corner().length()))
+  offshore = seaward.horizon(position)
   if water > 0.0 and not map.is_clear(offshore, position, tide) { return :kept_out }
 
   :over(Slope { shoreward, is_at_side: true })

@@ -282,6 +282,13 @@ fn Packet.approach(edit self, entry: Vector, conditions: Conditions, seconds: F6
 
 // Brings a packet that has reached an edge of the map in over it, unless it's kept out.
 fn Packet.come_in(edit self, edge: Edge, map: DepthMap, conditions: Conditions) -> Bool {
+  // **Edges.** With none marked, nothing happens here.
+  claim if conditions.open_edges == Edges {} { result and identical(self, old self) }
+
+  // **Edges.** The slope doesn't move a packet, and nothing breaks on it.
+  claim identical(@position, old @position) and identical(@period, old @period)
+  claim @has_broken == old @has_broken and identical(@kept, old @kept)
+
   meeting = Meeting { edge, position: @position, heading: @heading, period: @period }
   match edges.inlet(conditions.open_edges, meeting, map, conditions.tide) {
     :unturned => {}

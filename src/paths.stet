@@ -60,6 +60,26 @@ pub fn breaking_keeps_an_approach(
   proof_only(real.is_in_step_with(scout) and identical(real_time, scout_time))
 }
 
+// And so it is over an edge.
+pub fn breaking_keeps_a_turn(
+  packet: Packet,
+  twin: Packet,
+  edge: Edge,
+  map: DepthMap,
+  breaking: Conditions,
+  unbreaking: Conditions,
+) -> ProofOnly<Bool> {
+  proved require packet.is_in_step_with(twin) and identical(breaking.tide, unbreaking.tide)
+  proved require breaking.open_edges == unbreaking.open_edges
+
+  claim result
+
+  var real = copy packet, scout = copy twin
+  real_is_in = real.come_in(edge, map, breaking)
+  scout_is_in = scout.come_in(edge, map, unbreaking)
+  proof_only(real.is_in_step_with(scout) and real_is_in == scout_is_in)
+}
+
 // **Periods.** Of two packets that set out together over the open ocean, and don't reach the map in
 // the hour, the one whose period is longer by a millisecond or more is over 2 m ahead at its end.
 pub fn longer_period_gets_further(
