@@ -35,6 +35,7 @@ Rules 1 and 4 hold whichever edges are marked.
 - Swell that meets a side while heading along the coast or out to sea comes in unturned if that cell's
   water is at least half its deep wavelength, at the tide of the hour when it gets there. Elsewhere, land
   included, it's then counted as off the map. Within a billionth of a radian is along the coast.
+- Swell that heads shoreward over a side is kept out of water that has land seaward of it on that side.
 - Swell isn't turned at any other unmarked edge, or where its pulse's front lies on the map.
 - The slope takes no time, and nothing breaks on it. Swell is judged for breaking from the cell where it
   enters, by its height after turning.

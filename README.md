@@ -56,8 +56,8 @@ out/swell.h documents every field. Lengths are in meters, x runs east and y nort
 the compass bearing that swell comes *from*. `swell_Sea_census` counts the packets, and
 `swell_describe` words a refusal. Use each sea from one thread at a time.
 
-- **Reach deep water** on the map's seaward side, and keep spots well away from its other edges. All
-  that's off the map is deep ocean, and swell isn't turned as it crosses the edge.
+- **Mark the edge that faces the open sea,** as the next section says. Otherwise the map has to reach
+  deep water there, and spots have to be well away from its other edges.
 - **Give a storm a pulse for each period** that it sends out, all with the same storm number.
 - **Let enough packets through each spot.** An hour's packets are spread across the whole map, so
   choose `packets_per_hour` and the radius to put twenty or more across a spot, and more if it's
@@ -74,6 +74,44 @@ of 4,000 × 4,000 cells with 1,000 spots takes 8 s for each hour of a pulse. A m
 bumps from edge to edge can take twice as long or more. Shallow cells also take memory, up to 170 bytes
 for each one that a packet crosses in an hour, though packets that take the same route share it. Two
 pulses over 1,000 × 1,000 cells of surf take 750 MB.
+
+## Which edges to mark
+
+All that's off the map is deep ocean, and by default swell isn't turned as it crosses an edge. On a
+survey that stops at 30 m, that can put it 14 degrees out. So mark the open sea before you make a sea:
+
+```c
+settings.open_edges.west = true;  // There are also north, east and south.
+```
+
+Swell then comes in over that edge as if it had crossed a gentle slope from deep water, with contours
+parallel to the edge, up to the depth where it enters, tide included. The slope takes no time, and
+nothing breaks on it.
+
+- **For a stretch of coast, mark the seaward edge alone,** even if it's deep. The two next to it are
+  then the map's sides, and the coast is taken to run straight on past them. Swell that's heading
+  shoreward comes in over a side already turned, so on a straight coast a spot outside the surf reads
+  the same wherever you cut the map off.
+- **For an island or a cape, mark each edge that has open sea beyond it.** With two or more marked
+  there are no sides, and an unmarked edge turns nothing.
+- **Keep a pulse's front off the map.** The part that lies on it isn't turned.
+
+This is still rough:
+
+- **The contours have to be parallel to the marked edge,** so lay the grid along the coast. Nothing
+  beyond an edge is known, such as a canyon, or a headland that would shelter the map.
+- **Swell that runs along the coast or out to sea** only comes in over a side where the water is at
+  least half its deep wavelength, which is 176 m for 15 s. It isn't turned. Elsewhere it's counted as
+  off the map, so a spot may read flat where a longer map would have bent some swell in to it.
+- **Cut the sides clear of rocks and islands.** Land in a side's outermost cells runs on past it like
+  a barrier island, and keeps swell out of the side from there to the shore.
+- **A bar or a reef that crosses a side** doesn't break the swell that comes in behind it. A spot there
+  read 2.6 m in a trial, where one far from the side read 1.1 m.
+- **Where two marked edges meet in shallow water,** each turns swell its own way, and the two cross in
+  a wedge behind the corner. In 20 m, that read 2.4 m, between 1.9 m on one hand and 1.5 m on the other.
+  Take such a corner out to deep water if you can.
+- **Swell that barely crosses the marked edge** sends few packets over it, and needs more of them.
+  Behind the corner of a side, twelve packets across a spot left it 2% out in trials.
 
 ## Breaking
 
@@ -108,6 +146,11 @@ has some limits:
   at that hour's tide, and never through a corner. A leg adds nothing to a spot that no water joins to
   that start. Each point is put in the cell that it's in. That a packet from outside comes in at the
   edge, and that `advance` gives each spot's gauge those legs and no others, are only tested.
+- **Edges.** With no edge marked, a packet that reaches the map comes in unchanged. Only a marked edge
+  or a side can turn it, and only a side can keep it out. Coming in doesn't move it or break it. A side
+  only turns swell into water that has no land between it and the marked edge, along that side.
+  Finding which edge it meets, its new direction and height, its time of arrival
+  and the rest of what a side keeps out are only tested.
 - **Periods.** In an hour of open ocean, of two packets that set out together, the one whose period is
   longer by a millisecond or more ends ahead. On the map, each step in deep water covers the distance
   for its period and its time. Each packet that's on its way is given the whole hour. That its steps
@@ -119,8 +162,8 @@ has some limits:
   out the cut, which holds all the swell together to the limit, is only tested, and so is finding the
   corner that a step cuts and the place where it leaves the map.
 - **Paths.** Two packets that differ only in how much they've broken take the same next step in the same
-  time, so copies can measure the swell. That they agree for the whole hour is tested. A packet that
-  has broken may fade sooner than its copy.
+  time, and turn alike at an edge, so copies can measure the swell. That they agree for the whole hour
+  is tested. A packet that has broken may fade sooner than its copy.
 - **Reports.** A height is a number from 0 up to the breaking fraction of the depth in its spot's cell,
   tide included, and a dry spot's is 0. It's the height of the energy that the spot's gauge counted,
   or that limit if it's lower. A wet spot lists each storm that its gauge counted and no other, and
@@ -130,8 +173,8 @@ has some limits:
   faded and off the map add up to the number launched. The last three never fall. A packet that has
   broken, or has been stopped by land, is counted as broken. Any other is only counted as faded if it's
   below the fade height, both by its own height and by the one that it carries for open ocean, and as
-  off the map if it's outside it. Working out those heights, and that a packet which is still outside
-  is only given up if it will never meet the map, are only tested.
+  off the map if it's outside it or the map has sides to keep it out. Working out those heights, and
+  that a packet is only given up if it has left, is kept out or will never meet the map, are only tested.
 - **Bad numbers.** A map, a spot, a setting, a pulse or a tide is accepted exactly when its numbers are in
   range, and a pulse doesn't start in the past. A refused pulse or tide changes nothing. Which problem
   is named is only tested.
@@ -147,6 +190,8 @@ If such a check fails, or memory runs out, the process aborts, unless the call i
 - Speeds, turning and heights, against the dispersion relation, Snell's law and the textbook's
   shoaling and refraction factors, on gentle slopes and over drop-offs that follow the grid. Nothing
   has been compared with a real buoy.
+- Swell that comes in over a marked edge or a side, against the same formulas, wherever a straight
+  coast is cut off and whichever way it faces, and that it breaks by its height after turning.
 - That swells break together, and lose the same share, however they're divided: on deep bars of any
   bearing, and on sloping reefs that shoal and turn them.
 - That over a shoal which focuses swell, all the swell in each cell is within a tenth of the limit, or
@@ -156,8 +201,10 @@ If such a check fails, or memory runs out, the process aborts, unless the call i
 - That a bumpy shelf makes no swell fade, and that a reef behind it holds swell to within a fifth of
   what its depth allows.
 - That swell goes right up to the land, and passes a corner that it doesn't touch.
-- That whole forecasts are flat wherever a flood fill says that land cuts the water off.
+- That whole forecasts are flat wherever a flood fill says that land cuts the water off, whichever
+  edges are marked.
 - Fading, aiming a pulse at the map, and a report's direction and period.
 - That numbers at the ends of their ranges give sound reports, and that a floor which is uneven for
   thousands of cells overflows nothing.
-- The C interface, by hosts/c/tests.c.
+- The C interface, by hosts/c/tests.c and hosts/c/edges.c. The scripts in slow/ run the demo with
+  all its packets, and the cases in edges.c on turned maps.
