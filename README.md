@@ -147,10 +147,10 @@ has some limits:
   that start. Each point is put in the cell that it's in. That a packet from outside comes in at the
   edge, and that `advance` gives each spot's gauge those legs and no others, are only tested.
 - **Edges.** With no edge marked, a packet that reaches the map comes in unchanged. Only a marked edge
-  or a side can turn it, and only a side can keep it out. Coming in doesn't move it or break it. A side
-  only turns swell into water that has no land between it and the marked edge, along that side.
-  Finding which edge it meets, its new direction and height, its time of arrival
-  and the rest of what a side keeps out are only tested.
+  or a side can turn it, and only a side can keep it out. Coming in doesn't move it or break it. The
+  slope only brings it to water at a side if that side has no land from there to the marked edge.
+  Finding which edge it meets, its new direction and height, its time of arrival and the rest of what
+  a side keeps out are only tested.
 - **Periods.** In an hour of open ocean, of two packets that set out together, the one whose period is
   longer by a millisecond or more ends ahead. On the map, each step in deep water covers the distance
   for its period and its time. Each packet that's on its way is given the whole hour. That its steps
