@@ -1,17 +1,13 @@
 # Notes
 
 ## Open questions
-- **Should swell come in over a side behind land,** as into a lagoon behind a barrier island? It doesn't.
-  The coast runs straight on past the side, so that swell would have come through land, against rules 1
-  and 8. It's kept out, and counted as off the map. The cost is that a rock in a side's outermost cells
-  shelters the rest of that side. The other way is to let it in, and have the lagoon read as open coast.
-- **Should a bar or a reef that crosses a side break the swell that comes in behind it?** It doesn't, since
-  nothing breaks on the slope. So rule 8 is taken to be about spots that have no surf seaward of them.
+None.
 
 ## Rules that must always hold
 1. Swell reaches the water's edge, and none gets through land, even where two cells of land only
    touch at a corner.
-2. In deep water, longer-period swell outruns shorter.
+2. In deep water, longer-period swell outruns shorter. No swell arrives before its band's longest period
+   could bring it.
 3. Waves break when the height of all the swell in a place passes my chosen fraction of the depth,
    tide included, however I divide that swell among pulses and storms. The height is the hour's
    average, so the division can matter in an hour when swell arrives or ends. In every hour, no spot is
@@ -20,11 +16,13 @@
 5. Swell turns toward shallower water.
 6. A spot's height comes from the storms that it lists, and from nothing else.
 7. A bad number from one of my feeds is refused, and leaves the forecast as it was.
-8. On a straight coast with its seaward edge marked, a spot outside the surf reads the same wherever I
-   cut the map off, seaward or at the sides.
+8. On a straight coast with its seaward edge marked, a spot outside the surf, with no surf or land seaward
+   of it, reads the same wherever I cut the map off, seaward or at the sides.
 9. With no edge marked, no swell is turned or kept out at an edge.
+10. A band only shares a pulse's swell out. It makes none and loses none.
+11. A pulse whose band and scatter are 0 has one period, and each part of its front sends it one way.
 
-Rules 1 and 4 hold whichever edges are marked.
+Rules 1 and 4 hold whichever edges are marked, and whatever band a pulse has.
 
 ## Other rules
 - A storm may be off the map. All that's off the map is flat, deep, open ocean, apart from the slope below.
@@ -35,7 +33,9 @@ Rules 1 and 4 hold whichever edges are marked.
 - Swell that meets a side while heading along the coast or out to sea comes in unturned if that cell's
   water is at least half its deep wavelength, at the tide of the hour when it gets there. Elsewhere, land
   included, it's then counted as off the map. Within a billionth of a radian is along the coast.
-- Swell that heads shoreward over a side is kept out of water that has land seaward of it on that side.
+- Swell that heads shoreward over a side is kept out of water that has land seaward of it on that side, as
+  in a lagoon behind a barrier island, and is counted as off the map.
+- A bar or a reef that crosses a side doesn't break the swell that comes in behind it.
 - Swell isn't turned at any other unmarked edge, or where its pulse's front lies on the map.
 - The slope takes no time, and nothing breaks on it. Swell is judged for breaking from the cell where it
   enters, by its height after turning.
@@ -50,7 +50,7 @@ Rules 1 and 4 hold whichever edges are marked.
 - Where fresh swell joins swell that has just been cut in a neighboring cell, the fresh swell is cut first,
   until both have lost the same share. Otherwise swell that crosses a reef aslant would be cut twice.
   So in that cell the storms don't lose the same share.
-- A packet that's too high by itself breaks too, however briefly it passes.
+- A packet that's too high by itself breaks too, however briefly it passes, unless its pulse is banded.
 - Swell breaks where it enters a cell that's too shallow, even if it only cuts the corner.
 - A packet fades by distance, by fanning out from its storm or by breaking, and never just because the
   bottom has spread it out.
@@ -64,3 +64,20 @@ Rules 1 and 4 hold whichever edges are marked.
   50 m of 0, and a pulse is at most 50 m high with a period of at most 50 s.
 - A mark for a missing value that could be real is accepted, such as a depth of 9999, -999 or -99, a
   direction of 99 or a tide of 9.99. The feed's reader has to turn it into NaN.
+
+### Bands
+A pulse is banded if its band reaches below or above its period, or it has a scatter.
+- Its height is that of all the swell at the front, as in deep water. The bands share out its square,
+  evenly along the front and in every hour.
+- Periods share it as a triangle, from nothing at the shortest to a peak at the pulse's period, and down to
+  nothing at the longest. Either side may be 0 wide.
+- Directions share it as a triangle too, for every period alike. Each part of the front sends most swell the
+  way that its spread gives, and none from the scatter on. The front stays where it is.
+- Each period and direction travels, turns, and comes in over an edge or is kept out, by the rules above.
+- Banded swell breaks with all other swell, by the hour's average in each cell, and in no other way. It's
+  never judged by its height at the front.
+- Being thinned by a band doesn't count toward fading. A packet fades as if it had its pulse's whole height.
+- A banded pulse launches the set number of packets in each of its hours, like any other.
+- A report lists a storm once, with its period and direction averaged by energy.
+- A pulse is refused if one of the three numbers is negative or not a number, if its band goes under 1 s or
+  over 50 s, or if its scatter and spread add up to more than 80 degrees. The refusal says which.
