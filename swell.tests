@@ -141,6 +141,8 @@ test "bad settings are refused by name" {
 }
 
 expect describe(:out_of_range(:tide)) == "tide must be from -50 to 50"
+expect describe(:band_too_short) == "a pulse's band can't go under 1 s"
+expect describe(:band_too_long) == "a pulse's band can't go over 50 s"
 
 const enough = Settings { packets_per_hour: 200 }
 const steady = Pulse { ..westerly, hours: 9 }

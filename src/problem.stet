@@ -17,6 +17,8 @@ pub table Quantity  | low: F64 | high: F64 {
   halving_distance  | 1.0      | 1e12
   packets_per_hour  | 1.0      | 1e7
   radius            | 1.0      | 1e6
+  period_below      | 0.0      | 49.0
+  period_above      | 0.0      | 49.0
 }
 
 // Why a call was refused. A call that's refused changes nothing.
@@ -33,6 +35,9 @@ pub type Problem =
   | bad_duration
   // The pulse starts in an hour that has already been run, or before hour 0.
   | hour_is_past
+  // The pulse's band reaches under the shortest period that's allowed, or over the longest.
+  | band_too_short
+  | band_too_long
 
 Problem is Shown {
   fn text(self) -> Text {
@@ -45,6 +50,8 @@ Problem is Shown {
       :bad_duration =>
         "a pulse must last for at least an hour, and end at an hour that fits in 64 bits"
       :hour_is_past => "a pulse can't start in an hour that's past"
+      :band_too_short => "a pulse's band can't go under {Quantity.period.low} s"
+      :band_too_long => "a pulse's band can't go over {Quantity.period.high} s"
     }
   }
 }

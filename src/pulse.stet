@@ -2,11 +2,12 @@
 
 import ./depth_map { DepthMap }
 import ./packet { Launch, Packet }
-import ./problem { Problem, check }
+import ./problem { Problem, Quantity, check }
+import ./triangle { Triangle }
 import ./vector { Vector, heading_from }
-import ./waves { Period }
+import ./waves
 
-// Swell of one period, which leaves a storm across a straight front for some hours.
+// Swell that leaves a storm across a straight front for some hours.
 pub data Pulse {
   // Your own number for the storm, by which reports name it. Several pulses may share one.
   storm: Int,
@@ -20,13 +21,17 @@ pub data Pulse {
   direction: F64,
   // The degrees by which each end of the front fans outward. At 0, the crests are straight.
   spread: F64,
-  // The significant height at the front, in meters, as it would be in deep water.
+  // The significant height of all the swell at the front, in meters, as it would be in deep water.
   height: F64,
-  // The seconds between crests.
+  // The seconds between crests. In a band, it's the period that has the most swell.
   period: F64,
   // The first hour in which swell leaves the front, and the number of hours for which it does.
   start_hour: Int,
   hours: Int,
+  // The seconds by which a band of periods reaches below `period`, and above it. They share the
+  // height's square as a triangle, which falls to nothing at each end.
+  period_below: F64 = 0.0,
+  period_above: F64 = 0.0,
 }
 
 pub spec fn Pulse.is_sound(self) -> Bool {
@@ -37,6 +42,10 @@ pub spec fn Pulse.is_sound(self) -> Bool {
     and 0.0 <= @spread <= 80.0
     and 0.0 <= @height <= 50.0
     and 1.0 <= @period <= 50.0
+    and 0.0 <= @period_below <= 49.0
+    and 0.0 <= @period_above <= 49.0
+    and @period - @period_below >= 1.0
+    and @period + @period_above <= 50.0
     and @hours >= 1
     and @start_hour + @hours <= Int.max_value()
 }
@@ -46,7 +55,7 @@ pub spec fn Pulse.is_sound(self) -> Bool {
 pub type Source {
   pulse: Pulse,
   number: Int,
-  period: Period,
+  periods: Triangle,
   pub readonly end_hour: Int,
   front: Front,
   // Packets only leave from between these places. A map is a tiny target for a distant storm, and
@@ -68,6 +77,16 @@ pub fn Source.new(pulse: Pulse, map: DepthMap, number: Int = 0) -> Source fails 
   check(:spread, pulse.spread)
   check(:height, pulse.height)
   check(:period, pulse.period)
+  check(:period_below, pulse.period_below)
+  check(:period_above, pulse.period_above)
+  periods = Triangle {
+    low: pulse.period - pulse.period_below,
+    peak: pulse.period,
+    high: pulse.period + pulse.period_above,
+  }
+
+  if not Quantity.period.allows(periods.low) { fail :band_too_short }
+  if not Quantity.period.allows(periods.high) { fail :band_too_long }
   if pulse.hours < 1 { fail :bad_duration }
   end_hour = pulse.start_hour.checked_add(pulse.hours) else fail :bad_duration
 
@@ -80,7 +99,7 @@ pub fn Source.new(pulse: Pulse, map: DepthMap, number: Int = 0) -> Source fails 
 
   // A pulse that misses is still launched, so that its packets are counted as off the map.
   (first_place, last_place) = front.places_facing(map) else (-1.0, 1.0)
-  Source { pulse, number, period: pulse.period, end_hour, front, first_place, last_place }
+  Source { pulse, number, periods, end_hour, front, first_place, last_place }
 }
 
 // A part of the front that has all the rays that meet the map, or none if no ray can.
@@ -114,7 +133,8 @@ pub fn Source.is_active(self, hour: Int) -> Bool { @pulse.start_hour <= hour < @
 
 pub const seconds_per_hour = 3600.0
 
-// One of the `count` packets that leave in an hour. Each has an equal part of the front.
+// One of the `count` packets that leave in an hour. Each has an equal part of the front, and
+// one period from the band, which are handed out in proportion to their shares.
 pub fn Source.packet(self, index: Int, count: Int) -> Packet {
   share = (@last_place - @first_place) / F64(count)
   place = @first_place + (F64(index) + 0.5) * share
@@ -122,20 +142,27 @@ pub fn Source.packet(self, index: Int, count: Int) -> Packet {
   ray = @front.forward.plus(left.times(place * @front.fan))
   cosine = 1.0 / ray.length()
   strip_width = share * @front.half_width * cosine
+  period = @periods.value_at(stepped(index, period_step))
   Packet.new(Launch {
     storm: @pulse.storm,
     pulse: @number,
-    period: @period,
+    period,
     position: @front.middle.plus(left.times(place * @front.half_width)),
     heading: ray.times(cosine),
     height: @pulse.height,
-    area: strip_width * waves.deep_speed(@period) * seconds_per_hour,
+    area: strip_width * waves.deep_speed(period) * seconds_per_hour,
     widening: @front.fan * cosine / @front.half_width,
   })
 }
 
-// The seconds into its hour at which a packet leaves. Stepping by the golden ratio spreads any run
-// of neighbors evenly over the hour, without the noise of random times.
-pub fn departure(index: Int) -> F64 {
-  ((F64(index) + 0.5) * 0.6180339887498949).floor_mod(1.0) * seconds_per_hour
-}
+// The seconds into its hour at which a packet leaves.
+pub fn departure(index: Int) -> F64 { stepped(index, departure_step) * seconds_per_hour }
+
+// A share from 0 to 1 for each packet. Stepping by an irrational number spreads any run of
+// neighbors evenly, without the noise of random shares.
+fn stepped(index: Int, step: F64) -> F64 { ((F64(index) + 0.5) * step).floor_mod(1.0) }
+
+// The first is the golden ratio. No fraction comes close to any step, and a search found these to
+// mix evenly with each other. Most other choices leave stripes in the swell.
+const departure_step = 0.6180339887498949
+const period_step = (3.0 + 3.0.sqrt()) / 6.0

@@ -92,3 +92,32 @@ expect Source.new(
   Pulse { ..westerly, hours: each(0, -1, Int.max_value()) },
   ocean(),
 ) fails :bad_duration
+
+test "a band's packets share out the height's square as a triangle, all along the front" {
+  all = packets(Pulse { ..westerly, period_below: 2.0, period_above: 6.0 }, 4000)
+  quarter = each(0..4)
+  part = all.filter(one => F64(quarter) <= (one.position.y - 3000.0) / 1000.0 < F64(quarter + 1))
+  for (period, share) in [(8.0, 0.0), (9.0, 0.0625), (10.0, 0.25), (13.0, 0.8125), (16.0, 1.0)] {
+    square = part
+      .filter(one => one.period <= period)
+      .sum(one => one.energy / (1000.0 * one.speed() * 3600.0))
+    expect square.is_near(4.0 * share, 0.015)
+  }
+}
+
+test "a band's bad numbers are refused by name" {
+  bad = each(-1.0, -1e-300, 99.0, F64.nan(), F64.infinity())
+  map = ocean()
+  expect Source.new(Pulse { ..westerly, period_below: bad }, map) fails :out_of_range(:period_below)
+  expect Source.new(Pulse { ..westerly, period_above: bad }, map) fails :out_of_range(:period_above)
+}
+
+test "a band may reach from 1 s to 50 s, and no further" {
+  widest = Pulse { ..westerly, period: 15.0, period_below: 14.0, period_above: 35.0 }
+  expect packets(widest, 1000).all(one => 1.0 <= one.period <= 50.0)
+  expect Source.new(Pulse { ..widest, period_below: 14.5 }, ocean()) fails :band_too_short
+  expect Source.new(
+    Pulse { ..widest, period: 45.0, period_above: 5.5 },
+    ocean(),
+  ) fails :band_too_long
+}
