@@ -33,6 +33,7 @@ pub data Launch {
   area: F64,
   // How much the strip widens in each meter, as a share of its width.
   widening: F64,
+  is_banded: Bool = false,
 }
 
 pub type Packet {
@@ -41,10 +42,14 @@ pub type Packet {
   pub readonly period: Period,
   pub readonly position: Vector,
   pub readonly heading: Vector,
-  // The significant height of the waves in the strip, leaving out any focusing.
+  // The significant height of the waves in the strip, leaving out any focusing, and any thinning by
+  // a band.
   pub readonly height: Amount,
   // Energy is measured as height² × area, so the energies of two packets add up.
   pub readonly energy: Amount,
+  // Whether its pulse has several periods or directions. Those draw apart and leave gaps between
+  // their strips, so the sea there may be far lower than `height`. Only the survey can tell.
+  pub readonly is_banded: Bool,
   // A packet that has broken rolls on as whitewater.
   pub readonly has_broken: Bool = false,
   // The share of its energy that the swell around it has kept since it came into the surf.
@@ -69,6 +74,7 @@ pub type Packet {
   claim every method {
     if old @has_broken { @has_broken }
   }
+  claim every method { @is_banded == old @is_banded }
 
 // All that decides a packet's path. Steps are planned from this alone, so they can't depend on how
 // much of the packet has broken.
@@ -117,7 +123,7 @@ pub fn Leg.heading(self) -> Vector {
 }
 
 pub fn Packet.new(launch: Launch) -> Packet {
-  Launch { storm, pulse, period, position, heading, height, area, widening } = launch
+  Launch { storm, pulse, period, position, heading, height, area, widening, is_banded } = launch
   Packet {
     storm,
     pulse,
@@ -126,6 +132,7 @@ pub fn Packet.new(launch: Launch) -> Packet {
     heading,
     height,
     energy: height * height * area,
+    is_banded,
     widening,
     open_area: area,
     fanning: area * widening,
@@ -463,8 +470,8 @@ fn Packet.step(
   claim result == map.has_no_land(map.cell_at(old @position), map.cell_at(target), conditions.tide)
 
   // **Breaking.** The packet is left no higher than the fraction of the depth, tide included, both
-  // where it started and where it ends, unless that's off the map.
-  claim if result and conditions.breaking_fraction > 0.0 {
+  // where it started and where it ends, unless that's off the map or the packet is banded.
+  claim if result and conditions.breaking_fraction > 0.0 and not @is_banded {
     @is_low_enough_at(old @position, map, conditions)
       and (not map.contains(@position) or @is_low_enough_at(@position, map, conditions))
   }
@@ -550,7 +557,7 @@ spec fn Packet.is_low_enough_at(
 }
 
 spec fn Packet.is_too_high_in(self, cell: Cell, map: DepthMap, conditions: Conditions) -> Bool {
-  @height > conditions.breaking_fraction * map.water(cell, conditions.tide)
+  not @is_banded and @height > conditions.breaking_fraction * map.water(cell, conditions.tide)
 }
 
 // Breaks the packet if a cell on its leg is too shallow, for all the swell there or for this packet
@@ -659,8 +666,9 @@ fn Packet.take_cut(edit self, cut: Cut) {
 }
 
 // Breaks the packet if it's too high for this much water. It then loses the energy that won't fit.
+// A banded packet has no height of its own to break by.
 fn Packet.limit_height(edit self, water: F64, conditions: Conditions) {
-  spec is_too_high = old @height > conditions.breaking_fraction * water
+  spec is_too_high = not old @is_banded and old @height > conditions.breaking_fraction * water
 
   claim @has_broken == (old @has_broken or is_too_high)
   claim if is_too_high {
@@ -670,7 +678,7 @@ fn Packet.limit_height(edit self, water: F64, conditions: Conditions) {
   }
 
   limit = conditions.breaking_fraction * water
-  if @height > limit {
+  if @height > limit and not @is_banded {
     kept = limit / @height
     @energy *= kept * kept
     @height = limit

@@ -34,6 +34,8 @@ pub data Pulse {
   period_above: F64 = 0.0,
 }
 
+fn Pulse.is_banded(self) -> Bool { @period_below > 0.0 or @period_above > 0.0 }
+
 pub spec fn Pulse.is_sound(self) -> Bool {
   -1e8 <= @x <= 1e8
     and -1e8 <= @y <= 1e8
@@ -152,6 +154,7 @@ pub fn Source.packet(self, index: Int, count: Int) -> Packet {
     height: @pulse.height,
     area: strip_width * waves.deep_speed(period) * seconds_per_hour,
     widening: @front.fan * cosine / @front.half_width,
+    is_banded: @pulse.is_banded(),
   })
 }
 

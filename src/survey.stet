@@ -83,6 +83,7 @@ type Findings {
 // What's known of one packet, as its copy goes from cell to cell.
 type Scout {
   pulse: Int,
+  is_banded: Bool,
   trail: Trail,
   // The share of its energy that it would have left, if it only broke by its own height.
   left: F64 = 1.0,
@@ -107,7 +108,12 @@ type Visit {
 
 // Adds a packet's route to those found, and returns the number of steps that it took.
 fn Survey.follow(self, packet: Packet, seconds: F64, is_new: Bool, edit found: Findings) -> Int {
-  var scout = Scout { pulse: packet.pulse, trail: Trail { last: none, kept: packet.kept } }
+  var scout = Scout {
+    pulse: packet.pulse,
+    is_banded: packet.is_banded,
+    trail: Trail { last: none, kept: packet.kept },
+  }
+
   if not is_new and @map.contains(packet.position) {
     scout.visit = @begin(@map.cell_at(packet.position), false)
   }
@@ -140,6 +146,12 @@ inline fn Survey.note(self, packet: Packet, cell: Cell, edit scout: Scout, edit 
   }
 
   if edit scout.visit is some(visit) and visit.water < @depth and packet.energy > 0.0 {
+    if packet.is_banded {
+      visit.height = max(visit.height, banded_height(packet, @map.cell_size))
+      if visit.has_entered { visit.coverage = 1.0 }
+      return
+    }
+
     visit.height = max(visit.height, packet.height)
     middle = Vector { x: F64(cell.column) + 0.5, y: F64(cell.row) + 0.5 }.times(@map.cell_size)
     offset = middle.minus(packet.position)
@@ -174,7 +186,10 @@ fn Survey.finish(self, edit scout: Scout, edit found: Findings) {
   load = max(visit.height * visit.height * covered, min_load)
   entering = load * scout.left
   limit = @conditions.breaking_fraction * visit.water
-  if visit.height > limit { scout.left = min(scout.left, (limit / visit.height).powi(2)) }
+  if visit.height > limit and not scout.is_banded {
+    scout.left = min(scout.left, (limit / visit.height).powi(2))
+  }
+
   traffic = Traffic { load, entering, leaving: load * scout.left }
   scout.trail = found.routes.extend(scout.trail, visit.cell, traffic)
 }
@@ -196,10 +211,21 @@ fn coverage(offset: F64, width: F64, cell_size: F64) -> F64 {
 const scatter_margin = 1.1
 
 // How many times a strip would cover a cell if it were gathered into it, or none unless it's
-// scattered: wider than the cell, and than it would be in open ocean. It's never gathered to less
-// than that width, or a pulse with few packets would count as higher than it was sent.
+// scattered: wider than the cell, and than it would be in open ocean.
 fn gathered(packet: Packet, width: F64, cell_size: F64) -> F64? {
-  cell_width = cell_size * (packet.heading.x.abs() + packet.heading.y.abs())
-  room = max(cell_width, packet.open_area / (waves.deep_speed(packet.period) * seconds_per_hour))
+  room = gathered_width(packet, cell_size)
   if width > room * scatter_margin { width / room } else { none }
+}
+
+// A cell's width across a packet's path. But a strip is never gathered to less than its width in
+// open ocean, or a pulse with few packets would count as higher than it was sent.
+fn gathered_width(packet: Packet, cell_size: F64) -> F64 {
+  cell_width = cell_size * (packet.heading.x.abs() + packet.heading.y.abs())
+  max(cell_width, packet.open_area / (waves.deep_speed(packet.period) * seconds_per_hour))
+}
+
+// The height that a banded packet's energy makes, spread across a cell and through the hour. A
+// band's strips don't lie side by side, so its height can only be had from those that get there.
+fn banded_height(packet: Packet, cell_size: F64) -> F64 {
+  (packet.energy / (gathered_width(packet, cell_size) * packet.speed() * seconds_per_hour)).sqrt()
 }

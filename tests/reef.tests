@@ -137,8 +137,8 @@ fn aimed(storm: Int, height: F64, period: F64, angle: F64) -> Pulse {
 }
 
 // A straight bar, which swell at this angle crosses squarely on its way to the middle.
-fn bar(facing: F64, thickness: F64, limit: F64) -> Sea {
-  sea_over(24, 24, touchy, [middle], (x, y) => {
+fn bar(facing: F64, thickness: F64, limit: F64, settings: Settings = touchy) -> Sea {
+  sea_over(24, 24, settings, [middle], (x, y) => {
     ahead = (middle.x - x) * facing.to_radians().cos() + (middle.y - y) * facing.to_radians().sin()
     if 150.0 <= ahead < 150.0 + thickness { limit * 100.0 } else { 5000.0 }
   })
@@ -247,5 +247,59 @@ test "swell that stays in one cell from hour to hour is only cut once" {
   grid = Grid { columns: 3, rows: 1, cell_size: 20_000.0, depths: [100.0; 3] }
   var sea = Sea.new(grid, [Spot { x: 50_000.0, y: 10_000.0, radius: 5000.0 }], touchy)
   for pulse in divided(Pulse { ..westerly(2.0), period: 6.0 }, each(1, 9)) { sea.add_pulse(pulse) }
+  expect is_about(run_to(edit sea, 6)[0].height, 1.0)
+}
+
+fn banded(pulse: Pulse) -> Pulse { Pulse { ..pulse, period_below: 4.0, period_above: 4.0 } }
+
+test "a band breaks on a reef, however many pulses it's given as" {
+  set_time_limit(120s)
+  var sea = reef(divided(banded(westerly(4.0)), each(1, 4)), packets: 800)
+  found = run_to(edit sea, 2)
+  expect is_about(found[0].height, 2.34) and is_about(found[1].height, 1.8)
+}
+
+test "a band and plain swell break together, and lose the same share" {
+  var sea = reef([banded(westerly(1.2, 1)), westerly(1.6, 2)], packets: 800)
+  found = run_to(edit sea, 2)[1]
+  expect is_about(found.height, 1.8) and found.storms.map(part => part.storm) == [2, 1]
+  expect is_about(found.storms[0].height, 1.44) and is_about(found.storms[1].height, 1.08)
+}
+
+// With no band, it would be 3.3 m high on the reef. Hour 203 brings a 58th of the band.
+test "a big storm whose periods have drawn apart is small swell, and doesn't break" {
+  set_time_limit(120s)
+  pulse = Pulse { ..banded(westerly(4.0)), x: -8e6, hours: 1 }
+  var sea = reef([pulse], [Spot { ..on_reef, radius: 300.0 }], 4000)
+  expect run_to(edit sea, 203)[0].height.is_near(0.43, 0.05)
+  _ = run_to(edit sea, 290)
+  expect sea.census().off_map == 4000
+}
+
+test "behind any bar, a band is what the bar's depth allows, and unbroken if it's well under" (
+  bearing: u8,
+  height: u8,
+) {
+  set_time_limit(120s)
+  facing = F64(bearing) * 1.40625
+  pulse = Pulse { ..aimed(1, 0.5 + F64(height) / 100.0, 6.0, facing), period_below: 3.0 }
+  var sea = bar(facing, 100.0, 1.0, Settings { ..touchy, packets_per_hour: 600 })
+  sea.add_pulse(pulse)
+  expect (run_to(edit sea, 1)[0].height / min(pulse.height, 1.0)).is_near(1.0, 0.05)
+  if pulse.height < 0.9 { expect sea.census().broken == 0 }
+}
+
+test "a band with only a few packets doesn't count as higher than it was sent" (bearing: u8) {
+  settings = Settings { ..touchy, packets_per_hour: each(1..8) }
+  var sea = sea_over(24, 24, settings, [], (_, _) => 100.0)
+  sea.add_pulse(Pulse { ..aimed(1, 0.99, 6.0, F64(bearing) * 1.40625), period_below: 3.0 })
+  _ = run_to(edit sea, 2)
+  expect sea.census().broken == 0
+}
+
+test "a band that stays in one cell from hour to hour is only cut once" {
+  grid = Grid { columns: 3, rows: 1, cell_size: 20_000.0, depths: [100.0; 3] }
+  var sea = Sea.new(grid, [Spot { x: 50_000.0, y: 10_000.0, radius: 5000.0 }], touchy)
+  sea.add_pulse(Pulse { ..westerly(2.0), period: 6.0, period_above: 2.0 })
   expect is_about(run_to(edit sea, 6)[0].height, 1.0)
 }
