@@ -144,6 +144,9 @@ expect describe(:out_of_range(:tide)) == "tide must be from -50 to 50"
 expect describe(:band_too_short) == "a pulse's band can't go under 1 s"
 expect describe(:band_too_long) == "a pulse's band can't go over 50 s"
 
+expect describe(:scatter_too_wide)
+  == "a pulse's scatter and spread can't add up to more than 80 degrees"
+
 const enough = Settings { packets_per_hour: 200 }
 const steady = Pulse { ..westerly, hours: 9 }
 const middle = Spot { x: 5000.0, y: 5000.0, radius: 300.0 }
@@ -253,6 +256,8 @@ test "a harbor gets none of the waves outside its breakwater, though its circle 
 
 type Level = least | usual | most
 
+fn Level.share_of(self, room: F64) -> F64 { room * [0.0, 0.125, 1.0][Int(self)] }
+
 fn Level.pick(self, quantity: Quantity, usual: F64) -> F64 {
   match self {
     :least => quantity.low
@@ -267,6 +272,10 @@ data OddPulse {
   spread: Level,
   height: Level,
   period: Level,
+  // Each of these is none, a little, or as much as the period or the spread leaves room for.
+  below: Level,
+  above: Level,
+  scatter: Level,
   bearing: u8,
 }
 
@@ -295,20 +304,25 @@ test "any numbers that are accepted give a sound report and census" (
   marked: Edges,
 ) {
   var sea = odd_sea(floor, odd, each(Edges {}, Edges { west: true }, marked))
+  banding = each(0.0, 1.0)
   for storm, one in pulses {
     direction = F64(one.bearing) * 360.0 / 255.0
     start = vector.heading_from(direction).times(-[0.0, 1000.0, 9e7][Int(one.distance)])
+    (spread, period) = (one.spread.pick(:spread, 15.0), one.period.pick(:period, 14.0))
     sea.add_pulse(Pulse {
       storm,
       x: start.x + 1.5 * sea.map.cell_size,
       y: start.y + 1.5 * sea.map.cell_size,
       width: one.width.pick(:width, 500.0),
       direction,
-      spread: one.spread.pick(:spread, 15.0),
+      spread,
       height: one.height.pick(:height, 2.0),
-      period: one.period.pick(:period, 14.0),
+      period,
       start_hour: 0,
       hours: 3,
+      period_below: banding * one.below.share_of(period - 1.0),
+      period_above: banding * one.above.share_of(50.0 - period),
+      scatter: banding * one.scatter.share_of(80.0 - spread),
     })
   }
 

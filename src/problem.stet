@@ -19,6 +19,7 @@ pub table Quantity  | low: F64 | high: F64 {
   radius            | 1.0      | 1e6
   period_below      | 0.0      | 49.0
   period_above      | 0.0      | 49.0
+  scatter           | 0.0      | 80.0
 }
 
 // Why a call was refused. A call that's refused changes nothing.
@@ -38,6 +39,8 @@ pub type Problem =
   // The pulse's band reaches under the shortest period that's allowed, or over the longest.
   | band_too_short
   | band_too_long
+  // The pulse's scatter and spread add up to more than either may be.
+  | scatter_too_wide
 
 Problem is Shown {
   fn text(self) -> Text {
@@ -52,6 +55,8 @@ Problem is Shown {
       :hour_is_past => "a pulse can't start in an hour that's past"
       :band_too_short => "a pulse's band can't go under {Quantity.period.low} s"
       :band_too_long => "a pulse's band can't go over {Quantity.period.high} s"
+      :scatter_too_wide =>
+        "a pulse's scatter and spread can't add up to more than {Quantity.scatter.high} degrees"
     }
   }
 }

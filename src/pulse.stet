@@ -1,5 +1,6 @@
 // A storm's pulse of swell, and how it's divided into packets.
 
+import math { pi }
 import ./depth_map { DepthMap }
 import ./packet { Launch, Packet }
 import ./problem { Problem, Quantity, check }
@@ -32,9 +33,12 @@ pub data Pulse {
   // height's square as a triangle, which falls to nothing at each end.
   period_below: F64 = 0.0,
   period_above: F64 = 0.0,
+  // The degrees by which each part of the front sends swell to either hand of its own direction.
+  // The directions share the height's square as a triangle too, for every period alike.
+  scatter: F64 = 0.0,
 }
 
-fn Pulse.is_banded(self) -> Bool { @period_below > 0.0 or @period_above > 0.0 }
+fn Pulse.is_banded(self) -> Bool { @period_below > 0.0 or @period_above > 0.0 or @scatter > 0.0 }
 
 pub spec fn Pulse.is_sound(self) -> Bool {
   -1e8 <= @x <= 1e8
@@ -48,6 +52,8 @@ pub spec fn Pulse.is_sound(self) -> Bool {
     and 0.0 <= @period_above <= 49.0
     and @period - @period_below >= 1.0
     and @period + @period_above <= 50.0
+    and 0.0 <= @scatter <= 80.0
+    and @spread + @scatter <= 80.0
     and @hours >= 1
     and @start_hour + @hours <= Int.max_value()
 }
@@ -60,6 +66,7 @@ pub type Source {
   periods: Triangle,
   pub readonly end_hour: Int,
   front: Front,
+  scatter: Scatter?,
   // Packets only leave from between these places. A map is a tiny target for a distant storm, and
   // would get hardly any if they were spread over the whole front.
   first_place: F64,
@@ -67,6 +74,10 @@ pub type Source {
 }
 
 data Front { middle: Vector, forward: Vector, half_width: F64, fan: F64 }
+
+// The angles are in radians, counterclockwise from the ray that a place sends most swell along.
+// Only those that meet the map are given packets, so this has the map's northeast corner.
+data Scatter { angles: Triangle, far_corner: Vector }
 
 // The number tells its packets from those of the sea's other pulses.
 pub fn Source.new(pulse: Pulse, map: DepthMap, number: Int = 0) -> Source fails Problem {
@@ -89,6 +100,8 @@ pub fn Source.new(pulse: Pulse, map: DepthMap, number: Int = 0) -> Source fails 
 
   if not Quantity.period.allows(periods.low) { fail :band_too_short }
   if not Quantity.period.allows(periods.high) { fail :band_too_long }
+  check(:scatter, pulse.scatter)
+  if not Quantity.scatter.allows(pulse.spread + pulse.scatter) { fail :scatter_too_wide }
   if pulse.hours < 1 { fail :bad_duration }
   end_hour = pulse.start_hour.checked_add(pulse.hours) else fail :bad_duration
 
@@ -99,15 +112,30 @@ pub fn Source.new(pulse: Pulse, map: DepthMap, number: Int = 0) -> Source fails 
     fan: pulse.spread.to_radians().tan(),
   }
 
+  widest = pulse.scatter.to_radians()
+  angles = Triangle { low: -widest, peak: 0.0, high: widest }
+  scatter = if widest > 0.0 { Scatter { angles, far_corner: map.far_corner() } } else { none }
+  places = match scatter {
+    some(scattered) => scattered.places_facing(front)
+    none => front.places_facing(map)
+  }
+
   // A pulse that misses is still launched, so that its packets are counted as off the map.
-  (first_place, last_place) = front.places_facing(map) else (-1.0, 1.0)
-  Source { pulse, number, periods, end_hour, front, first_place, last_place }
+  (first_place, last_place) = places else (-1.0, 1.0)
+  Source { pulse, number, periods, end_hour, front, scatter, first_place, last_place }
+}
+
+fn Front.point_at(self, place: F64) -> Vector {
+  @middle.plus(@forward.left().times(place * @half_width))
+}
+
+fn corners_of(far: Vector) -> [Vector; 4] {
+  [Vector { x: 0.0, y: 0.0 }, Vector { ..far, x: 0.0 }, Vector { ..far, y: 0.0 }, far]
 }
 
 // A part of the front that has all the rays that meet the map, or none if no ray can.
 fn Front.places_facing(self, map: DepthMap) -> (F64, F64)? {
-  far = map.far_corner()
-  corners = [Vector { x: 0.0, y: 0.0 }, Vector { ..far, x: 0.0 }, Vector { ..far, y: 0.0 }, far]
+  corners = corners_of(map.far_corner())
   (nearest, furthest) = @extent(corners, @forward)
   (right, left) = @extent(corners, @forward.left())
   if furthest < 0.0 { return none }
@@ -131,26 +159,79 @@ fn Front.extent(self, points: [Vector], direction: Vector) -> (F64, F64) {
   (least, most)
 }
 
+// The least and the greatest angle at which a ray from a place would meet the map.
+fn Scatter.view(self, front: Front, place: F64) -> (F64, F64) {
+  from = front.point_at(place)
+  nearest = Vector { x: from.x.clamp(0.0, @far_corner.x), y: from.y.clamp(0.0, @far_corner.y) }
+  if nearest == from { return (-pi, pi) }
+
+  // All of the map is within a quarter turn of its nearest point, so these angles can't wrap.
+  toward = nearest.minus(from)
+  var right = 0.0, left = 0.0
+  for corner in corners_of(@far_corner) {
+    angle = toward.angle_to(corner.minus(from))
+    (right, left) = (min(right, angle), max(left, angle))
+  }
+
+  bearing = front.forward.angle_to(toward) - (place * front.fan).atan()
+  (bearing + right, bearing + left)
+}
+
+// The part of the front that scatters swell onto the map, or none if no part does. Before it, the
+// map is to the left of every ray, and after it, to the right.
+fn Scatter.places_facing(self, front: Front) -> (F64, F64)? {
+  first = first_place_where(place => @view(front, place).0 < @angles.high)
+  last = first_place_where(place => @view(front, place).1 <= @angles.low)
+  if first < last { (first, last) } else { none }
+}
+
+// Bisects a front for the place from which something holds. It's the left end if it never does.
+fn first_place_where(holds: fn(F64) -> Bool) -> F64 {
+  var low = -1.0, high = 1.0
+  for _ in 0..60 {
+    middle = (low + high) / 2.0
+    if holds(middle) { high = middle } else { low = middle }
+  }
+
+  high
+}
+
+// The shares of a place's swell that go to the right of the map, and onto it.
+fn Scatter.shares(self, front: Front, place: F64) -> (F64, F64) {
+  (right, left) = @view(front, place)
+  missed = @angles.share_below(right)
+  (missed, @angles.share_below(left) - missed)
+}
+
 pub fn Source.is_active(self, hour: Int) -> Bool { @pulse.start_hour <= hour < @end_hour }
 
 pub const seconds_per_hour = 3600.0
 
 // One of the `count` packets that leave in an hour. Each has an equal part of the front, and
-// one period from the band, which are handed out in proportion to their shares.
+// one period and one direction, which are handed out in proportion to their shares.
 pub fn Source.packet(self, index: Int, count: Int) -> Packet {
   share = (@last_place - @first_place) / F64(count)
   place = @first_place + (F64(index) + 0.5) * share
-  left = @front.forward.left()
-  ray = @front.forward.plus(left.times(place * @front.fan))
+  ray = @front.forward.plus(@front.forward.left().times(place * @front.fan))
   cosine = 1.0 / ray.length()
-  strip_width = share * @front.half_width * cosine
+  var heading = ray.times(cosine), strip_width = share * @front.half_width * cosine
+  if @scatter is some(scatter) {
+    // The packet carries only the swell that's bound for the map. If none is, any ray will miss.
+    (missed, aimed) = scatter.shares(@front, place)
+    if aimed > 0.0 {
+      angle = scatter.angles.value_at(missed + aimed * stepped(index, direction_step))
+      heading = heading.rotated(angle)
+      strip_width = share * @front.half_width * heading.dot(@front.forward) * aimed
+    }
+  }
+
   period = @periods.value_at(stepped(index, period_step))
   Packet.new(Launch {
     storm: @pulse.storm,
     pulse: @number,
     period,
-    position: @front.middle.plus(left.times(place * @front.half_width)),
-    heading: ray.times(cosine),
+    position: @front.point_at(place),
+    heading,
     height: @pulse.height,
     area: strip_width * waves.deep_speed(period) * seconds_per_hour,
     widening: @front.fan * cosine / @front.half_width,
@@ -168,4 +249,5 @@ fn stepped(index: Int, step: F64) -> F64 { ((F64(index) + 0.5) * step).floor_mod
 // The first is the golden ratio. No fraction comes close to any step, and a search found these to
 // mix evenly with each other. Most other choices leave stripes in the swell.
 const departure_step = 0.6180339887498949
+const direction_step = 26.0.sqrt() / 4.0
 const period_step = (3.0 + 3.0.sqrt()) / 6.0

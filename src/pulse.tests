@@ -110,6 +110,7 @@ test "a band's bad numbers are refused by name" {
   map = ocean()
   expect Source.new(Pulse { ..westerly, period_below: bad }, map) fails :out_of_range(:period_below)
   expect Source.new(Pulse { ..westerly, period_above: bad }, map) fails :out_of_range(:period_above)
+  expect Source.new(Pulse { ..westerly, scatter: bad }, map) fails :out_of_range(:scatter)
 }
 
 test "a band may reach from 1 s to 50 s, and no further" {
@@ -120,4 +121,40 @@ test "a band may reach from 1 s to 50 s, and no further" {
     Pulse { ..widest, period: 45.0, period_above: 5.5 },
     ocean(),
   ) fails :band_too_long
+}
+
+test "scatter and spread may add up to 80 degrees, and no more" {
+  widest = Pulse { ..westerly, spread: 60.0, scatter: 20.0 }
+  expect packets(widest, 1000).all(one => one.heading.x >= 80.0.to_radians().cos())
+  expect Source.new(Pulse { ..widest, scatter: 21.0 }, ocean()) fails :scatter_too_wide
+}
+
+test "however slight a scatter is, it sends the swell that none does" {
+  pulse = Pulse { ..westerly, x: -1e6, width: 300_000.0, spread: each(0.0, 20.0) }
+  slight = Pulse { ..pulse, scatter: each(5e-324, 1e-310, 1e-100, 1e-15, 1e-9, 1e-3) }
+  sent = packets(slight, 1000).sum(one => one.energy)
+  expect (sent / packets(pulse, 1000).sum(one => one.energy)).is_near(1.0, 0.002)
+}
+
+// The front may be beside the map, across it, or facing away from it.
+test "a scatter's packets all head for the map, unless none can" (
+  x: i8,
+  y: i8,
+  bearing: u8,
+  spread: u8,
+  scatter: u8,
+) {
+  pulse = Pulse {
+    ..westerly,
+    x: F64(x) * 300.0,
+    y: F64(y) * 300.0,
+    width: 30_000.0,
+    direction: F64(bearing) * 1.4,
+    spread: F64(spread % 80),
+    scatter: F64(1 + scatter % (80 - spread % 80)),
+  }
+
+  map = ocean()
+  hits = packets(pulse, 50).count(one => map.entry(one.position, one.heading) is not none)
+  expect hits is 0 | 50
 }

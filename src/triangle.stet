@@ -20,4 +20,17 @@ pub fn Triangle.value_at(self, share: F64) -> F64 {
   }
 }
 
+// The share of the triangle that's below a value.
+pub fn Triangle.share_below(self, value: F64) -> F64 {
+  if value <= @low { return 0.0 }
+  if value >= @high { return 1.0 }
+
+  rising = @share_below_peak()
+  if value < @peak {
+    rising * ((value - @low) / (@peak - @low)).powi(2)
+  } else {
+    1.0 - (1.0 - rising) * ((@high - value) / (@high - @peak)).powi(2)
+  }
+}
+
 fn Triangle.share_below_peak(self) -> F64 { (@peak - @low) / (@high - @low) }

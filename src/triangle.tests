@@ -4,7 +4,10 @@ test "half of a side's width holds a quarter of its share" {
   (share, value) =
     each((0.0, 10.0), (0.0625, 11.0), (0.25, 12.0), (1.0 - 0.1875, 15.0), (1.0, 18.0))
   expect lopsided.value_at(share).is_near(value, 1e-12)
+  expect lopsided.share_below(value).is_near(share, 1e-12)
 }
+
+expect lopsided.share_below(9.0) == 0.0 and lopsided.share_below(19.0) == 1.0
 
 test "either side may be 0 wide, or both" {
   share = each(0.0, 0.25, 1.0)

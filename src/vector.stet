@@ -18,6 +18,14 @@ pub fn Vector.turned(self, angle: F64) -> Vector {
   @times((1.0 - tangent * tangent) * scale).plus(@left().times(angle * scale))
 }
 
+// Turns counterclockwise by any angle in radians.
+pub fn Vector.rotated(self, angle: F64) -> Vector {
+  @times(angle.cos()).plus(@left().times(angle.sin()))
+}
+
+// The radians by which another direction is counterclockwise from this one, from -π to π.
+pub fn Vector.angle_to(self, other: Vector) -> F64 { @left().dot(other).atan2(@dot(other)) }
+
 // The heading of swell that comes from a compass direction, in degrees clockwise from north.
 pub fn heading_from(direction: F64) -> Vector {
   Vector { x: -direction.to_radians().sin(), y: -direction.to_radians().cos() }

@@ -37,6 +37,7 @@ test "no swell is reported in water that land cuts off from the sea" (
   marked: Edges,
 ) {
   open_edges = each(Edges {}, marked)
+  (band, packets_per_hour) = each((0.0, 30), (6.0, 150))
   depths = List.filled_by(side * side, index => {
     (column, row) = (index % side, index / side)
     is_rim = column == side - 1 or row == 0 or row == side - 1
@@ -56,7 +57,7 @@ test "no swell is reported in water that land cuts off from the sea" (
   })
 
   grid = Grid { columns: side, rows: side, cell_size: 100.0, depths }
-  var sea = Sea.new(grid, spots, Settings { packets_per_hour: 30, open_edges })
+  var sea = Sea.new(grid, spots, Settings { packets_per_hour, open_edges })
   direction = 270.0 + F64(angle) / 2.0
   sea.add_pulse(Pulse {
     storm: 1,
@@ -69,6 +70,9 @@ test "no swell is reported in water that land cuts off from the sea" (
     period: 12.0,
     start_hour: 0,
     hours: 2,
+    period_below: band,
+    period_above: band,
+    scatter: 5.0 * band,
   })
 
   // The tide only rises, since an ebb could shut swell in.
@@ -81,6 +85,7 @@ test "no swell is reported in water that land cuts off from the sea" (
     }
 
     census = sea.census()
-    expect census.traveling + census.broken + census.faded + census.off_map == 30 * sea.hour()
+    expect census.traveling + census.broken + census.faded + census.off_map
+      == packets_per_hour * sea.hour()
   }
 }
