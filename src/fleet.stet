@@ -2,7 +2,7 @@
 
 import ./depth_map { DepthMap }
 import ./packet { Conditions, Ending, Leg, Packet }
-import ./pulse { Source, departure, seconds_per_hour }
+import ./pulse { Source, seconds_per_hour }
 
 // What has become of every packet so far. The last four add up to the first.
 pub data Census {
@@ -109,7 +109,7 @@ pub fn Fleet.launch(
   for index in 0..count {
     var packet = source.packet(index, count)
     @launched += 1
-    match packet.travel(map, conditions, seconds_per_hour - departure(index), watch) {
+    match packet.travel(map, conditions, seconds_per_hour - source.departure(index, count), watch) {
       some(ending) => @ended.count(packet, ending)
       none => @packets.push(packet)
     }

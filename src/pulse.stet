@@ -1,12 +1,15 @@
 // A storm's pulse of swell, and how it's divided into packets.
 
+part scatter
+
 import math { pi }
+import ./combs { Tooth }
 import ./depth_map { DepthMap }
 import ./packet { Launch, Packet }
 import ./problem { Problem, Quantity, check }
 import ./triangle { Triangle }
-import ./vector { Vector, heading_from }
-import ./waves
+import ./vector { Vector, heading_from, partway }
+import ./waves { Period }
 
 // Swell that leaves a storm across a straight front for some hours.
 pub data Pulse {
@@ -66,18 +69,15 @@ pub type Source {
   periods: Triangle,
   pub readonly end_hour: Int,
   front: Front,
-  scatter: Scatter?,
   // Packets only leave from between these places. A map is a tiny target for a distant storm, and
   // would get hardly any if they were spread over the whole front.
   first_place: F64,
   last_place: F64,
+  // Only a pulse with a scatter has one.
+  aim: Aim?,
 }
 
 data Front { middle: Vector, forward: Vector, half_width: F64, fan: F64 }
-
-// The angles are in radians, counterclockwise from the ray that a place sends most swell along.
-// Only those that meet the map are given packets, so this has the map's northeast corner.
-data Scatter { angles: Triangle, far_corner: Vector }
 
 // The number tells its packets from those of the sea's other pulses.
 pub fn Source.new(pulse: Pulse, map: DepthMap, number: Int = 0) -> Source fails Problem {
@@ -122,7 +122,8 @@ pub fn Source.new(pulse: Pulse, map: DepthMap, number: Int = 0) -> Source fails 
 
   // A pulse that misses is still launched, so that its packets are counted as off the map.
   (first_place, last_place) = places else (-1.0, 1.0)
-  Source { pulse, number, periods, end_hour, front, scatter, first_place, last_place }
+  aim = scatter.map(scattered => Aim.new(scattered, front, first_place, last_place))
+  Source { pulse, number, periods, end_hour, front, first_place, last_place, aim }
 }
 
 fn Front.point_at(self, place: F64) -> Vector {
@@ -159,95 +160,61 @@ fn Front.extent(self, points: [Vector], direction: Vector) -> (F64, F64) {
   (least, most)
 }
 
-// The least and the greatest angle at which a ray from a place would meet the map.
-fn Scatter.view(self, front: Front, place: F64) -> (F64, F64) {
-  from = front.point_at(place)
-  nearest = Vector { x: from.x.clamp(0.0, @far_corner.x), y: from.y.clamp(0.0, @far_corner.y) }
-  if nearest == from { return (-pi, pi) }
-
-  // All of the map is within a quarter turn of its nearest point, so these angles can't wrap.
-  toward = nearest.minus(from)
-  var right = 0.0, left = 0.0
-  for corner in corners_of(@far_corner) {
-    angle = toward.angle_to(corner.minus(from))
-    (right, left) = (min(right, angle), max(left, angle))
-  }
-
-  bearing = front.forward.angle_to(toward) - (place * front.fan).atan()
-  (bearing + right, bearing + left)
-}
-
-// The part of the front that scatters swell onto the map, or none if no part does. Before it, the
-// map is to the left of every ray, and after it, to the right.
-fn Scatter.places_facing(self, front: Front) -> (F64, F64)? {
-  first = first_place_where(place => @view(front, place).0 < @angles.high)
-  last = first_place_where(place => @view(front, place).1 <= @angles.low)
-  if first < last { (first, last) } else { none }
-}
-
-// Bisects a front for the place from which something holds. It's the left end if it never does.
-fn first_place_where(holds: fn(F64) -> Bool) -> F64 {
-  var low = -1.0, high = 1.0
-  for _ in 0..60 {
-    middle = (low + high) / 2.0
-    if holds(middle) { high = middle } else { low = middle }
-  }
-
-  high
-}
-
-// The shares of a place's swell that go to the right of the map, and onto it.
-fn Scatter.shares(self, front: Front, place: F64) -> (F64, F64) {
-  (right, left) = @view(front, place)
-  missed = @angles.share_below(right)
-  (missed, @angles.share_below(left) - missed)
-}
-
 pub fn Source.is_active(self, hour: Int) -> Bool { @pulse.start_hour <= hour < @end_hour }
 
 pub const seconds_per_hour = 3600.0
 
-// One of the `count` packets that leave in an hour. Each has an equal part of the front, and
-// one period and one direction, which are handed out in proportion to their shares.
+// One of the `count` packets that leave in an hour. With no scatter, each has an equal part of the
+// front. Periods and directions are dealt out in proportion to their shares of the swell.
 pub fn Source.packet(self, index: Int, count: Int) -> Packet {
-  share = (@last_place - @first_place) / F64(count)
-  place = @first_place + (F64(index) + 0.5) * share
-  ray = @front.forward.plus(@front.forward.left().times(place * @front.fan))
-  cosine = 1.0 / ray.length()
-  var heading = ray.times(cosine), strip_width = share * @front.half_width * cosine
-  if @scatter is some(scatter) {
-    // The packet carries only the swell that's bound for the map. If none is, any ray will miss.
-    (missed, aimed) = scatter.shares(@front, place)
-    if aimed > 0.0 {
-      angle = scatter.angles.value_at(missed + aimed * stepped(index, direction_step))
-      heading = heading.rotated(angle)
-      strip_width = share * @front.half_width * heading.dot(@front.forward) * aimed
-    }
+  if @aim is some(aim) {
+    tooth = combs.tooth(index, count)
+    return @launch(@scattered_strip(aim, tooth, count), @periods.value_at(tooth.period))
   }
 
-  period = @periods.value_at(stepped(index, period_step))
+  share = (@last_place - @first_place) / F64(count)
+  strip = @front.strip(@first_place + (F64(index) + 0.5) * share, share)
+  if not @pulse.is_banded() { return @launch(strip, @pulse.period) }
+  @launch(strip, @periods.value_at(combs.plain_period(index)))
+}
+
+// The crests that a packet stands for, as they leave the front.
+data Strip { position: Vector, heading: Vector, width: F64, widening: F64 }
+
+// The strip that leaves a place along its own ray, and takes in `share` of the front's places.
+inline fn Front.strip(self, place: F64, share: F64) -> Strip {
+  ray = @forward.plus(@forward.left().times(place * @fan))
+  cosine = 1.0 / ray.length()
+  Strip {
+    position: @point_at(place),
+    heading: ray.times(cosine),
+    width: share * @half_width * cosine,
+    widening: @fan * cosine / @half_width,
+  }
+}
+
+// A band's share is in the strip's area. Its height is the whole pulse's, which is what fades.
+inline fn Source.launch(self, strip: Strip, period: Period) -> Packet {
   Packet.new(Launch {
     storm: @pulse.storm,
     pulse: @number,
     period,
-    position: @front.point_at(place),
-    heading,
+    position: strip.position,
+    heading: strip.heading,
     height: @pulse.height,
-    area: strip_width * waves.deep_speed(period) * seconds_per_hour,
-    widening: @front.fan * cosine / @front.half_width,
+    area: strip.width * waves.deep_speed(period) * seconds_per_hour,
+    widening: strip.widening,
     is_banded: @pulse.is_banded(),
   })
 }
 
-// The seconds into its hour at which a packet leaves.
-pub fn departure(index: Int) -> F64 { stepped(index, departure_step) * seconds_per_hour }
+// The seconds into its hour at which that packet leaves.
+pub fn Source.departure(self, index: Int, count: Int) -> F64 {
+  share = if @aim is none {
+    combs.plain_departure(index)
+  } else {
+    combs.tooth(index, count).departure
+  }
 
-// A share from 0 to 1 for each packet. Stepping by an irrational number spreads any run of
-// neighbors evenly, without the noise of random shares.
-fn stepped(index: Int, step: F64) -> F64 { ((F64(index) + 0.5) * step).floor_mod(1.0) }
-
-// The first is the golden ratio. No fraction comes close to any step, and a search found these to
-// mix evenly with each other. Most other choices leave stripes in the swell.
-const departure_step = 0.6180339887498949
-const direction_step = 26.0.sqrt() / 4.0
-const period_step = (3.0 + 3.0.sqrt()) / 6.0
+  share * seconds_per_hour
+}

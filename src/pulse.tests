@@ -70,7 +70,8 @@ test "aiming leaves out no ray that meets the map" (x: i8, y: i8, bearing: u8, s
 
 test "neighbors leave at times all through the hour" {
   first = each(0, 500, 999_990)
-  times = List.filled_by(10, index => departure(first + index))
+  source = Source.new(westerly, ocean())
+  times = List.filled_by(10, index => source.departure(first + index, 1_000_000))
   for quarter in 0..4 {
     expect times.count(time => F64(quarter) <= time / 900.0 < F64(quarter + 1)) >= 2
   }
@@ -157,4 +158,11 @@ test "a scatter's packets all head for the map, unless none can" (
   map = ocean()
   hits = packets(pulse, 50).count(one => map.entry(one.position, one.heading) is not none)
   expect hits is 0 | 50
+}
+
+test "near a wide front, a wide scatter's packets carry about the same energy" {
+  pulse = Pulse { ..westerly, x: -15_000.0, width: 400_000.0, scatter: 60.0 }
+  energies = packets(pulse, 1000).map(one => one.energy)
+  mean = energies.sum() / 1000.0
+  expect energies.count(energy => energy.is_near(mean, 0.3 * mean)) > 900
 }

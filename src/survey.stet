@@ -4,7 +4,7 @@
 import ./crowds
 import ./depth_map { Cell, DepthMap }
 import ./packet { Conditions, Packet }
-import ./pulse { Source, departure, seconds_per_hour }
+import ./pulse { Source, seconds_per_hour }
 import ./routes { Routes, Traffic, Trail }
 import ./surf { Surf }
 import ./vector { Vector }
@@ -39,7 +39,9 @@ fn Swell.each_nearby(self, map: DepthMap, visit: fn(Packet, F64, Bool)) {
   for source in @sources {
     for index in 0..@count {
       packet = source.packet(index, @count)
-      if is_nearby(packet, map) { visit(packet, seconds_per_hour - departure(index), true) }
+      if is_nearby(packet, map) {
+        visit(packet, seconds_per_hour - source.departure(index, @count), true)
+      }
     }
   }
 }

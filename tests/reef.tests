@@ -303,3 +303,11 @@ test "a band that stays in one cell from hour to hour is only cut once" {
   sea.add_pulse(Pulse { ..westerly(2.0), period: 6.0, period_above: 2.0 })
   expect is_about(run_to(edit sea, 6)[0].height, 1.0)
 }
+
+test "a scatter that's well under the limit isn't broken, even where its front lies on the map" {
+  (x, width) = each((-20_000.0, 100e3), (0.0, 100e3), (600.0, 100e3), (600.0, 20.0))
+  var sea = sea_over(24, 24, Settings { ..touchy, packets_per_hour: 1000 }, [], (_, _) => 100.0)
+  sea.add_pulse(Pulse { ..aimed(1, 0.8, 6.0, 0.0), x, width, scatter: each(2.0, 30.0, 80.0) })
+  _ = run_to(edit sea, 1)
+  expect sea.census().broken == 0
+}
