@@ -1,7 +1,7 @@
 #!/bin/sh
 # Builds the library for C, and runs the C tests and the demo. It runs in the package's folder.
-# An argument sets the demo's packets per hour. The default is about the least that the README allows
-# for its map, and takes a quarter of the time that slow/demo.sh does.
+# An argument sets the demo's packets per hour. The default is half of the demo's own, which is about
+# the least that brings swell to the sheltered beach in every hour.
 set -eu
 
 stet build --lib c swell.stet -o dist/c
@@ -9,7 +9,7 @@ for program in tests forecast; do
   cc -O2 -Wall -Wextra -Werror -Idist/c hosts/c/$program.c dist/c/libswell.a -pthread -lm -o dist/$program
 done
 
-dist/forecast "${1:-500}" > dist/forecast.txt &
+dist/forecast "${1:-4000}" > dist/forecast.txt &
 forecast=$!
 dist/tests || { kill $forecast; exit 1; }
 wait $forecast

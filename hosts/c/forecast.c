@@ -26,24 +26,25 @@ static void give_up(const swell_Problem *problem) {
   exit(1);
 }
 
-// A storm sends out several periods at once, so it's given as a pulse for each.
+// A storm sends out many periods and directions at once. These run from 11 s to 19 s.
 static void add_storm(swell_Sea *sea, int storm, double direction, double distance, int start_hour) {
-  for (int period = 12; period <= 18; period += 2) {
-    swell_Pulse pulse = {
-      .storm = storm,
-      .x = 4000 + distance * sin(direction * M_PI / 180),
-      .y = 6000 + distance * cos(direction * M_PI / 180),
-      .width = 500e3,
-      .direction = direction,
-      .spread = 20,
-      .height = period == 14 ? 2.6 : 1.7,
-      .period = period,
-      .start_hour = start_hour,
-      .hours = 14,
-    };
-    swell_NothingOrProblem added = swell_Sea_add_pulse(sea, &pulse);
-    if (added.kind == swell_NothingOrProblem_failed) give_up(&added.failed);
-  }
+  swell_Pulse pulse = {
+    .storm = storm,
+    .x = 4000 + distance * sin(direction * M_PI / 180),
+    .y = 6000 + distance * cos(direction * M_PI / 180),
+    .width = 500e3,
+    .direction = direction,
+    .spread = 20,
+    .height = 3.9,
+    .period = 14,
+    .start_hour = start_hour,
+    .hours = 14,
+    .period_below = 3,
+    .period_above = 5,
+    .scatter = 20,
+  };
+  swell_NothingOrProblem added = swell_Sea_add_pulse(sea, &pulse);
+  if (added.kind == swell_NothingOrProblem_failed) give_up(&added.failed);
 }
 
 static void print_report(const swell_Report *report) {
@@ -65,7 +66,7 @@ int main(int argc, char **argv) {
   swell_Grid grid = {.columns = COLUMNS, .rows = ROWS, .cell_size = CELL_SIZE, .depths = {depths, ROWS * COLUMNS}};
   swell_Spot spots[] = {{.x = 7050, .y = 5195, .radius = 150}, {.x = 7050, .y = 6805, .radius = 150}};
   swell_Settings settings = swell_default_settings();
-  if (argc > 1) settings.packets_per_hour = atoll(argv[1]);
+  settings.packets_per_hour = argc > 1 ? atoll(argv[1]) : 8000;
   swell_SeaOrProblem made = swell_Sea_new(&grid, (swell_SpotSlice){spots, 2}, &settings);
   if (made.kind == swell_SeaOrProblem_failed) give_up(&made.failed);
   swell_Sea *sea = &made.ok;
