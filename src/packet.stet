@@ -579,13 +579,20 @@ inline fn Packet.break_in(
   claim before show(_, shown, _) { shown.is_reached_from(start, map, conditions.tide) }
   claim not @is_too_high_in(cell, map, conditions)
   claim @height <= old @height
-  claim last Packet.take_cut(_, cut) returned _ and identical(cut, conditions.surf.get(cell))
+  claim last Packet.take_cut(_, taken) returned _ and identical(taken, conditions.surf.get(cell))
+
+  // Most steps break nothing, and needn't pay for a copy of the packet.
+  (cut, water) = (conditions.surf.get(cell), map.water(cell, conditions.tide))
+  if @kept <= cut.most and @height <= conditions.breaking_fraction * water {
+    @take_cut(cut)
+    return
+  }
 
   arriving = self
 
   // The shared cut comes first, or a storm that's too high by itself would lose more than the rest.
-  @take_cut(conditions.surf.get(cell))
-  @limit_height(map.water(cell, conditions.tide), conditions)
+  @take_cut(cut)
+  @limit_height(water, conditions)
   if @energy < arriving.energy {
     share = map.share_before(cell, leg.from, leg.to)
     before = leg.up_to(share)
