@@ -76,12 +76,17 @@ pub type Source {
   // Only a pulse with a scatter has one.
   aim: Aim?,
 }
+  claim @pulse.is_sound()
+  claim @periods.low == @pulse.period - @pulse.period_below
+    and @periods.peak == @pulse.period
+    and @periods.high == @pulse.period + @pulse.period_above
 
 data Front { middle: Vector, forward: Vector, half_width: F64, fan: F64 }
 
 // The number tells its packets from those of the sea's other pulses.
 pub fn Source.new(pulse: Pulse, map: DepthMap, number: Int = 0) -> Source fails Problem {
   claim succeeds == pulse.is_sound()
+  claim if succeeds { identical(result.pulse, pulse) }
 
   check(:coordinate, pulse.x)
   check(:coordinate, pulse.y)
@@ -167,6 +172,15 @@ pub const seconds_per_hour = 3600.0
 // One of the `count` packets that leave in an hour. With no scatter, each has an equal part of the
 // front. Periods and directions are dealt out in proportion to their shares of the swell.
 pub fn Source.packet(self, index: Int, count: Int) -> Packet {
+  // **Bands.** No packet is faster than the band's longest period, or slower than its shortest.
+  claim @periods.low <= result.period <= @periods.high
+
+  // **Bands.** It's no nearer to fading for its band, and only a band spares it from breaking alone.
+  claim result.height == @pulse.height
+  claim result.is_banded
+    == (@pulse.period_below != 0.0 or @pulse.period_above != 0.0 or @pulse.scatter != 0.0)
+
+  prove @periods.low <= @periods.peak <= @periods.high
   if @aim is some(aim) {
     tooth = combs.tooth(index, count)
     return @launch(@scattered_strip(aim, tooth, count), @periods.value_at(tooth.period))
