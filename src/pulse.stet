@@ -175,7 +175,8 @@ pub fn Source.packet(self, index: Int, count: Int) -> Packet {
   // **Bands.** No packet is faster than the band's longest period, or slower than its shortest.
   claim @periods.low <= result.period <= @periods.high
 
-  // **Bands.** It's no nearer to fading for its band, and only a band spares it from breaking alone.
+  // **Bands.** It's no nearer to fading for its band, and only a band spares it from breaking
+  // alone.
   claim result.height == @pulse.height
   claim result.is_banded
     == (@pulse.period_below != 0.0 or @pulse.period_above != 0.0 or @pulse.scatter != 0.0)

@@ -98,7 +98,8 @@ type Visit {
   water: F64,
   // A packet adds to a cell's height in the hour in which it enters, so that it only does so once.
   has_entered: Bool,
-  // Its greatest height there, since that's what it would break by.
+  // Its greatest height there, since that's what it would break by. For a banded packet, it's the
+  // height that its energy would make in a strip that's one cell wide.
   height: F64 = 0.0,
   // The share of the cell that it covers, as of the step that ended closest to abreast of the
   // middle, and how far from abreast that was.
@@ -148,20 +149,21 @@ inline fn Survey.note(self, packet: Packet, cell: Cell, edit scout: Scout, edit 
   }
 
   if edit scout.visit is some(visit) and visit.water < @depth and packet.energy > 0.0 {
-    if packet.is_banded {
-      visit.height = max(visit.height, banded_height(packet, @map.cell_size))
-      if visit.has_entered { visit.coverage = 1.0 }
-      return
-    }
-
-    visit.height = max(visit.height, packet.height)
+    height = if packet.is_banded { banded_height(packet, @map.cell_size) } else { packet.height }
+    visit.height = max(visit.height, height)
     middle = Vector { x: F64(cell.column) + 0.5, y: F64(cell.row) + 0.5 }.times(@map.cell_size)
     offset = middle.minus(packet.position)
     distance = offset.dot(packet.heading).abs()
     if visit.has_entered and distance < visit.distance {
-      width = packet.area() / (packet.speed() * seconds_per_hour)
-      visit.coverage = coverage(offset.dot(packet.heading.left()), width, @map.cell_size)
-      visit.gathered = gathered(packet, width, @map.cell_size)
+      aside = offset.dot(packet.heading.left())
+      if packet.is_banded {
+        visit.coverage = banded_coverage(packet, aside, @map.cell_size)
+      } else {
+        width = packet.area() / (packet.speed() * seconds_per_hour)
+        visit.coverage = coverage(aside, width, @map.cell_size)
+        visit.gathered = gathered(packet, width, @map.cell_size)
+      }
+
       visit.distance = distance
     }
   }
@@ -213,21 +215,31 @@ fn coverage(offset: F64, width: F64, cell_size: F64) -> F64 {
 const scatter_margin = 1.1
 
 // How many times a strip would cover a cell if it were gathered into it, or none unless it's
-// scattered: wider than the cell, and than it would be in open ocean.
+// scattered: wider than the cell, and than it would be in open ocean. It's never gathered to less
+// than that width, or a pulse with few packets would count as higher than it was sent.
 fn gathered(packet: Packet, width: F64, cell_size: F64) -> F64? {
-  room = gathered_width(packet, cell_size)
+  cell_width = cell_size * (packet.heading.x.abs() + packet.heading.y.abs())
+  room = max(cell_width, open_width(packet))
   if width > room * scatter_margin { width / room } else { none }
 }
 
-// A cell's width across a packet's path. But a strip is never gathered to less than its width in
-// open ocean, or a pulse with few packets would count as higher than it was sent.
-fn gathered_width(packet: Packet, cell_size: F64) -> F64 {
-  cell_width = cell_size * (packet.heading.x.abs() + packet.heading.y.abs())
-  max(cell_width, packet.open_area / (waves.deep_speed(packet.period) * seconds_per_hour))
+fn open_width(packet: Packet) -> F64 {
+  packet.open_area / (waves.deep_speed(packet.period) * seconds_per_hour)
 }
 
-// The height that a banded packet's energy makes, spread across a cell and through the hour. A
-// band's strips don't lie side by side, so its height can only be had from those that get there.
+// A band's strips don't lie side by side, so its height can only be had from the energy that gets
+// to a cell. This is what a packet's would make in a strip that's one cell wide.
 fn banded_height(packet: Packet, cell_size: F64) -> F64 {
-  (packet.energy / (gathered_width(packet, cell_size) * packet.speed() * seconds_per_hour)).sqrt()
+  (packet.energy / (cell_size * packet.speed() * seconds_per_hour)).sqrt()
+}
+
+// The length of a banded packet's path through a cell, in cells, if it passes this far from the
+// middle. But like a gathered strip, it never counts as higher than it was sent.
+fn banded_coverage(packet: Packet, offset: F64, cell_size: F64) -> F64 {
+  (x, y) = (packet.heading.x.abs(), packet.heading.y.abs())
+  from_corner = (x + y) / 2.0 - offset.abs() / cell_size
+  if from_corner <= 0.0 { return 0.0 }
+
+  length = if from_corner < min(x, y) { from_corner / (x * y) } else { 1.0 / max(x, y) }
+  min(length, cell_size / open_width(packet))
 }

@@ -21,7 +21,14 @@ data Drawn { height: u8, period: u8, angle: i8 }
 
 // The highest that the swell is in any cell of a round shoal, as a share of that cell's
 // limit. The water is a meter deeper than `top` at `breadth` from the middle.
-fn worst_cell(swells: [Drawn], bearing: F64, middle: F64, top: F64, breadth: F64) -> F64 {
+fn worst_cell(
+  swells: [Drawn],
+  bearing: F64,
+  middle: F64,
+  top: F64,
+  breadth: F64,
+  band: F64 = 0.0,
+) -> F64 {
   map = sounded(
     side,
     side,
@@ -45,6 +52,9 @@ fn worst_cell(swells: [Drawn], bearing: F64, middle: F64, top: F64, breadth: F64
           period: 8.0 + F64(swell.period) / 25.0,
           start_hour: 0,
           hours: 2,
+          period_below: band,
+          period_above: band,
+          scatter: 5.0 * band,
         },
         map,
         number,
@@ -102,4 +112,15 @@ test "over a shoal that focuses swell, no cell's swell is much over its limit" (
     50.0 + 3.0 * F64(breadth),
   )
   expect 0.4 < worst < 1.1
+}
+
+test "over a shoal that focuses banded swell, no cell's swell is much over its limit" {
+  set_time_limit(120s)
+  swells = [
+    Drawn { height: 250, period: 200, angle: 0 },
+    Drawn { height: 100, period: 50, angle: 90 },
+  ]
+  worst =
+    worst_cell(swells, each(0.0, 110.0, 225.0), 520.0, 2.5, each(100.0, 500.0), each(0.01, 4.0))
+  expect worst.is_near(1.0, 0.02)
 }

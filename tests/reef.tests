@@ -311,3 +311,10 @@ test "a scatter that's well under the limit isn't broken, even where its front l
   _ = run_to(edit sea, 1)
   expect sea.census().broken == 0
 }
+
+// With no scatter, it would break on the reef.
+test "a big swell that a scatter has thinned is small swell, and doesn't break" {
+  pulse = Pulse { ..westerly(4.0), x: -97_000.0, width: 4000.0, scatter: 40.0 }
+  var sea = reef([pulse], [Spot { ..on_reef, radius: 300.0 }], 800)
+  expect is_about(run_to(edit sea, 4)[0].height, 1.36) and sea.census().broken == 0
+}
