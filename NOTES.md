@@ -74,9 +74,10 @@ A pulse is banded if its band reaches below or above its period, or it has a sca
 - Directions share it as a triangle too, for every period alike. Each part of the front sends most swell the
   way that its spread gives, and none from the scatter on. The front stays where it is.
 - Each period and direction travels, turns, and comes in over an edge or is kept out, by the rules above.
-- Banded swell breaks with all other swell, by the hour's average in each cell, and in no other way. It's
-  never judged by its height at the front.
-- Being thinned by a band doesn't count toward fading. A packet fades as if it had its pulse's whole height.
+- Banded swell breaks with all other swell, by the hour's average in each cell, and in no other way. That's
+  so however slight the band. Its height at the front only limits what one packet can add to a cell.
+- Being thinned by a band doesn't count toward fading. A packet fades as if it had its pulse's whole height,
+  and fans out as the swell from its part of the front would with no scatter.
 - A banded pulse launches the set number of packets in each of its hours, like any other.
 - A report lists a storm once, with its period and direction averaged by energy.
 - A pulse is refused if one of the three numbers is negative or not a number, if its band goes under 1 s or

@@ -14,9 +14,9 @@ The demo forecasts two beaches that are a mile apart, on either side of a headla
 
     hour  tide  South Beach                            North Beach
     ...
-      36  -0.5  2.4 m 15 s from 257  southern          0.8 m 15 s from 269  southern
-      48  -0.7  1.0 m 12 s from 254  southern (mixed)  1.5 m 17 s from 280  northern (mixed)
-      60  -0.9  0.6 m 14 s from 270  northern          2.0 m 14 s from 282  northern
+      36  -0.5  2.3 m 15 s from 257  southern          0.8 m 14 s from 270  southern
+      48  -0.7  0.8 m 12 s from 254  southern (mixed)  1.3 m 17 s from 280  northern (mixed)
+      60  -0.9  0.5 m 14 s from 271  northern          2.0 m 14 s from 282  northern
 
 ## Call it
 
@@ -58,10 +58,11 @@ the compass bearing that swell comes *from*. `swell_Sea_census` counts the packe
 
 - **Mark the edge that faces the open sea,** as the next section says. Otherwise the map has to reach
   deep water there, and spots have to be well away from its other edges.
-- **Give a storm a pulse for each period** that it sends out, all with the same storm number.
+- **Give a storm a band of periods and directions,** as "Bands" says below. A pulse with none arrives all
+  at once, and casts hard shadows.
 - **Let enough packets through each spot.** An hour's packets are spread across the whole map, so
   choose `packets_per_hour` and the radius to put twenty or more across a spot, and more if it's
-  sheltered. With too few, it reads uneven or flat.
+  sheltered or the pulse is banded. With too few, it reads uneven or flat.
 - **Turn a feed's marks for a missing value into NaN** if they could be real, as a depth of 9999 or
   -999 could. A depth of -9999, and a tide, height or period of ±99 or beyond, are refused.
 - **Give a drop-off several cells** if it lies aslant of the grid. One that's a single cell wide is a
@@ -69,7 +70,7 @@ the compass bearing that swell comes *from*. `swell_Sea_census` counts the packe
 - **It's a ray model on a flat earth,** with no diffraction, reflection, wind, currents or bottom
   friction. So a deep shadow reads flatter than it really is.
 
-A packet takes about 1.1 µs for each cell that it crosses. The demo's four days take 35 s, and a map
+A packet takes about 1.1 µs for each cell that it crosses. The demo's four days take 30 s, and a map
 of 4,000 × 4,000 cells with 1,000 spots takes 8 s for each hour of a pulse. A map that's surf or
 bumps from edge to edge can take twice as long or more. Shallow cells also take memory, up to 170 bytes
 for each one that a packet crosses in an hour, though packets that take the same route share it. Two
@@ -113,14 +114,78 @@ This is still rough:
 - **Swell that barely crosses the marked edge** sends few packets over it, and needs more of them.
   Behind the corner of a side, twelve packets across a spot left it 2% out in trials.
 
+## Bands
+
+A real storm sends out many periods and directions at once. Give it as one pulse, with three more numbers,
+which are 0 unless you set them:
+
+```c
+pulse.period = 16;
+pulse.period_below = 4;  // The band runs from 12 s
+pulse.period_above = 3;  // to 19 s.
+pulse.scatter = 25;      // Each part of the front sends swell up to 25 degrees to either hand.
+```
+
+The height is still that of all the swell at the front. Periods share its square as a triangle that peaks
+at `period`, and directions share it as another. The band has to stay within 1 s to 50 s, and `scatter` and
+`spread` can add up to 80 degrees at most. `swell_Pulse` has grown, so recompile your callers, and zero any
+pulse that you fill in a field at a time.
+
+### Choosing the numbers
+
+- **`period` is the feed's peak period,** at the front.
+- **The band's mean is `period` + (`period_above` − `period_below`) / 3.** So if the feed has a mean period
+  too, make the two sides differ by three times its gap from the peak. With only a peak, start with a
+  third of it below and a fifth above for a storm's own sea, and a tenth on each side for old swell that
+  you launch near the map. Those are rules of thumb. If the first swell comes too early, shorten the side
+  above, and if the last lingers, shorten the one below.
+- **`scatter` is 2.45 times the feed's directional spread,** if that's a standard deviation, as it usually
+  is. So 10 degrees gives 25, and anything over 32 has to be given as 80. If the feed has the whole width at
+  half the peak, use that as it is.
+- **`spread` isn't the feed's spread.** It curves the front. A scatter already thins a distant storm's
+  swell, so leave `spread` at 0 unless the storm's winds fan outward.
+
+### How many packets
+
+A banded pulse launches `packets_per_hour` like any other, and they have to cover its periods and directions
+too. So it needs more of them. Count them across the map, as the swell sees it:
+
+- **For steady heights, put 100 across a spot.** In trials on an open coast, heights were typically 2.5% out
+  with 50, and 0.5% with 250. A spot that's sheltered, or that swell only grazes, needs five times as many.
+- **For breaking, put 50 across a cell.** Behind a reef, swell then read 3 to 5% low. It read up to 13% low
+  with 12, and 1 to 2% with 250. With under 25, swell at nine tenths of the limit began to break. A band with
+  no scatter needed only a few on a straight reef that it met squarely.
+- **For a distant storm, multiply both by 1 + D / `hours`,** since each hour gets only some of the periods.
+  D is the hours by which they draw apart: the distance in km / 2.8 × (1 / shortest − 1 / longest). That's
+  95 for 12 s to 20 s from 8,000 km.
+
+For spots 600 m across on a map 20 km across, that's 3,300 packets for heights. Breaking in 100 m cells takes
+10,000. If in doubt, double them and see whether the forecast moves. The demo's 8,000 are enough for its
+spots, which are outside the surf.
+
+### What's still rough
+
+- **Too few packets break swell too much.** A cell is cut whenever it happens to get extra packets, and the
+  loss is for good, so it adds up over wide surf. After 170 cells of surf, swell read 21% low with 10 across
+  a cell, 9% with 50 and 3% with 250. With under one, a packet counts as its pulse's whole height.
+- **A band only breaks by the hour's average in a cell.** In the hour when it arrives or ends, or if it's
+  narrower than a cell, more gets over a reef than would of a plain pulse. That's so however slight the band.
+- **The first and last hours are ragged,** since the tips of the triangle get few packets. So are deep shadows.
+- **Every hour has the same packets.** In steady swell, too few give a steady error, and not a flicker.
+- **Scattered packets seldom share a route,** so each takes its own memory in the shallows. With 10,000 an hour
+  over 1,000 × 1,000 cells of surf, that's 1.6 GB.
+- **A band has one peak, and no long tail.** Give a storm with two peaks a pulse for each, with the same storm
+  number. A scatter fills in a shadow, but it isn't diffraction.
+- **A thinned band doesn't fade,** so a report may list a storm whose height is under the fade height.
+
 ## Breaking
 
 Waves break when all the swell in a cell, averaged over the hour, is higher than the breaking fraction
 of its depth. The swell is cut down to that limit for good, and each storm loses the same share. A
-pulse that's too high by itself, without any focusing, also breaks, however briefly it passes. This
-has some limits:
+pulse with no band that's too high by itself, without any focusing, also breaks, however briefly it
+passes. This has some limits:
 
-- **Each pulse needs a packet or two across every cell.** Set `packets_per_hour` to at least 1.5 times
+- **Each plain pulse needs a packet or two across every cell.** Set `packets_per_hour` to at least 1.5 times
   the map's diagonal, counted in cells, and more if swell fans out on its way to a reef. The default
   is enough for 900 × 900 cells. With too few, pulses miss each other, and swell gets over too high.
 - **Over an uneven floor, it needs about ten.** Bumps and drop-offs scatter the packets, and a cell's
@@ -134,7 +199,8 @@ has some limits:
   an eighth of its height in trials, and bigger swell read up to a quarter under the limit.
 - **Swells that meet head on** in wide surf are held to the limit to within about 5%, and their
   shares are rough. Where swell goes round in circles in the surf, as on flats among deep pools, the
-  cuts may not settle, and only each packet's own height and each report are sure to be limited.
+  cuts may not settle, and only each report, and the own height of a packet with no band, are sure to
+  be limited.
 - **Deep water isn't measured.** That's water which could hold all the pulses at once, shoaled and
   then focused to four times their height. Swell that's focused more than that doesn't break there.
 
@@ -155,12 +221,17 @@ has some limits:
   longer by a millisecond or more ends ahead. On the map, each step in deep water covers the distance
   for its period and its time. Each packet that's on its way is given the whole hour. That its steps
   on the map add up to that hour's distance is only tested.
-- **A packet's breaking.** After each step, a packet's own height is no more than the breaking fraction
-  of the depth, tide included, in each cell of the map that the step was in. The test of that height
-  breaks it exactly when it's higher. It takes the cut that was worked out for the cell that it ends in,
-  and once it has broken it stays broken. Its own height leaves out focusing and other swell. Working
-  out the cut, which holds all the swell together to the limit, is only tested, and so is finding the
-  corner that a step cuts and the place where it leaves the map.
+- **Bands.** Each packet sets out with a period inside its pulse's band, and with the pulse's whole height
+  to fade by. It's marked as banded exactly when one of the three numbers isn't 0, and stays so. How the
+  energy is shared among periods and directions, that none is made or lost, and when it arrives are only
+  tested.
+- **A packet's breaking.** After each step, the own height of a packet with no band is no more than the
+  breaking fraction of the depth, tide included, in each cell of the map that the step was in. The test
+  of that height breaks it exactly when it's higher, and never breaks a banded one. Every packet takes
+  the cut that was worked out for the cell that it ends in, and once it has broken it stays broken. That
+  cut is all that breaks a band. A packet's own height leaves out focusing and other swell. Working out
+  the cut, which holds all the swell together to the limit, is only tested, and so is finding the corner
+  that a step cuts and the place where it leaves the map.
 - **Paths.** Two packets that differ only in how much they've broken take the same next step in the same
   time, and turn alike at an edge, so copies can measure the swell. That they agree for the whole hour
   is tested. A packet that has broken may fade sooner than its copy.
@@ -196,6 +267,9 @@ If such a check fails, or memory runs out, the process aborts, unless the call i
   bearing, and on sloping reefs that shoal and turn them.
 - That over a shoal which focuses swell, all the swell in each cell is within a tenth of the limit, or
   under it.
+- Banded swell in deep water, against a slow model of the triangles, for fronts of any bearing. That a band
+  brings as much in all as one period does, and none early. That it breaks with other swell on bars and
+  reefs, and doesn't break or fade once it has been thinned.
 - That swell which is under the limit behind a drop-off doesn't break, and that behind a slanting one
   it's as high in one pulse as in four.
 - That a bumpy shelf makes no swell fade, and that a reef behind it holds swell to within a fifth of
@@ -206,5 +280,5 @@ If such a check fails, or memory runs out, the process aborts, unless the call i
 - Fading, aiming a pulse at the map, and a report's direction and period.
 - That numbers at the ends of their ranges give sound reports, and that a floor which is uneven for
   thousands of cells overflows nothing.
-- The C interface, by hosts/c/tests.c and hosts/c/edges.c. The scripts in slow/ run the demo with
+- The C interface, by tests.c, edges.c and bands.c in hosts/c. The scripts in slow/ run the demo with
   all its packets, and the cases in edges.c on turned maps.

@@ -1,7 +1,7 @@
 #!/bin/sh
 # Builds the library for C, and runs the C tests and the demo. It runs in the package's folder.
-# An argument sets the demo's packets per hour. The default is half of the demo's own, which is about
-# the least that brings swell to the sheltered beach in every hour.
+# An argument sets the demo's packets per hour. The default is half of what slow/demo.sh uses.
+# With much less, the sheltered beach reads flat in some hours.
 set -eu
 
 stet build --lib c swell.stet -o dist/c
