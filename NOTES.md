@@ -1,7 +1,10 @@
 # Notes
 
 ## Open questions
-None.
+1. Should a correction be able to lift a spot over its breaking limit? The ticket for corrections has the
+   height corrected in every hour, but rule 3 says that no spot is forecast a wave that's too high for its
+   depth. Rule 3 is kept. So in 3 m of water, a spot that reads 2.00 m reads 2.34 m with a correction of 25,
+   and not 2.50 m. If such a spot really gets bigger waves, its depth on the map may be too shallow.
 
 ## Rules that must always hold
 1. Swell reaches the water's edge, and none gets through land, even where two cells of land only
@@ -21,8 +24,11 @@ None.
 9. With no edge marked, no swell is turned or kept out at an edge.
 10. A band only shares a pulse's swell out. It makes none and loses none.
 11. A pulse whose band and scatter are 0 has one period, and each part of its front sends it one way.
+12. One spot's correction never changes another spot's report, or any count of packets.
+13. With a correction of 0, a spot's reports are exactly what the map makes them.
 
-Rules 1 and 4 hold whichever edges are marked, and whatever band a pulse has.
+Rules 1 and 4 hold whichever edges are marked, and whatever band a pulse has. Rules 3 and 6 hold whatever
+correction a spot has.
 
 ## Other rules
 - A storm may be off the map. All that's off the map is flat, deep, open ocean, apart from the slope below.
@@ -82,3 +88,14 @@ A pulse is banded if its band reaches below or above its period, or it has a sca
 - A report lists a storm once, with its period and direction averaged by energy.
 - A pulse is refused if one of the three numbers is negative or not a number, if its band goes under 1 s or
   over 50 s, or if its scatter and spread add up to more than 80 degrees. The refusal says which.
+
+### Corrections
+A spot's correction is the percentage by which its swell is really higher than the map makes it.
+- It changes the spot's height in every hour, for plain and banded swell alike, and each storm's by the same
+  share. The storms keep their order, directions and periods, and a flat spot stays flat.
+- It raises a height no further than the breaking limit of rule 3. A spot that's held there is reported as
+  breaking, and its storms share the height that's reported.
+- It lowers the height that the spot would have been given, after that limit. A spot that was breaking is
+  still reported as breaking.
+- A sea is refused if a correction is outside -80 to 80, or isn't a number. The refusal gives the range and
+  the spot's index, counted from 0.
