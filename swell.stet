@@ -65,7 +65,7 @@ export fn Sea.new(grid: Grid, surf_spots: [Spot], settings: Settings) -> Sea fai
   claim succeeds
     == (settings.is_sound()
       and grid.is_sound()
-      and every spot in surf_spots { spot.is_on(grid.columns, grid.rows, grid.cell_size) })
+      and every spot in surf_spots { spot.is_sound(grid.columns, grid.rows, grid.cell_size) })
 
   check(:breaking_fraction, settings.breaking_fraction)
   check(:fade_height, settings.fade_height)

@@ -143,6 +143,7 @@ test "bad settings are refused by name" {
 expect describe(:out_of_range(:tide)) == "tide must be from -50 to 50"
 expect describe(:band_too_short) == "a pulse's band can't go under 1 s"
 expect describe(:band_too_long) == "a pulse's band can't go over 50 s"
+expect describe(:bad_correction(1)) == "spot 1 must have a correction from -80 to 80"
 
 expect describe(:scatter_too_wide)
   == "a pulse's scatter and spread can't add up to more than 80 degrees"

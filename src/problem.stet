@@ -20,6 +20,7 @@ pub table Quantity  | low: F64 | high: F64 {
   period_below      | 0.0      | 49.0
   period_above      | 0.0      | 49.0
   scatter           | 0.0      | 80.0
+  correction        | -80.0    | 80.0
 }
 
 // Why a call was refused. A call that's refused changes nothing.
@@ -41,6 +42,8 @@ pub type Problem =
   | band_too_long
   // The pulse's scatter and spread add up to more than either may be.
   | scatter_too_wide
+  // The correction of the spot at this index is out of range, or is NaN.
+  | bad_correction(Int)
 
 Problem is Shown {
   fn text(self) -> Text {
@@ -57,6 +60,8 @@ Problem is Shown {
       :band_too_long => "a pulse's band can't go over {Quantity.period.high} s"
       :scatter_too_wide =>
         "a pulse's scatter and spread can't add up to more than {Quantity.scatter.high} degrees"
+      :bad_correction(index) =>
+        "spot {index} must have a correction {Quantity.correction.range_text()}"
     }
   }
 }

@@ -16,12 +16,15 @@ pub data Spot {
   // The report is an average over the water within this many meters, apart from any that land cuts
   // off from the middle.
   radius: F64,
+  // The percentage by which the swell here is really higher than the map makes it, from -80 to 80.
+  correction: F64 = 0.0,
 }
 
-pub spec fn Spot.is_on(self, columns: Int, rows: Int, cell_size: F64) -> Bool {
+pub spec fn Spot.is_sound(self, columns: Int, rows: Int, cell_size: F64) -> Bool {
   0.0 <= @x <= F64(columns) * cell_size
     and 0.0 <= @y <= F64(rows) * cell_size
     and 1.0 <= @radius <= 1e6
+    and -80.0 <= @correction <= 80.0
 }
 
 pub type Spots {
@@ -33,13 +36,15 @@ pub type Spots {
 const cells_per_block = 8
 
 pub fn Spots.new(spots: [Spot], map: DepthMap) -> Spots fails Problem {
-  claim succeeds == every spot in spots { spot.is_on(map.columns, map.rows, map.cell_size) }
+  claim succeeds == every spot in spots { spot.is_sound(map.columns, map.rows, map.cell_size) }
 
   var nearby = List.filled(blocks(map.columns) * blocks(map.rows), List<Size>())
   for index, spot in spots {
     if not map.contains(spot.middle()) or not Quantity.radius.allows(spot.radius) {
       fail :bad_spot(index)
     }
+
+    if not Quantity.correction.allows(spot.correction) { fail :bad_correction(index) }
 
     // No leg is as long as a cell.
     reach = Vector { x: 1.0, y: 1.0 }.times(spot.radius + map.cell_size)
