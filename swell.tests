@@ -280,12 +280,25 @@ data OddPulse {
   bearing: u8,
 }
 
-data OddSettings { fraction: Level, fade: Level, halving: Level, cell: Level, radius: Level }
+data OddSettings {
+  fraction: Level,
+  fade: Level,
+  halving: Level,
+  cell: Level,
+  radius: Level,
+  correction: Level,
+}
 
 fn odd_sea(floor: [u8; 9], odd: OddSettings, open_edges: Edges) -> Sea {
   cell_size = odd.cell.pick(:cell_size, 200.0)
   depths = floor.map(kind => [12.0, 0.01, 1.5, -0.5, 300.0, 20000.0, -9000.0][kind % 7])
-  spot = Spot { x: 1.5 * cell_size, y: 1.5 * cell_size, radius: odd.radius.pick(:radius, 150.0) }
+  spot = Spot {
+    x: 1.5 * cell_size,
+    y: 1.5 * cell_size,
+    radius: odd.radius.pick(:radius, 150.0),
+    correction: odd.correction.pick(:correction, 0.0),
+  }
+
   settings = Settings {
     breaking_fraction: odd.fraction.pick(:breaking_fraction, 0.78),
     fade_height: odd.fade.pick(:fade_height, 0.01),

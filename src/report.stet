@@ -6,7 +6,8 @@ import ./waves { Amount }
 
 // The waves at one spot, averaged over one hour.
 pub data Report {
-  // The significant height, which is never more than the breaking fraction of `depth`.
+  // The significant height, with the spot's correction. It's never more than the breaking fraction
+  // of `depth`.
   height: F64,
   // Those of the first storm in `storms`, or none if there isn't one. An average over several
   // storms could be a direction from which nothing comes.
@@ -118,6 +119,25 @@ pub fn Tally.report(self, exposure: F64, depth: F64, breaking_fraction: F64) -> 
     period: storms[0].period,
     depth,
     is_breaking: combined > limit or @broken > @total / 2.0,
+    storms,
+  }
+}
+
+// Makes the swell higher by a percentage, but no higher than the depth allows. The storms aren't
+// sorted again, since rounding could tie two of them.
+pub fn Report.corrected(self, correction: F64, breaking_fraction: F64) -> Report {
+  factor = 1.0 + correction / 100.0
+  limit = breaking_fraction * @depth
+  is_held = @height * factor > limit
+  storms = @storms.map(part => Contribution {
+    ..part,
+    height: if is_held { limit * (part.height / @height) } else { part.height * factor },
+  })
+
+  Report {
+    ..self,
+    height: if is_held { limit } else { @height * factor },
+    is_breaking: @is_breaking or is_held,
     storms,
   }
 }

@@ -17,6 +17,7 @@ pub data Spot {
   // off from the middle.
   radius: F64,
   // The percentage by which the swell here is really higher than the map makes it, from -80 to 80.
+  // It only changes this spot's reports, and never lifts one over the breaking limit.
   correction: F64 = 0.0,
 }
 
@@ -138,7 +139,7 @@ pub fn Spots.reports(self, gauges: [Gauge], map: DepthMap, conditions: Condition
     is_limited(@all[index], found, map, conditions.tide, conditions.breaking_fraction)
   }
 
-  // Each report is the one for its own spot's gauge.
+  // Each report is the one for its own spot's gauge, with its own spot's correction.
   claim every index, found in result {
     spot = @all[index]
     gauges.get(index) is some(gauge)
@@ -148,7 +149,7 @@ pub fn Spots.reports(self, gauges: [Gauge], map: DepthMap, conditions: Condition
           spot.wet_area(map, gauge.pool) * seconds_per_hour,
           map.water(map.cell_at(spot.middle()), conditions.tide),
           conditions.breaking_fraction,
-        ),
+        ).corrected(spot.correction, conditions.breaking_fraction),
       )
   }
 
@@ -158,7 +159,8 @@ pub fn Spots.reports(self, gauges: [Gauge], map: DepthMap, conditions: Condition
 
     exposure = spot.wet_area(map, gauges[index].pool) * seconds_per_hour
     depth = map.water(map.cell_at(spot.middle()), conditions.tide)
-    reports.push(gauges[index].tally.report(exposure, depth, conditions.breaking_fraction))
+    measured = gauges[index].tally.report(exposure, depth, conditions.breaking_fraction)
+    reports.push(measured.corrected(spot.correction, conditions.breaking_fraction))
   }
 
   reports

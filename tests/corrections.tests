@@ -1,6 +1,6 @@
 // Spots that are corrected. To be quick, these send few packets.
 
-import swell { Grid, Sea, Settings, Spot }
+import swell { Contribution, Grid, Pulse, Report, Sea, Settings, Spot }
 
 const middle = Spot { x: 5000.0, y: 5000.0, radius: 2000.0 }
 
@@ -12,6 +12,29 @@ fn sea_over(depths: [F64], spots: [Spot]) -> Sea {
 
 fn ocean(spots: [Spot]) -> Sea { sea_over(List.filled(100, 4000.0), spots) }
 
+// Its front is 20 km from the map's middle.
+fn swell_from(direction: F64, height: F64, storm: Int = 1) -> Pulse {
+  Pulse {
+    storm,
+    x: 5000.0 + 20_000.0 * direction.to_radians().sin(),
+    y: 5000.0 + 20_000.0 * direction.to_radians().cos(),
+    width: 100_000.0,
+    direction,
+    spread: 0.0,
+    height,
+    period: 15.0,
+    start_hour: 0,
+    hours: 9,
+  }
+}
+
+// The reports for hour 3.
+fn settled(take sea: Sea, pulses: [Pulse], tide: F64 = 0.0) -> List<Report> {
+  for pulse in pulses { sea.add_pulse(pulse) }
+  for _ in 0..3 { _ = sea.advance(tide) }
+  sea.advance(tide)
+}
+
 test "a correction that's out of range is refused, with its spot's index" {
   correction = each(80.000001, 80.5, 99.0, F64.infinity(), F64.nan()) * each(1.0, -1.0)
   expect ocean([middle, Spot { ..middle, correction }, middle]) fails :bad_correction(1)
@@ -19,4 +42,95 @@ test "a correction that's out of range is refused, with its spot's index" {
 
 test "a correction at either end of its range is accepted" {
   expect ocean([middle, Spot { ..middle, correction: each(80.0, -80.0) }]) succeeds
+}
+
+test "each spot is corrected by its own percentage" {
+  spots = [0.0, 25.0, -20.0].map(correction => Spot { ..middle, correction })
+  found = settled(ocean(spots), [swell_from(270.0, 2.0)])
+  for index, height in [2.0, 2.5, 1.6] { expect found[index].height.is_near(height, 0.02 * height) }
+  expect found[0] == settled(ocean([middle]), [swell_from(270.0, 2.0)])[0]
+}
+
+// The spot is in 3 m of water, with a limit of 2.34 m. The map gives it 2.00 m, of two storms.
+test "a correction stops at the breaking limit, tide included, and the storms share that" {
+  (depth, tide) = each((3.0, 0.0), (5.0, -2.0), (1.0, 2.0))
+  (correction, height, is_breaking) =
+    each((0.0, 2.0, false), (10.0, 2.2, false), (25.0, 2.34, true), (80.0, 2.34, true))
+
+  // Coming from deep water to 3 m makes swell of 15 s higher by this much.
+  shoaling = 1.498
+  pulses = [swell_from(270.0, 1.6 / shoaling), swell_from(270.0, 1.2 / shoaling, 2)]
+  sea = sea_over(List.filled(100, depth), [Spot { ..middle, correction }])
+  found = settled(sea, pulses, tide)[0]
+  expect found.height.is_near(height, 0.02 * height) and found.height <= 0.78 * 3.0
+  expect found.is_breaking == is_breaking
+  expect found.storms[0].height.is_near(0.8 * found.height, 1e-9)
+  expect found.storms[1].height.is_near(0.6 * found.height, 1e-9)
+}
+
+// The circle takes in deeper cells, whose swell is far over the limit of the spot's own.
+test "a spot that's held to its limit is lowered from there, and is still breaking" {
+  depths = List.filled_by(100, index => if index == 55 { 1.0 } else { 4000.0 })
+  spots = [0.0, -20.0].map(correction => Spot { ..middle, correction })
+  found = settled(sea_over(depths, spots), [swell_from(270.0, 4.0)])
+  expect found[0].height == 0.78 and found[1].height.is_near(0.8 * 0.78, 1e-12)
+  expect found[0].is_breaking and found[1].is_breaking
+}
+
+// What the rules make of a report that has no correction.
+fn expect_corrected(found: Report, plain: Report, correction: F64) {
+  if correction == 0.0 or plain.storms.is_empty() {
+    expect found == plain
+    return
+  }
+
+  wanted = plain.height + plain.height * correction / 100.0
+  limit = 0.78 * plain.depth
+  expect found.height.is_near(min(wanted, limit), 1e-12) and found.height <= limit
+  expect found.is_breaking == (plain.is_breaking or wanted > limit)
+  expect found.direction == plain.direction and found.period == plain.period
+  expect found.depth == plain.depth and found.storms.size == plain.storms.size
+  for index, part in found.storms {
+    before = plain.storms[index]
+    expect part.height.is_near(before.height * found.height / plain.height, 1e-12)
+    expect part.height <= found.height and part == Contribution { ..before, height: part.height }
+  }
+}
+
+data Place { x: u8, y: u8, correction: i8 }
+data Storm { bearing: u8, height: u8, is_banded: Bool }
+
+test "over any floor, a correction changes its own spot's heights and nothing else" (
+  floor: [u8; 100],
+  places: [Place; 4],
+  storms: [Storm; 3],
+  tides: [i8; 3],
+) {
+  depths = floor.map(kind => [12.0, 3.0, 300.0, 1.5, 5.0, 30.0, -0.5][kind % 7])
+  spots = places.map(place => Spot {
+    x: F64(place.x) * 10_000.0 / 255.0,
+    y: F64(place.y) * 10_000.0 / 255.0,
+    radius: 2000.0,
+    correction: F64(place.correction % 81),
+  })
+
+  var corrected = sea_over(depths, spots)
+  var plain = sea_over(depths, spots.map(spot => Spot { ..spot, correction: 0.0 }))
+  for index, storm in storms {
+    var pulse =
+      swell_from(F64(storm.bearing) * 360.0 / 255.0, 0.5 + F64(storm.height) / 64.0, index)
+    if storm.is_banded { pulse = Pulse { ..pulse, period_below: 5.0, scatter: 30.0 } }
+    corrected.add_pulse(pulse)
+    plain.add_pulse(pulse)
+  }
+
+  for level in tides {
+    tide = F64(level) / 64.0
+    (found, before) = (corrected.advance(tide), plain.advance(tide))
+    for index, spot in spots {
+      expect_corrected(found[index], before[index], spot.correction)
+    }
+
+    expect corrected.census() == plain.census()
+  }
 }
