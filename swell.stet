@@ -67,6 +67,8 @@ export fn Sea.new(grid: Grid, surf_spots: [Spot], settings: Settings) -> Sea fai
       and grid.is_sound()
       and every spot in surf_spots { spot.is_sound(grid.columns, grid.rows, grid.cell_size) })
 
+  claim if succeeds { identical(result.spots.all, surf_spots) }
+
   check(:breaking_fraction, settings.breaking_fraction)
   check(:fade_height, settings.fade_height)
   check(:halving_distance, settings.halving_distance)

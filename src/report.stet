@@ -126,7 +126,33 @@ pub fn Tally.report(self, exposure: F64, depth: F64, breaking_fraction: F64) -> 
 // Makes the swell higher by a percentage, but no higher than the depth allows. The storms aren't
 // sorted again, since rounding could tie two of them.
 pub fn Report.corrected(self, correction: F64, breaking_fraction: F64) -> Report {
+  require -80.0 <= correction <= 80.0, 0.0 <= @height <= breaking_fraction * @depth
+
+  claim result.height == min(@height * (1.0 + correction / 100.0), breaking_fraction * @depth)
+  claim result.depth == @depth
+  claim identical(result.direction, @direction) and identical(result.period, @period)
+  claim result.storms.size == @storms.size
+  claim every index, part in result.storms {
+    identical(part, Contribution { ..@storms[index], height: part.height })
+  }
+
+  // **Corrections.** None makes a wave that's too high for the depth, or makes one from nothing, or
+  // hides that a spot is breaking. One of 0 changes nothing.
+  claim 0.0 <= result.height <= breaking_fraction * @depth
+  claim if @height == 0.0 { result.height == 0.0 }
+  claim if @is_breaking { result.is_breaking }
+  claim if correction == 0.0 { identical(result, self) }
+
   factor = 1.0 + correction / 100.0
+  prove 0.1 <= factor <= 2.0
+  prove @height * factor >= 0.0
+  prove if correction == 0.0 { identical(factor, 1.0) }
+  prove every height: F64 {
+    if correction == 0.0 { identical(height * factor, height) }
+  } by {
+    times_one(height)
+  }
+
   limit = breaking_fraction * @depth
   is_held = @height * factor > limit
   storms = @storms.map(part => Contribution {
@@ -141,3 +167,5 @@ pub fn Report.corrected(self, correction: F64, breaking_fraction: F64) -> Report
     storms,
   }
 }
+
+proof fn times_one(value: F64) { claim identical(value * 1.0, value) }

@@ -38,6 +38,7 @@ const cells_per_block = 8
 
 pub fn Spots.new(spots: [Spot], map: DepthMap) -> Spots fails Problem {
   claim succeeds == every spot in spots { spot.is_sound(map.columns, map.rows, map.cell_size) }
+  claim if succeeds { identical(result.all, spots) }
 
   var nearby = List.filled(blocks(map.columns) * blocks(map.rows), List<Size>())
   for index, spot in spots {
@@ -156,6 +157,17 @@ pub fn Spots.reports(self, gauges: [Gauge], map: DepthMap, conditions: Condition
   var reports = List<Report>()
   for index, spot in @all {
     invariant reports.size == index
+    invariant every done, found in reports {
+      gauges.get(done) is some(gauge)
+        and identical(
+          found,
+          gauge.tally.report(
+            @all[done].wet_area(map, gauge.pool) * seconds_per_hour,
+            map.water(map.cell_at(@all[done].middle()), conditions.tide),
+            conditions.breaking_fraction,
+          ).corrected(@all[done].correction, conditions.breaking_fraction),
+        )
+    }
 
     exposure = spot.wet_area(map, gauges[index].pool) * seconds_per_hour
     depth = map.water(map.cell_at(spot.middle()), conditions.tide)
