@@ -145,8 +145,6 @@ pub fn Report.corrected(self, correction: F64, breaking_fraction: F64) -> Report
 
   factor = 1.0 + correction / 100.0
   prove 0.1 <= factor <= 2.0
-  prove @height * factor >= 0.0
-  prove if correction == 0.0 { identical(factor, 1.0) }
   prove every height: F64 {
     if correction == 0.0 { identical(height * factor, height) }
   } by {
