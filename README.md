@@ -178,6 +178,27 @@ spots, which are outside the surf.
   number. A scatter fills in a shadow, but it isn't diffraction.
 - **A thinned band doesn't fade,** so a report may list a storm whose height is under the fade height.
 
+## Correcting a spot
+
+If a spot is out by much the same share in every swell, give it a correction, from −80 to 80:
+
+```c
+spot.correction = 25;  // The swell here is a quarter higher than the map makes it. -20 is a fifth lower.
+```
+
+Its height and each of its storms' are changed by that share, and no other spot's are. `swell_Spot` has grown, so
+recompile your callers, and zero any spot that you fill in a field at a time.
+
+To work one out, forecast a season with the correction at 0, and pair each beach report with that hour's height.
+The reports have to be of significant height too, and not of wave faces. Leave out the hours when the spot was
+forecast flat or breaking, and add up each side. The correction is **100 × (reported ÷ forecast − 1)**, so
+reports that add up to 150 m, against forecasts of 120 m, give 25.
+
+**A correction never lifts a spot over the breaking fraction of its depth.** In 3 m of water, 2.00 m with a
+correction of 25 reads 2.34 m, and `is_breaking` is set. If the beach really gets more, check the map's depth
+there, or move the spot out to deeper water. A negative correction lowers a breaking spot like any other, and
+leaves `is_breaking` set.
+
 ## Breaking
 
 Waves break when all the swell in a cell, averaged over the hour, is higher than the breaking fraction
@@ -236,10 +257,14 @@ passes. This has some limits:
   time, and turn alike at an edge, so copies can measure the swell. That they agree for the whole hour
   is tested. A packet that has broken may fade sooner than its copy.
 - **Reports.** A height is a number from 0 up to the breaking fraction of the depth in its spot's cell,
-  tide included, and a dry spot's is 0. It's the height of the energy that the spot's gauge counted,
-  or that limit if it's lower. A wet spot lists each storm that its gauge counted and no other, and
-  has no height without one. That a gauge counts all that passes, the area that it's spread over, and
-  each storm's part of the height are only tested.
+  tide included, and a dry spot's is 0. Before its correction, it's the height of the energy that the
+  spot's gauge counted, or that limit if it's lower. A wet spot lists each storm that its gauge counted
+  and no other, and has no height without one. That a gauge counts all that passes, the area that it's
+  spread over, and each storm's part of the height are only tested.
+- **Corrections.** A spot's height is changed by its own percentage, as far as that limit. A flat spot stays
+  flat, a breaking one stays breaking, and the storms keep their order, directions and periods. A correction
+  of 0 leaves the whole report as it was. That each storm changes by the same share, when a correction marks a
+  spot as breaking, and that it changes no other spot's gauge and no count of packets are only tested.
 - **The census.** Each pulse that's active launches `packets_per_hour` packets, and traveling, broken,
   faded and off the map add up to the number launched. The last three never fall. A packet that has
   broken, or has been stopped by land, is counted as broken. Any other is only counted as faded if it's
@@ -280,5 +305,5 @@ If such a check fails, or memory runs out, the process aborts, unless the call i
 - Fading, aiming a pulse at the map, and a report's direction and period.
 - That numbers at the ends of their ranges give sound reports, and that a floor which is uneven for
   thousands of cells overflows nothing.
-- The C interface, by tests.c, edges.c and bands.c in hosts/c. The scripts in slow/ run the demo with
-  all its packets, and the cases in edges.c on turned maps.
+- The C interface, by tests.c, edges.c, bands.c and corrections.c in hosts/c. The scripts in slow/ run the
+  demo with all its packets, and the cases in edges.c on turned maps.
