@@ -228,56 +228,54 @@ passes. This has some limits:
 ## How sure it is
 
 **Proved,** with where each proof stops
-- **Land.** Water joins a packet's place at the start of its hour, or its way in at the map's edge, to
-  every leg that it then travels and to the place where it stops. That's through the sides of cells,
-  at that hour's tide, and never through a corner. A leg adds nothing to a spot that no water joins to
-  that start. Each point is put in the cell that it's in. That a packet from outside comes in at the
-  edge, and that `advance` gives each spot's gauge those legs and no others, are only tested.
-- **Edges.** With no edge marked, a packet that reaches the map comes in unchanged. Only a marked edge
-  or a side can turn it, and only a side can keep it out. Coming in doesn't move it or break it. The
-  slope only brings it to water at a side if that side has no land from there to the marked edge.
-  Finding which edge it meets, its new direction and height, its time of arrival and the rest of what
-  a side keeps out are only tested.
-- **Periods.** In an hour of open ocean, of two packets that set out together, the one whose period is
-  longer by a millisecond or more ends ahead. On the map, each step in deep water covers the distance
-  for its period and its time. Each packet that's on its way is given the whole hour. That its steps
-  on the map add up to that hour's distance is only tested.
-- **Bands.** Each packet sets out with a period inside its pulse's band, and with the pulse's whole height
-  to fade by. It's marked as banded exactly when one of the three numbers isn't 0, and stays so. How the
-  energy is shared among periods and directions, that none is made or lost, and when it arrives are only
-  tested.
-- **A packet's breaking.** After each step, the own height of a packet with no band is no more than the
-  breaking fraction of the depth, tide included, in each cell of the map that the step was in. The test
-  of that height breaks it exactly when it's higher, and never breaks a banded one. Every packet takes
-  the cut that was worked out for the cell that it ends in, and once it has broken it stays broken. That
-  cut is all that breaks a band. A packet's own height leaves out focusing and other swell. Working out
-  the cut, which holds all the swell together to the limit, is only tested, and so is finding the corner
-  that a step cuts and the place where it leaves the map.
-- **Paths.** Two packets that differ only in how much they've broken take the same next step in the same
-  time, and turn alike at an edge, so copies can measure the swell. That they agree for the whole hour
-  is tested. A packet that has broken may fade sooner than its copy.
-- **Reports.** A height is a number from 0 up to the breaking fraction of the depth in its spot's cell,
-  tide included, and a dry spot's is 0. Before its correction, it's the height of the energy that the
-  spot's gauge counted, or that limit if it's lower. A wet spot lists each storm that its gauge counted
-  and no other, and has no height without one. That a gauge counts all that passes, the area that it's
-  spread over, and each storm's part of the height are only tested.
-- **Corrections.** A spot's height is changed by its own percentage, as far as that limit. A flat spot stays
-  flat, a breaking one stays breaking, and the storms keep their order, directions and periods. A correction
-  of 0 leaves the whole report as it was. That each storm changes by the same share, when a correction marks a
-  spot as breaking, and that it changes no other spot's gauge and no count of packets are only tested.
-- **The census.** Each pulse that's active launches `packets_per_hour` packets, and traveling, broken,
-  faded and off the map add up to the number launched. The last three never fall. A packet that has
-  broken, or has been stopped by land, is counted as broken. Any other is only counted as faded if it's
-  below the fade height, both by its own height and by the one that it carries for open ocean, and as
-  off the map if it's outside it or the map has sides to keep it out. Working out those heights, and
-  that a packet is only given up if it has left, is kept out or will never meet the map, are only tested.
+
+Most of these rules are proved about one part of the library, such as a packet's step or a spot's report. That
+each part is handed your map, settings, pulses and tide unchanged, and that spots are shown the paths that packets
+really took, are only tested.
+
+- **Land.** No step of a packet crosses land, or slips between two cells of land that touch at a corner. On the
+  map, a packet spends each hour in water that's joined to where it began that hour, or came in. It adds nothing to
+  a spot that land cuts off from there. That a packet from outside comes in at the map's edge is only tested.
+- **Edges.** With no edge marked, a packet that reaches the map comes in unchanged. Coming in never moves or
+  breaks a packet. The choice of what an edge does is proved too: only a marked edge or a side turns swell, only a
+  side keeps it out, and a side doesn't turn it into water that has land seaward of it. Finding which edge a
+  packet meets, acting on that choice, and its direction, height and time as it comes in are only tested.
+- **Periods.** Of two packets that set out together and spend an hour in open ocean, the one whose period is
+  longer by a millisecond or more ends ahead. On the map, each step goes at its period's deep-water speed if the
+  water is a wavelength deep, about 350 m for 15 s. That the steps add up to an hour's distance is only tested.
+- **Bands.** Each packet sets out with a period inside its pulse's band, and with the pulse's whole height to fade
+  by. It's marked as banded exactly when `period_below`, `period_above` or `scatter` isn't 0. How the energy is
+  shared among periods and directions, that none is made or lost, and when it arrives are only tested.
+- **Breaking.** Waves break when all the swell in a cell is too high, but only part of that is proved. A packet's
+  own height, which leaves out focusing and other swell, is within the breaking fraction of the depth, tide
+  included, at both ends of each step on the map. That limit only breaks a packet that's over it, and doesn't apply
+  to a banded one. Every packet takes the cut that was worked out for the cell where its step ends, and once broken
+  it stays broken. **How much swell gets over a reef is only tested.** That takes in working out each cell's cut,
+  and the energy that a packet loses by being too high.
+- **Paths.** Breaking doesn't change where a packet's next step goes, how long it takes, or how the packet turns
+  at an edge. That its path is the same for the whole hour, unless it fades sooner, is only tested.
+- **Reports.** A height is a number from 0 up to the breaking fraction of the depth in its spot's cell, tide
+  included, and a dry spot's is 0. Before its correction, it's the height of the energy that the spot counted, or
+  that limit if it's lower. A wet spot lists each storm that it counted and no other, and has no height without
+  one. That it counts all the swell that passes, the area that this is spread over, and each storm's part of the
+  height are only tested.
+- **Corrections.** A spot's height is changed by its own percentage, as far as the breaking limit. A flat spot
+  stays flat, a breaking one stays breaking, and the storms keep their order, directions and periods. A correction
+  of 0 leaves the whole report as it was. That each storm changes by the same share, that a spot held at the limit
+  is marked as breaking, and that other spots and the counts of packets don't change are only tested.
+- **The census.** Traveling, broken, faded and off the map add up to the number launched, and only the count of
+  traveling packets can fall. A packet that has broken is counted as broken. One is only counted as faded if it's
+  below the fade height, and as off the map if it's outside the map or the map has sides to keep it out. A pulse
+  launches `packets_per_hour` packets in an hour, or none. That it does so in the hours that you gave, that a
+  packet which meets land is counted as broken, working out the height that it fades by, and that none is given up
+  while it could still reach the map are only tested.
 - **Bad numbers.** A map, a spot, a setting, a pulse or a tide is accepted exactly when its numbers are in
   range, and a pulse doesn't start in the past. A refused pulse or tide changes nothing. Which problem
   is named is only tested.
 
 **Checked at run time**
-- A packet's height and energy, a cell's cut and a gauge's total are never NaN or negative. The proofs
-  about heights rest on this. That no accepted numbers trip the check is only tested.
+- A packet's height and energy, a cell's cut and the energy that a spot counts are never NaN or negative.
+  The proofs about heights rest on this. That no accepted numbers trip the check is only tested.
 - Indexes and counts that aren't proved.
 
 If such a check fails, or memory runs out, the process aborts, unless the call is inside `swell_TRY`.
