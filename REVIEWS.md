@@ -72,3 +72,76 @@ In a scratch copy, five slips were made on purpose, and the claims of the functi
 ignores its settings, packets on their way travel at a tide of 0, a pulse starts five hours early, a packet that's
 too high loses height but no energy, and an unmarked edge turns swell when another is marked. The code has none of
 these slips. README.md now says that those jobs are only tested.
+
+## 2027-01-07, a second look, at dfd868e
+
+This looked where the review above didn't: at the days after a storm, at pulses given hour by hour, and at the C
+caller's side. Two more bugs were found. Everything was run through the release build for C. Unless a case says
+otherwise, depths are taken at each cell's middle, the tide is 0, no edge is marked, there are 10,000 packets an
+hour and the halving distance is 1e12 m. A front is 100 km wide with no spread, and is 20 km from the map's middle
+in the direction that the swell comes from.
+
+### Bug: swell stays on an offshore bank for days after its storm has passed
+
+**Input.** 100 × 100 cells of 100 m, with a round bank. At r meters from (5000, 5000), the depth is
+min(200, 10 + max(0, r − 2500) / 10). The settings are the defaults, apart from the packets in the table. One pulse
+sends 1.5 m of 15 s from 250, for 12 hours from hour 0. A spot of radius 300 m is at (5000, 7300), in 10 m of water.
+
+| Packets an hour | Hour 2 | Hour 11 | Hour 14 | Hour 24 | Hour 48 | Hour 72 |
+|-|-|-|-|-|-|-|
+| 2,000, the default | 1.12 m | 1.60 m | **1.41 m** | **1.56 m** | **1.01 m** | **0.52 m** |
+| 10,000 | 1.16 m | 1.64 m | **1.30 m** | **1.13 m** | **0.85 m** | **0.49 m** |
+| 40,000 | 1.15 m | 1.50 m | **1.08 m** | **0.81 m** | **0.56 m** | **0.36 m** |
+
+**The right answer** is flat from hour 14 on, and a steady height from hour 2 to hour 11. The last swell reaches the
+map within 40 minutes of leaving the front. By Snell's law, a ray that comes onto a round bank at a steady tide goes
+out again, so it needs no friction to end. In a separate model of this bank, none of 20,000 rays stayed 40 minutes.
+
+**What it did** is in the table. Half a day after the storm, it forecast higher swell than the storm sent, from 83
+degrees, and not breaking. With a tide of ±1 m, a band of 4 s below and 3 s above and a scatter of 25, it read
+0.93 m in hour 24 and 0.51 m in hour 48. With cells of 25 m and the plain pulse, it read 0.30 m and 0.23 m. With
+that band and tide, a smoother bank, an oval one and one around an island each had a spot at 0.15 to 0.3 m in hour 24.
+
+### Bug: swell that's under the limit breaks, if it's given as hourly pulses that veer
+
+**Input.** 400 × 400 cells of 25 m, all 4 m deep, with 850 packets an hour. That's 1.5 times the diagonal, which
+README.md says is enough for plain pulses over an even floor. Nine plain pulses send 2.2 m of 12 s. Pulse k, from 0
+to 8, starts in hour k, lasts one hour and comes from 264 + 2k. A spot of radius 300 m is at (9000, 5000).
+
+**The right answer** is 2.77 m in each of hours 3 to 7, with no packet broken. That's the textbook's shoaled height,
+and the limit is 3.12 m. Each pulse takes over as the last one ends, so the hour's average is never over the limit,
+and rule 3 in NOTES.md breaks nothing. Any one of those directions, held for nine hours, reads 2.76 or 2.77 m.
+
+**What it did.** It read **2.16 to 2.27 m, marked as breaking**, and counted 6,117 of 6,800 packets as broken. Half
+a degree an hour was nearly as bad. With the default 2,000 packets it read 2.59 to 2.69 m, still breaking. It read
+2.76 m or more with 4,000, and broke nothing with 8,000.
+
+### For the owner to decide
+
+Each of these can give a poor forecast with no warning. They're numbered on from the seven above.
+
+8. **Should swell come in over the landward edge?** Take 80 × 60 cells of 100 m, with the west edge marked. The depth
+   is (6000 − x) / 100, then there's a barrier island from x = 6000 to 6500, and then a lagoon 4 m deep. With 2 m of
+   15 s from 200 and a scatter of 50, a spot in the lagoon at (7500, 3000) read 0.80 m. With a plain pulse from 170 it
+   read 2.08 m, while the open beach was flat. That follows NOTES.md, but the sides do shelter such a lagoon. Making
+   the last column land kept it flat, which README.md could advise.
+9. **Should a cliff or a jetty soak up swell that runs along it?** Take 40 × 20 cells of 100 m, 20 m deep, with land
+   north of y = 1000, and 2 m of 15 s from 270. A spot of radius 50 m at (3000, 950) was flat, and read 1.80 m with
+   cells of 25 m. Likewise, 2.5 km up a strait that's 400 m wide, a spot read 2.00 m with cells of 100 m, and was
+   flat with cells of 200 m. README.md doesn't say that a spot needs a cell between it and such a wall.
+10. **Should two marked edges that meet in shallow water be refused?** README.md names the wedge behind the corner,
+    but it can reach right across the map. On 60 × 60 cells of 100 m, 20 m deep, with all four edges marked, 2 m of
+    15 s from 225 read 2.49 m at the middle, and 1.76 m to either hand.
+
+### What else was tried, and held
+
+- 120 random coasts with bays, shoals and a tide, plain or banded. A steady pulse read the same to within 1% when it
+  was given an hour at a time, and no spot had swell 20 hours after it. With six times the packets, 107 coasts agreed
+  to within a tenth, or 5 cm. On three others, a spot with about 0.5 m had read flat, as in question 4.
+- 48 beaches at up to 45 degrees to the grid, with swell from 1 m to 8 m. In the surf and outside it, they were within
+  about 5% of the textbook's height or the limit.
+- Halving and fanning out over 1,000 km, a map of one row, and swell that only grazes a side, against the formulas.
+- From C: eight seas in eight threads at once, one sea handed from thread to thread, the caller's arrays freed after
+  `swell_Sea_new`, floating-point traps turned on, no spots, and a map whose size is 0 or overflows.
+- A year of storms in one sea, and 3,000 seas made and dropped. Memory didn't grow, and the hours got no slower.
+- Time grew no faster than the packets, the storms or the spots, up to a million, a thousand and ten thousand.
