@@ -462,3 +462,48 @@ test "swell that comes in over a side is no nearer to fading, and goes on fannin
   distance = 3000.0 + 250.0 * packet.speed()
   expect packet.deep_height().is_near(0.5 * (1000.0 / distance).sqrt(), 1e-6)
 }
+
+// Two mounds that run into each other, with their tops this far to the east and west of the middle.
+fn mounds(apart: F64, top: F64) -> DepthMap {
+  sounded(
+    40,
+    30,
+    100.0,
+    (x, y) => min(top + (((x - 2000.0).abs() - apart).hypot(y - 1500.0) / 400.0).powi(6), 400.0),
+  )
+}
+
+// The map is 14 km round.
+test "wherever a packet sets out on a bank, it ends before it could have gone twice round the map" (
+  apart: u8,
+  top: u8,
+  x: i8,
+  y: i8,
+  bearing: u8,
+) {
+  start = at(2000.0 + F64(x) * 6.0, 1500.0 + F64(y) * 4.0)
+  var packet = swell(15.0, start, F64(bearing) * 1.40625), distance = 0.0
+  ending = packet.travel(
+    mounds(F64(apart) * 3.0, 2.0 + F64(top) / 32.0),
+    calm,
+    36_000.0,
+    (_, leg) => { distance += leg.to.minus(leg.from).length() },
+  )
+
+  expect ending is not none and distance < 28_000.0
+}
+
+// Its loops go to the left and to the right in turn, so they never add up to a circle.
+test "a packet that follows a reef round a figure of eight ends" {
+  crest = List.filled_by(200, index => {
+    at(2000.0 + 1700.0 * angled(F64(index) * 1.8).x, 1500.0 + 850.0 * angled(F64(index) * 3.6).y)
+  })
+
+  map = sounded(40, 30, 100.0, (x, y) => {
+    distances = crest.map(point => point.minus(at(x, y)).length()).sorted_by(distance => distance)
+    3.0 + (distances[0] / 40.0).powi(2)
+  })
+
+  var packet = swell(15.0, at(2000.0, 1500.0), each(40.0, 45.0, 50.0))
+  expect packet.run(map, 3600.0) is not none
+}
