@@ -26,6 +26,7 @@
 11. A pulse whose band and scatter are 0 has one period, and each part of its front sends it one way.
 12. One spot's correction never changes another spot's report, or any count of packets.
 13. With a correction of 0, a spot's reports are exactly what the map makes them.
+14. Swell doesn't stay going round on a bank, whatever the tide, the band or the size of the map.
 
 Rules 1 and 4 hold whichever edges are marked, and whatever band a pulse has. Rules 3 and 6 hold whatever
 correction a spot has.
@@ -60,6 +61,8 @@ correction a spot has.
 - Swell breaks where it enters a cell that's too shallow, even if it only cuts the corner.
 - A packet fades by distance, by fanning out from its storm or by breaking, and never just because the
   bottom has spread it out.
+- A packet that turns back three times is ended there, however high it is. It's counted as faded, unless it
+  has broken. Only turns on the map count, and time and distance don't.
 - Focusing doesn't count toward a packet's own height. Focused swell breaks where it puts a cell over
   the limit, and not wherever two rays cross.
 - A spot averages the water in its circle that's joined to its middle. While its own cell is dry, it's flat.

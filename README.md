@@ -114,6 +114,21 @@ This is still rough:
 - **Swell that barely crosses the marked edge** sends few packets over it, and needs more of them.
   Behind the corner of a side, twelve packets across a spot left it 2% out in trials.
 
+## Banks
+
+The rim of an offshore bank turns swell inward, and cells can't say exactly which swell gets off. So **a packet
+ends when it has turned back three times,** and is counted as faded unless it has broken. It turns back when it
+comes to head the opposite way to any that it has headed since the last time. That's a circle and a half on a round
+bank, and it ends a figure of eight too. Swell that only bends round a headland or an island, weaves along a ridge
+or takes hours to cross the map goes on.
+
+- **Swell can outlast its storm by the time that those turns take.** That's about 45 minutes on a bank 5 km across
+  and 10 m deep, and longer in proportion on a wider one.
+- **A spot on the rim is rough,** since some of its swell is going round. On that bank it read 1.03 m, where a limit
+  of two turns back gave 1.00 m and six gave 1.10 m. The middle didn't change.
+- **The rule can't tell why a packet turned.** It also ends the odd one that would have got away in the end, as from
+  a very rough floor, a ridge with hairpin bends or the wide shelf round an island.
+
 ## Bands
 
 A real storm sends out many periods and directions at once. Give it as one pulse, with three more numbers,
@@ -252,6 +267,8 @@ really took, are only tested.
   to a banded one. Every packet takes the cut that was worked out for the cell where its step ends, and once broken
   it stays broken. **How much swell gets over a reef is only tested.** That takes in working out each cell's cut,
   and the energy that a packet loses by being too high.
+- **Banks.** A packet doesn't go on once it has been counted as turning back three times, and that rule ends none
+  sooner. Counting its turns, and that this clears a bank, are only tested.
 - **Paths.** Breaking doesn't change where a packet's next step goes, how long it takes, or how the packet turns
   at an edge. That its path is the same for the whole hour, unless it fades sooner, is only tested.
 - **Reports.** A height is a number from 0 up to the breaking fraction of the depth in its spot's cell, tide
@@ -265,10 +282,10 @@ really took, are only tested.
   is marked as breaking, and that other spots and the counts of packets don't change are only tested.
 - **The census.** Traveling, broken, faded and off the map add up to the number launched, and only the count of
   traveling packets can fall. A packet that has broken is counted as broken. One is only counted as faded if it's
-  below the fade height, and as off the map if it's outside the map or the map has sides to keep it out. A pulse
-  launches `packets_per_hour` packets in an hour, or none. That it does so in the hours that you gave, that a
-  packet which meets land is counted as broken, working out the height that it fades by, and that none is given up
-  while it could still reach the map are only tested.
+  below the fade height or has turned back three times, and as off the map if it's outside the map or the map has
+  sides to keep it out. A pulse launches `packets_per_hour` packets in an hour, or none. That it does so in the hours
+  that you gave, that a packet which meets land is counted as broken, working out the height that it fades by, and
+  that none is given up while it could still reach the map are only tested.
 - **Bad numbers.** A map, a spot, a setting, a pulse or a tide is accepted exactly when its numbers are in
   range, and a pulse doesn't start in the past. A refused pulse or tide changes nothing. Which problem
   is named is only tested.
@@ -297,11 +314,13 @@ If such a check fails, or memory runs out, the process aborts, unless the call i
   it's as high in one pulse as in four.
 - That a bumpy shelf makes no swell fade, and that a reef behind it holds swell to within a fifth of
   what its depth allows.
+- That small banks of many shapes are flat two hours after a storm, with any tide or band, and that swell which
+  bends round an island or a headland, or follows a ridge, doesn't fade.
 - That swell goes right up to the land, and passes a corner that it doesn't touch.
 - That whole forecasts are flat wherever a flood fill says that land cuts the water off, whichever
   edges are marked.
 - Fading, aiming a pulse at the map, and a report's direction and period.
 - That numbers at the ends of their ranges give sound reports, and that a floor which is uneven for
   thousands of cells overflows nothing.
-- The C interface, by tests.c, edges.c, bands.c and corrections.c in hosts/c. The scripts in slow/ run the
-  demo with all its packets, and the cases in edges.c on turned maps.
+- The C interface, by tests.c, edges.c, bands.c, corrections.c and pitfalls.c in hosts/c. The scripts in slow/
+  run the demo with all its packets, the cases in edges.c on turned maps, and the large ones in pitfalls.c.

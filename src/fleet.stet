@@ -11,7 +11,7 @@ pub data Census {
   traveling: Int,
   // It grew too high for the depth, or ran into land.
   broken: Int,
-  // It fell below the fade height.
+  // It fell below the fade height, or kept going round, as on a bank.
   faded: Int,
   // It left the map, was never going to meet it, or was kept out at a side.
   off_map: Int,
@@ -51,14 +51,14 @@ fn Ended.count(edit self, packet: Packet, ending: Ending) {
   spec is_broken = packet.has_broken or ending == :ashore
 
   claim @broken == old @broken + if is_broken { 1 } else { 0 }
-  claim @faded == old @faded + if not is_broken and ending == :faded { 1 } else { 0 }
+  claim @faded == old @faded + if not is_broken and ending is :faded | :trapped { 1 } else { 0 }
   claim @off_map
     == old @off_map + if not is_broken and ending is :off_map | :kept_out { 1 } else { 0 }
 
   match ending {
-    :faded if not packet.has_broken => @faded += 1
+    :faded | :trapped if not packet.has_broken => @faded += 1
     :off_map | :kept_out if not packet.has_broken => @off_map += 1
-    :ashore | :faded | :off_map | :kept_out => @broken += 1
+    :ashore | :faded | :trapped | :off_map | :kept_out => @broken += 1
   }
 }
 

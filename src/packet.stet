@@ -5,6 +5,7 @@ part paths
 import ./depth_map { Bottom, Cell, DepthMap, Edge }
 import ./edges { Edges, Meeting, Slope }
 import ./surf { Cut, Surf }
+import ./turning { Turning }
 import ./vector { Vector }
 import ./waves { Amount, Period, Shoaling }
 
@@ -65,6 +66,7 @@ pub type Packet {
   // adds to that.
   pub readonly open_area: F64,
   fanning: F64,
+  turning: Turning = Turning.new(),
 }
   // **Land.** Nothing else moves a packet.
   claim every method except [travel, approach, cross, move_on, step, advance] {
@@ -85,13 +87,14 @@ inline fn Packet.ray(self) -> Ray {
 }
 
 // Why a packet goes no further.
-pub type Ending = ashore | faded | off_map | kept_out
+pub type Ending = ashore | faded | trapped | off_map | kept_out
 
 // Whether a packet is in the state that its ending says.
 pub spec fn Packet.fits(self, ending: Ending?, map: DepthMap, conditions: Conditions) -> Bool {
   match ending {
     some(:off_map) => not map.contains(@position)
     some(:faded) => @height < conditions.fade_height and @deep_height() < conditions.fade_height
+    some(:trapped) => @turning.turns_back >= 3
     some(:kept_out) => edges.has_sides(conditions.open_edges)
     some(:ashore) => true
     none => true
@@ -180,6 +183,9 @@ pub fn Packet.travel(
   claim if result == :ashore { Packet.step returned false }
   claim if result is none and seconds > 0.0 { not @has_faded(conditions) }
 
+  // **Banks.** None goes on once it has turned back three times.
+  claim if result is none and (old @turning).turns_back < 3 { @turning.turns_back < 3 }
+
   var remaining = seconds
   if not map.contains(@position) {
     entry = map.entry(@position, @heading) else return :off_map
@@ -214,11 +220,14 @@ fn Packet.cross(
     not @has_faded(conditions)
   }
 
+  claim if result is none and (old @turning).turns_back < 3 { @turning.turns_back < 3 }
+
   var remaining = seconds
   while remaining > 0.0 {
     if not @move_on(map, conditions, edit remaining, proof_only(start), watch) { return :ashore }
     if not map.contains(@position) { return :off_map }
     if @has_faded(conditions) { return :faded }
+    if @turning.is_trapped() { return :trapped }
   }
 
   none
@@ -608,6 +617,7 @@ fn Packet.advance(edit self, map: DepthMap, tide: F64, stride: Stride, course: V
 
   @position = target
   @heading = @heading.turned(stride.half_turn).turned(stride.half_turn)
+  @turning = @turning.after(2.0 * stride.half_turn)
   @reshape(@width_after(stride, course), stride.shoaling.energy_ratio)
   true
 }
