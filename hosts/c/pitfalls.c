@@ -181,9 +181,51 @@ static void test_swell_that_takes_hours_to_cross_a_map_gets_there(void) {
   EXPECT(found.hours[10].census.off_map == 30000);
 }
 
+static double lagoon_depth(double x, double y) { (void)y; return x < 6000 ? (6000 - x) / 100 : x < 6500 ? -2 : 4; }
+
+enum { LAGOON, BEACH };
+
+static Hour behind_a_barrier(bool is_open_west, double direction, double scatter) {
+  Setup setup = {
+    .map = {80, 60, 100, lagoon_depth, .is_open_west = is_open_west},
+    .packets = 10000,
+    .spots = {[LAGOON] = {7500, 3000, 300}, [BEACH] = {5000, 3000, 300}},
+  };
+  swell_Pulse pulse = swell_from(setup.map, direction, 2);
+  pulse.scatter = scatter;
+  return forecast(setup, &pulse, 1, 5).hours[5];
+}
+
+static void test_no_swell_comes_into_a_lagoon_from_the_land(void) {
+  Hour scattered = behind_a_barrier(true, 200, 50), plain = behind_a_barrier(true, 170, 0);
+  EXPECT(is_flat(scattered.spots[LAGOON]) && reads(scattered.spots[BEACH], 1.39));
+  EXPECT(is_flat(plain.spots[LAGOON]) && is_flat(plain.spots[BEACH]) && plain.census.broken == 0);
+  EXPECT(reads(behind_a_barrier(false, 170, 0).spots[LAGOON], 2.78));
+}
+
+static double ocean_depth(double x, double y) { (void)x, (void)y; return 4000; }
+static double deep_shelf_depth(double x, double y) { (void)x, (void)y; return 170; }
+static double great_tide(int hour) { (void)hour; return 10; }
+
+static Reading from_landward(double (*depth)(double x, double y), double (*tide)(int hour)) {
+  Setup setup = {{10, 10, 1000, depth, .is_open_west = true}, 10000, {{5000, 5000, 2000}}, tide};
+  swell_Pulse pulse = swell_from(setup.map, 90, 2);
+  return forecast(setup, &pulse, 1, 5).hours[5].spots[0];
+}
+
+// Half the deep wavelength is 175.6 m.
+static void test_swell_only_comes_from_landward_into_deep_water(void) {
+  Reading deep = from_landward(ocean_depth, NULL);
+  EXPECT(reads(deep, 2.00) && fabs(deep.direction - 90) < 0.01);
+  EXPECT(is_flat(from_landward(deep_shelf_depth, NULL)));
+  EXPECT(reads(from_landward(deep_shelf_depth, great_tide), 1.98));
+}
+
 static void run_small(void) {
   test_a_bank_is_steady_in_a_storm_and_flat_after_it(2000);
   test_swell_that_takes_hours_to_cross_a_map_gets_there();
+  test_no_swell_comes_into_a_lagoon_from_the_land();
+  test_swell_only_comes_from_landward_into_deep_water();
 }
 
 static void run_large(void) {
