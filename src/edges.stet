@@ -63,17 +63,27 @@ pub fn inlet(marked: Edges, meeting: Meeting, map: DepthMap, tide: F64) -> Inlet
       marked.west or marked.east
     }
 
-  // **Edges.** A marked edge turns all swell, and only a side keeps any out.
+  spec is_landward = has_sides(marked) and not is_marked and not is_side
+  spec cell = map.cell_at(meeting.position)
+  spec is_deep = map.water(cell, tide) >= waves.deep_wavelength(meeting.period) / 2.0
+
+  // **Edges.** A marked edge turns all swell, and none is kept out unless just one is marked.
   claim if is_marked {
     result == :over(Slope { shoreward: meeting.edge.inward(), is_at_side: false })
   }
 
-  claim if not is_marked and not is_side { result == :unturned }
+  claim if not is_marked and not has_sides(marked) { result == :unturned }
+
+  // **Edges.** With one marked, swell comes from landward just where the water is deep.
+  claim if is_landward {
+    result == if is_deep { :unturned } else { :kept_out }
+  }
+
+  // **Edges.** And whichever edge it meets, it only gets into the shallows by a slope from the sea.
+  claim if has_sides(marked) and result == :unturned { is_deep }
 
   // **Land.** Swell is only brought to water at a side if there's no land between that and the
   // marked edge.
-  spec cell = map.cell_at(meeting.position)
-
   claim if is_side and result is :over(_) and map.is_wet(cell, tide) {
     map.has_no_land(marked.seaward_of(cell, map), cell, tide)
   }

@@ -259,3 +259,18 @@ test "no swell comes in over a side behind a barrier island, until the tide cove
   found = chart.forecast(edit sea, drawn.swell(0.5))
   expect found[0].height > 0.0 and found[1].storms.is_empty() == not is_covered
 }
+
+// The lagoon is from 3 m to 54 m deep, and half the wavelength of 10 s swell is 78 m.
+test "no swell gets into a lagoon, from any direction" (drawn: Drawn, bearing: u8) {
+  chart = Chart { ..drawn.chart(8, 4), packets: 40 }
+  depth = 3.0 + F64(drawn.depth) / 5.0
+  var sea = chart.sea(west, [(600.0, 200.0)], (x, _) => if x == 250.0 { -1.0 } else { depth })
+  swell = Swell {
+    storm: 1,
+    height: 1.0,
+    period: 10.0 + F64(drawn.period) / 16.0,
+    angle: (F64(bearing) * 1.40625).to_radians(),
+  }
+
+  expect chart.forecast(edit sea, swell)[0].storms.is_empty()
+}
