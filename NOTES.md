@@ -27,6 +27,7 @@
 12. One spot's correction never changes another spot's report, or any count of packets.
 13. With a correction of 0, a spot's reports are exactly what the map makes them.
 14. Swell doesn't stay going round on a bank, whatever the tide, the band or the size of the map.
+15. With one edge marked, no swell comes in from landward into shallow water.
 
 Rules 1 and 4 hold whichever edges are marked, and whatever band a pulse has. Rules 3 and 6 hold whatever
 correction a spot has.
@@ -40,6 +41,7 @@ correction a spot has.
 - Swell that meets a side while heading along the coast or out to sea comes in unturned if that cell's
   water is at least half its deep wavelength, at the tide of the hour when it gets there. Elsewhere, land
   included, it's then counted as off the map. Within a billionth of a radian is along the coast.
+- The edge opposite the only marked one treats all swell that way, so it only comes in where the water is deep.
 - Swell that heads shoreward over a side is kept out of water that has land seaward of it on that side, as
   in a lagoon behind a barrier island, and is counted as off the map.
 - A bar or a reef that crosses a side doesn't break the swell that comes in behind it.

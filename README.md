@@ -92,10 +92,12 @@ nothing breaks on it.
 - **For a stretch of coast, mark the seaward edge alone,** even if it's deep. The two next to it are
   then the map's sides, and the coast is taken to run straight on past them. Swell that's heading
   shoreward comes in over a side already turned, so on a straight coast a spot outside the surf reads
-  the same wherever you cut the map off.
+  the same wherever you cut the map off. The fourth edge is landward. Swell only comes in over it where
+  the water, tide included, is at least half its deep wavelength, and isn't turned. The rest is counted as
+  off the map, so a lagoon gets none from the land.
 - **For an island or a cape, mark each edge that has open sea beyond it.** With two or more marked
   there are no sides, and an unmarked edge turns nothing.
-- **Keep a pulse's front off the map.** The part that lies on it isn't turned.
+- **Keep a pulse's front off the map.** The part that lies on it isn't turned or kept out, even in a lagoon.
 
 This is still rough:
 
@@ -252,9 +254,11 @@ really took, are only tested.
   map, a packet spends each hour in water that's joined to where it began that hour, or came in. It adds nothing to
   a spot that land cuts off from there. That a packet from outside comes in at the map's edge is only tested.
 - **Edges.** With no edge marked, a packet that reaches the map comes in unchanged. Coming in never moves or
-  breaks a packet. The choice of what an edge does is proved too: only a marked edge or a side turns swell, only a
-  side keeps it out, and a side doesn't turn it into water that has land seaward of it. Finding which edge a
-  packet meets, acting on that choice, and its direction, height and time as it comes in are only tested.
+  breaks a packet. The choice of what an edge does is proved too: only a marked edge or a side turns swell, and
+  only a side or the landward edge keeps it out. The landward edge lets it in exactly where the water is half its
+  deep wavelength or more, and a side lets none in unturned where it's less. A side doesn't turn it into water that
+  has land seaward of it. Finding which edge a packet meets, acting on that choice, working out the wavelength, and
+  a packet's direction, height and time as it comes in are only tested.
 - **Periods.** Of two packets that set out together and spend an hour in open ocean, the one whose period is
   longer by a millisecond or more ends ahead. On the map, each step goes at its period's deep-water speed if the
   water is a wavelength deep, about 350 m for 15 s. That the steps add up to an hour's distance is only tested.
@@ -282,8 +286,8 @@ really took, are only tested.
   is marked as breaking, and that other spots and the counts of packets don't change are only tested.
 - **The census.** Traveling, broken, faded and off the map add up to the number launched, and only the count of
   traveling packets can fall. A packet that has broken is counted as broken. One is only counted as faded if it's
-  below the fade height or has turned back three times, and as off the map if it's outside the map or the map has
-  sides to keep it out. A pulse launches `packets_per_hour` packets in an hour, or none. That it does so in the hours
+  below the fade height or has turned back three times, and as off the map if it's outside the map or just one edge
+  is marked, so that the others can keep it out. A pulse launches `packets_per_hour` packets in an hour, or none. That it does so in the hours
   that you gave, that a packet which meets land is counted as broken, working out the height that it fades by, and
   that none is given up while it could still reach the map are only tested.
 - **Bad numbers.** A map, a spot, a setting, a pulse or a tide is accepted exactly when its numbers are in
@@ -303,6 +307,7 @@ If such a check fails, or memory runs out, the process aborts, unless the call i
   has been compared with a real buoy.
 - Swell that comes in over a marked edge or a side, against the same formulas, wherever a straight
   coast is cut off and whichever way it faces, and that it breaks by its height after turning.
+- That with one edge marked, no swell from any direction gets into a shallow lagoon behind a barrier island.
 - That swells break together, and lose the same share, however they're divided: on deep bars of any
   bearing, and on sloping reefs that shoal and turn them.
 - That over a shoal which focuses swell, all the swell in each cell is within a tenth of the limit, or

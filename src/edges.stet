@@ -6,7 +6,8 @@ import ./waves { Period }
 
 // The edges of the map that face the open sea. Swell that comes in over one has crossed a gentle
 // slope from deep water, which has turned it. If just one is marked, the two next to it are the
-// map's sides, and the coast is taken to run straight on past them.
+// map's sides, and the coast is taken to run straight on past them. Swell then only comes in over
+// the opposite edge where the water is at least half its deep wavelength.
 pub data Edges { west: Bool = false, north: Bool = false, east: Bool = false, south: Bool = false }
 
 fn Edges.has(self, edge: Edge) -> Bool {
@@ -95,10 +96,8 @@ pub fn inlet(marked: Edges, meeting: Meeting, map: DepthMap, tide: F64) -> Inlet
 
   seaward = marked.only() else return :unturned
   shoreward = seaward.inward()
-  if edge.inward().dot(shoreward) != 0.0 { return :unturned }
-
   water = map.water(map.cell_at(position), tide)
-  if heading.dot(shoreward) <= rounding {
+  if edge.inward().dot(shoreward) < 0.0 or heading.dot(shoreward) <= rounding {
     // No slope could have brought this swell from deep water into the shallows.
     return if water >= waves.deep_wavelength(period) / 2.0 { :unturned } else { :kept_out }
   }

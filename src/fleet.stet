@@ -13,7 +13,7 @@ pub data Census {
   broken: Int,
   // It fell below the fade height, or kept going round, as on a bank.
   faded: Int,
-  // It left the map, was never going to meet it, or was kept out at a side.
+  // It left the map, was never going to meet it, or was kept out at a side or the landward edge.
   off_map: Int,
 }
 

@@ -106,10 +106,9 @@ test "over a marked edge, swell has come up from deep water as the textbook says
   expect chart.agrees(chart.forecast(edit sea, swell)[0], swell.at(drawn.water(), ocean))
 }
 
-test "an unmarked edge that isn't a side doesn't turn swell" {
+test "unless just one edge is marked, an unmarked one doesn't turn swell" {
   marked = each(
     [false, false, false, false],
-    [false, false, true, false],
     [false, true, false, true],
     [false, true, true, false],
     [false, true, true, true],
@@ -186,10 +185,10 @@ test "swell breaks by its height after turning, whether it's one pulse or four" 
 }
 
 // Half the wavelength of 10 s swell is 78.04 m. The coast's own bearings don't round to the grid's.
-test "along the coast or out to sea, a side lets swell in just where the water is deep enough" {
+test "along the coast or out to sea, an edge lets swell in just where the water is deep enough" {
   (depth, is_let_in) = each((78.1, true), (78.0, false))
   chart = Chart { columns: 12, rows: 4, quarters: each(0..4), tide: each(-3.0, 3.0), packets: 100 }
-  angle = each(90.0, -90.0, 105.0, -120.0).to_radians()
+  angle = each(90.0, -90.0, 105.0, -120.0, 180.0, 165.0).to_radians()
   swell = Swell { storm: 1, height: 1.0, period: 10.0, angle }
   var sea = chart.sea(west, [(500.0, 200.0)], (_, _) => depth)
   found = chart.forecast(edit sea, swell)[0]
@@ -226,6 +225,20 @@ const northerly = Pulse {
   hours: 1,
 }
 
+test "swell that meets land at the landward edge is off the map, and not broken" {
+  chart = Chart { columns: 4, rows: 4, quarters: each(0..4), packets: 20 }
+  var sea = chart.sea(west, [], (_, _) => -5.0)
+  _ = chart.forecast(edit sea, Swell {
+    storm: 1,
+    height: 1.0,
+    period: 10.0,
+    angle: 180.0.to_radians(),
+  })
+
+  _ = sea.advance(0.0)
+  expect sea.census().off_map == 40
+}
+
 test "swell that meets land at a side is only broken if it's heading shoreward" {
   (direction, broken) = each((350.0, 20), (0.0, 0), (10.0, 0))
   var sea = Chart { columns: 4, rows: 4, packets: 20 }.sea(west, [], (_, _) => -5.0)
@@ -235,10 +248,11 @@ test "swell that meets land at a side is only broken if it's heading shoreward" 
 }
 
 // The swell takes 2 hours to reach the map.
-test "a side judges swell at the tide of the hour when it gets there" {
+test "a side or the landward edge judges swell at the tide of the hour when it gets there" {
   (early, late) = each((-1.0, 1.0), (1.0, -1.0))
   var sea = Chart { columns: 4, rows: 4, packets: 20 }.sea(west, [(200.0, 200.0)], (_, _) => 78.0)
-  sea.add_pulse(Pulse { ..northerly, y: 57_000.0 })
+  (x, y, direction) = each((200.0, 57_000.0, 0.0), (57_000.0, 200.0, 90.0))
+  sea.add_pulse(Pulse { ..northerly, x, y, direction })
   for _ in 0..2 { _ = sea.advance(early) }
   expect sea.census().traveling == 20
   expect sea.advance(late)[0].storms.is_empty() == (late < 0.0)
