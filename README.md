@@ -226,7 +226,13 @@ passes. This has some limits:
 - **Each plain pulse needs a packet or two across every cell.** Set `packets_per_hour` to at least 1.5 times
   the map's diagonal, counted in cells, and more if swell fans out on its way to a reef. The default
   is enough for 900 × 900 cells. With too few, pulses miss each other, and swell gets over too high.
-- **Over an uneven floor, it needs about ten.** Bumps and drop-offs scatter the packets, and a cell's
+- **Plain pulses that change by the hour need ten times the diagonal,** if their direction or period changes.
+  That's 5,660 for 400 × 400 cells, and the default is enough for 140 × 140. In the hour when one pulse takes over
+  from another, each has only some of its packets in a cell, and a cell that gets extra is cut. With that many,
+  **such swell can come to 85% of the limit** and not break. In trials on an even floor, a few packets broke at
+  90%, with heights still within 1%. At 95% spots were often marked as breaking, and read up to 4% low, and at 99%
+  up to 8%. With only 1.5 times the diagonal, swell at 89% read a fifth low.
+- **Over an uneven floor, a pulse needs about ten across a cell.** Bumps and drop-offs scatter the packets, and a cell's
   swell is then measured by those that happen to cross it. With five, swell got over a reef up to a fifth too
   high in trials, and with under two, up to two thirds. It can also be cut by a tenth or so too much.
 - **The hour and the cell are the smallest units.** Swell that only fills part of an hour, or part of
@@ -310,6 +316,7 @@ If such a check fails, or memory runs out, the process aborts, unless the call i
 - That with one edge marked, no swell from any direction gets into a shallow lagoon behind a barrier island.
 - That swells break together, and lose the same share, however they're divided: on deep bars of any
   bearing, and on sloping reefs that shoal and turn them.
+- That hourly pulses which veer don't break at 85% of the limit, with the packets that "Breaking" asks for.
 - That over a shoal which focuses swell, all the swell in each cell is within a tenth of the limit, or
   under it.
 - Banded swell in deep water, against a slow model of the triangles, for fronts of any bearing. That a band

@@ -243,6 +243,31 @@ test "swell that's just under the limit isn't broken, however few packets it has
   expect sea.census().broken == 0
 }
 
+// The map's diagonal is 34 cells, and the README asks for ten times that. The front's distance sets
+// when in the hour each pulse takes over from the last.
+test "hourly pulses that veer don't break at 85% of the limit" (
+  bearing: u8,
+  veer: i8,
+  distance: u8,
+) {
+  set_time_limit(120s)
+  var sea =
+    sea_over(24, 24, Settings { ..touchy, packets_per_hour: 340 }, [middle], (_, _) => 100.0)
+  reach = 1000.0 + F64(distance) * 65.0
+  for hour in 0..4 {
+    angle = F64(bearing) * 1.40625 + F64(hour) * F64(veer) / 25.0
+    sea.add_pulse(Pulse {
+      ..aimed(1, 0.85, 6.0, angle),
+      x: middle.x - reach * angle.to_radians().cos(),
+      y: middle.y - reach * angle.to_radians().sin(),
+      start_hour: hour,
+      hours: 1,
+    })
+  }
+
+  expect is_about(run_to(edit sea, 3)[0].height, 0.85) and sea.census().broken == 0
+}
+
 test "swell that stays in one cell from hour to hour is only cut once" {
   grid = Grid { columns: 3, rows: 1, cell_size: 20_000.0, depths: [100.0; 3] }
   var sea = Sea.new(grid, [Spot { x: 50_000.0, y: 10_000.0, radius: 5000.0 }], touchy)

@@ -221,6 +221,24 @@ static void test_swell_only_comes_from_landward_into_deep_water(void) {
   EXPECT(reads(from_landward(deep_shelf_depth, great_tide), 1.98));
 }
 
+static double flats_depth(double x, double y) { (void)x, (void)y; return 4; }
+
+// The limit is 3.12 m. There are ten times as many packets as cells in the diagonal, as the README asks.
+static void test_hourly_pulses_that_veer_dont_break_under_the_limit(void) {
+  Setup setup = {{400, 400, 25, flats_depth}, 5660, {{9000, 5000, 300}}};
+  swell_Pulse pulses[9];
+  for (int k = 0; k < 9; k++) {
+    pulses[k] = swell_from(setup.map, 264 + 2 * k, 2.2);
+    pulses[k].period = 12;
+    pulses[k].start_hour = k;
+    pulses[k].hours = 1;
+  }
+
+  Forecast found = forecast(setup, pulses, 9, 7);
+  for (int hour = 3; hour <= 7; hour++)
+    EXPECT(reads(found.hours[hour].spots[0], 2.77) && !found.hours[hour].spots[0].is_breaking);
+}
+
 static void run_small(void) {
   test_a_bank_is_steady_in_a_storm_and_flat_after_it(2000);
   test_swell_that_takes_hours_to_cross_a_map_gets_there();
@@ -234,6 +252,7 @@ static void run_large(void) {
   test_a_bank_goes_flat_on_any_map(bank(300, 100));
   test_a_bank_with_an_island_goes_flat();
   test_a_bank_goes_flat_with_a_band_and_a_tide();
+  test_hourly_pulses_that_veer_dont_break_under_the_limit();
 }
 
 int main(int argc, char **argv) {
