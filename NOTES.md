@@ -49,6 +49,7 @@ correction a spot has.
 - The slope takes no time, and nothing breaks on it. Swell is judged for breaking from the cell where it
   enters, by its height after turning.
 - A cell with less than 1 cm of water is land. The tide is one level for the whole map and the whole hour.
+- Within a cell of land, the bottom slopes up to it and turns swell ashore, even if that land is a wall.
 - A packet that meets land is broken, whether it runs into it, is launched on it or is stranded by the ebb.
 - A packet that breaks is counted as broken for good, but rolls on as whitewater, cut down to the height
   that the depth allows.

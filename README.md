@@ -67,6 +67,11 @@ the compass bearing that swell comes *from*. `swell_Sea_census` counts the packe
   -999 could. A depth of -9999, and a tide, height or period of ±99 or beyond, are refused.
 - **Give a drop-off several cells** if it lies aslant of the grid. One that's a single cell wide is a
   staircase, and swell behind it was up to 8 degrees out in trials.
+- **Keep spots clear of walls.** The map can't tell a jetty or a cliff from a beach, so within a cell of
+  land the bottom slopes up to it, and turns swell ashore. A spot there can read flat while swell runs
+  past. Leave one whole cell of water between a spot's circle and a wall that follows the grid, and two
+  if the wall lies aslant. So a channel needs at least three cells across, or five if it's aslant, and one
+  more for each cell by which the spot is wider than one. Use smaller cells if there isn't room.
 - **It's a ray model on a flat earth,** with no diffraction, reflection, wind, currents or bottom
   friction. So a deep shadow reads flatter than it really is.
 
@@ -328,6 +333,7 @@ If such a check fails, or memory runs out, the process aborts, unless the call i
   what its depth allows.
 - That small banks of many shapes are flat two hours after a storm, with any tide or band, and that swell which
   bends round an island or a headland, or follows a ridge, doesn't fade.
+- That swell runs up a channel at its full height, as far from the walls as "Call it" asks, at any bearing.
 - That swell goes right up to the land, and passes a corner that it doesn't touch.
 - That whole forecasts are flat wherever a flood fill says that land cuts the water off, whichever
   edges are marked.

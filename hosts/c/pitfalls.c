@@ -239,11 +239,20 @@ static void test_hourly_pulses_that_veer_dont_break_under_the_limit(void) {
     EXPECT(reads(found.hours[hour].spots[0], 2.77) && !found.hours[hour].spots[0].is_breaking);
 }
 
+static double wall_depth(double x, double y) { (void)x; return y < 1000 ? 20 : -5; }
+
+static void test_a_spot_a_cell_from_a_wall_gets_the_swell_along_it(int cell_size) {
+  Setup setup = {{4000 / cell_size, 2000 / cell_size, cell_size, wall_depth}, 10000, {{3000, 850, 50}}};
+  swell_Pulse pulse = swell_from(setup.map, 270, 2);
+  EXPECT(reads(forecast(setup, &pulse, 1, 5).hours[5].spots[0], 2.00));
+}
+
 static void run_small(void) {
   test_a_bank_is_steady_in_a_storm_and_flat_after_it(2000);
   test_swell_that_takes_hours_to_cross_a_map_gets_there();
   test_no_swell_comes_into_a_lagoon_from_the_land();
   test_swell_only_comes_from_landward_into_deep_water();
+  for (int size = 100; size >= 25; size /= 2) test_a_spot_a_cell_from_a_wall_gets_the_swell_along_it(size);
 }
 
 static void run_large(void) {
