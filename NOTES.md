@@ -1,10 +1,9 @@
 # Notes
 
 ## Open questions
-1. Should a correction be able to lift a spot over its breaking limit? The ticket for corrections has the
-   height corrected in every hour, but rule 3 says that no spot is forecast a wave that's too high for its
-   depth. Rule 3 is kept. So in 3 m of water, a spot that reads 2.00 m reads 2.34 m with a correction of 25,
-   and not 2.50 m. If such a spot really gets bigger waves, its depth on the map may be too shallow.
+1. In rule 8, on which map must a spot get no more swell from a wider front? It's taken to be both the whole
+   map and the cut one. The spot in the ticket's fault 5 has all its swell on the whole map, and may still differ,
+   so the whole map alone can't be meant.
 
 ## Rules that must always hold
 1. Swell reaches the water's edge, and none gets through land, even where two cells of land only
@@ -20,7 +19,8 @@
 6. A spot's height comes from the storms that it lists, and from nothing else.
 7. A bad number from one of my feeds is refused, and leaves the forecast as it was.
 8. On a straight coast with its seaward edge marked, a spot outside the surf, with no surf or land seaward
-   of it, reads the same wherever I cut the map off, seaward or at the sides.
+   of it, reads the same wherever I cut the map off, seaward or at the sides, if it would get no more
+   swell were the front wider.
 9. With no edge marked, no swell is turned or kept out at an edge.
 10. A band only shares a pulse's swell out. It makes none and loses none.
 11. A pulse whose band and scatter are 0 has one period, and each part of its front sends it one way.

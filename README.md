@@ -97,9 +97,9 @@ nothing breaks on it.
 - **For a stretch of coast, mark the seaward edge alone,** even if it's deep. The two next to it are
   then the map's sides, and the coast is taken to run straight on past them. Swell that's heading
   shoreward comes in over a side already turned, so on a straight coast a spot outside the surf reads
-  the same wherever you cut the map off. The fourth edge is landward. Swell only comes in over it where
-  the water, tide included, is at least half its deep wavelength, and isn't turned. The rest is counted as
-  off the map, so a lagoon gets none from the land.
+  the same wherever you cut the map off, unless it's near the end of a front. The fourth edge is landward.
+  Swell only comes in over it where the water, tide included, is at least half its deep wavelength, and
+  isn't turned. The rest is counted as off the map, so a lagoon gets none from the land.
 - **For an island or a cape, mark each edge that has open sea beyond it.** With two or more marked
   there are no sides, and an unmarked edge turns nothing.
 - **Keep a pulse's front off the map.** The part that lies on it isn't turned or kept out, even in a lagoon.
@@ -120,6 +120,22 @@ This is still rough:
   Take such a corner out to deep water if you can.
 - **Swell that barely crosses the marked edge** sends few packets over it, and needs more of them.
   Behind the corner of a side, twelve packets across a spot left it 2% out in trials.
+
+### Near the end of a front
+
+A cut map can't say how wide the slope beyond it is, so swell goes straight until it meets the map, and is turned
+all at once. That carries it further along the coast than the real slope would. So a spot only reads the same on two
+maps if, on each, it would get no more swell from a wider front.
+
+**A cut can move the edge of the swell by up to W × tan A,** the way that the swell runs along the coast. A is the
+swell's angle off straight at the shore, in deep water. W is how far it is from the spot out to deep water, or to the
+marked edge of your largest map. It's usually much less: with 18.5 km and 45 degrees, on a slope of 1 in 100, a cut
+at 30 m moved it 2 km, and a cut at a side 1 km.
+
+**To keep a spot clear,** draw a line from it straight back to the front, against the swell. Have the front reach
+past that line by the spot's radius on both hands, and by W × sin A more on the hand that the swell runs toward along
+the coast. W more on both is always enough. With a scatter, that goes for each of its directions, though its edge is
+soft and a cut matters less. If in doubt, widen the front and see whether the spot moves.
 
 ## Banks
 
@@ -317,7 +333,8 @@ If such a check fails, or memory runs out, the process aborts, unless the call i
   shoaling and refraction factors, on gentle slopes and over drop-offs that follow the grid. Nothing
   has been compared with a real buoy.
 - Swell that comes in over a marked edge or a side, against the same formulas, wherever a straight
-  coast is cut off and whichever way it faces, and that it breaks by its height after turning.
+  coast is cut off and whichever way it faces, and that it breaks by its height after turning. That a front
+  which reaches as far as "Near the end of a front" asks gives a spot all of its swell.
 - That with one edge marked, no swell from any direction gets into a shallow lagoon behind a barrier island.
 - That swells break together, and lose the same share, however they're divided: on deep bars of any
   bearing, and on sloping reefs that shoal and turn them.

@@ -163,6 +163,47 @@ test "a spot on a straight coast reads as the textbook says, wherever the map is
   expect chart.agrees(chart.forecast(edit sea, swell)[0], swell.at(depth, ocean))
 }
 
+// The same coast. Its spot is 2 km from the whole map's marked edge, so by the README's rule all
+// of its swell leaves the front between `right` and `left` of the straight line to it.
+test "wherever the map is cut off, a spot's swell comes from the part of the front that's advised" (
+  drawn: Drawn,
+  steepness: u8,
+  seaward_cut: u8,
+  side_cut: u8,
+) {
+  set_time_limit(120s)
+  (cut, beside) = (Int(seaward_cut % 16), 2 + Int(side_cut % 8))
+  (chart, swell) = (Chart { ..drawn.chart(24 - cut, 11), packets: 100 }, drawn.swell(0.5))
+  (x, y, depth) = (2000.0 - F64(cut) * 100.0, F64(beside) * 100.0, drawn.water() + 2.0)
+  var sea =
+    chart.sea(west, [(x, y)], (east, _) => depth * ((x - east) * F64(steepness) / 200_000.0).exp())
+
+  (cosine, sine) = (swell.angle.cos(), swell.angle.sin())
+  (right, left) = (min(2000.0 * sine, 0.0) - 150.0, max(2000.0 * sine, 0.0) + 150.0)
+
+  // Storm 1 is that part of the front, and the others carry it on to either hand.
+  for storm, (from, to) in [(right - 3000.0, right), (right, left), (left, left + 3000.0)] {
+    aside = (from + to) / 2.0
+    (east, north) =
+      chart.place(x - 3000.0 * cosine - aside * sine, y - 3000.0 * sine + aside * cosine)
+    sea.add_pulse(Pulse {
+      ..northerly,
+      storm,
+      x: east,
+      y: north,
+      width: to - from,
+      direction: chart.direction(swell),
+      height: swell.height,
+      period: swell.period,
+      hours: 2,
+    })
+  }
+
+  _ = sea.advance(chart.tide)
+  found = sea.advance(chart.tide)[0]
+  expect found.storms.map(part => part.storm) == [1] and chart.agrees(found, swell.at(depth, ocean))
+}
+
 // The flats get swell from the marked edge and from a side. Swell that has broken on them is
 // measured behind, in deeper water where the spot's own limit can't hide a fault.
 test "swell breaks by its height after turning, whether it's one pulse or four" (

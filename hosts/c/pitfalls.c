@@ -247,6 +247,16 @@ static void test_a_spot_a_cell_from_a_wall_gets_the_swell_along_it(int cell_size
   EXPECT(reads(forecast(setup, &pulse, 1, 5).hours[5].spots[0], 2.00));
 }
 
+static double coast_depth(double x, double y) { (void)y; return (20000 - x) / 100; }
+
+static void test_a_spot_that_a_front_covers_reads_the_same_on_a_cut_map(int west, int south) {
+  Map map = {(20000 - west) / 100, (40000 - south) / 100, 100, coast_depth, west, south, .is_open_west = true};
+  swell_Pulse pulse = swell_from(map, 225, 2);
+  pulse.x = -50000;
+  pulse.y = 32000;
+  EXPECT(reads(forecast((Setup){map, 10000, {{18500, 30000, 300}}}, &pulse, 1, 5).hours[5].spots[0], 1.83));
+}
+
 static void run_small(void) {
   test_a_bank_is_steady_in_a_storm_and_flat_after_it(2000);
   test_swell_that_takes_hours_to_cross_a_map_gets_there();
@@ -262,6 +272,9 @@ static void run_large(void) {
   test_a_bank_with_an_island_goes_flat();
   test_a_bank_goes_flat_with_a_band_and_a_tide();
   test_hourly_pulses_that_veer_dont_break_under_the_limit();
+  test_a_spot_that_a_front_covers_reads_the_same_on_a_cut_map(0, 0);
+  test_a_spot_that_a_front_covers_reads_the_same_on_a_cut_map(17000, 0);
+  test_a_spot_that_a_front_covers_reads_the_same_on_a_cut_map(0, 25000);
 }
 
 int main(int argc, char **argv) {
