@@ -129,8 +129,8 @@ maps if, on each, it would get no more swell from a wider front.
 
 **A cut can move the edge of the swell by up to W × tan A,** the way that the swell runs along the coast. A is the
 swell's angle off straight at the shore, in deep water. W is how far it is from the spot out to deep water, or to the
-marked edge of your largest map. It's usually much less: with 18.5 km and 45 degrees, on a slope of 1 in 100, a cut
-at 30 m moved it 2 km, and a cut at a side 1 km.
+marked edge of your largest map if that's nearer. The move is usually much less: with 18.5 km and 45 degrees, on a
+slope of 1 in 100, a cut at 30 m moved it 2 km, and a cut at a side 1 km.
 
 **To keep a spot clear,** draw a line from it straight back to the front, against the swell. Have the front reach
 past that line by the spot's radius on both hands, and by W × sin A more on the hand that the swell runs toward along
@@ -348,7 +348,7 @@ If such a check fails, or memory runs out, the process aborts, unless the call i
   it's as high in one pulse as in four.
 - That a bumpy shelf makes no swell fade, and that a reef behind it holds swell to within a fifth of
   what its depth allows.
-- That small banks of many shapes are flat two hours after a storm, with any tide or band, and that swell which
+- That small banks of many shapes are flat two hours after a storm, with tides and bands too, and that swell which
   bends round an island or a headland, or follows a ridge, doesn't fade.
 - That swell runs up a channel at its full height, as far from the walls as "Call it" asks, at any bearing.
 - That swell goes right up to the land, and passes a corner that it doesn't touch.
