@@ -1,11 +1,8 @@
 # Notes
 
-## Open questions
-1. In rule 8, on which map must a spot get no more swell from a wider front? It's taken to be both the whole
-   map and the cut one. The spot in the ticket's fault 5 has all its swell on the whole map, and may still differ,
-   so the whole map alone can't be meant.
-
 ## Rules that must always hold
+These hold whichever edges are marked, whatever band a pulse has and whatever correction a spot has.
+
 1. Swell reaches the water's edge, and none gets through land, even where two cells of land only
    touch at a corner.
 2. In deep water, longer-period swell outruns shorter. No swell arrives before its band's longest period
@@ -20,17 +17,11 @@
 7. A bad number from one of my feeds is refused, and leaves the forecast as it was.
 8. On a straight coast with its seaward edge marked, a spot outside the surf, with no surf or land seaward
    of it, reads the same wherever I cut the map off, seaward or at the sides, if it would get no more
-   swell were the front wider.
-9. With no edge marked, no swell is turned or kept out at an edge.
+   swell from a wider front on either map, whole or cut.
+9. With one edge marked, no swell comes in from landward into shallow water.
 10. A band only shares a pulse's swell out. It makes none and loses none.
-11. A pulse whose band and scatter are 0 has one period, and each part of its front sends it one way.
-12. One spot's correction never changes another spot's report, or any count of packets.
-13. With a correction of 0, a spot's reports are exactly what the map makes them.
-14. Swell doesn't stay going round on a bank, whatever the tide, the band or the size of the map.
-15. With one edge marked, no swell comes in from landward into shallow water.
-
-Rules 1 and 4 hold whichever edges are marked, and whatever band a pulse has. Rules 3 and 6 hold whatever
-correction a spot has.
+11. One spot's correction never changes another spot's report, or any count of packets.
+12. Swell doesn't stay going round on a bank, whatever the tide, the band or the size of the map.
 
 ## Other rules
 - A storm may be off the map. All that's off the map is flat, deep, open ocean, apart from the slope below.
