@@ -1,0 +1,46 @@
+// Which calls the library accepts, and how it refuses the others.
+#include "harness.h"
+
+static void expect_refused(Forecast *forecast, swell_Pulse pulse, const char *message) {
+  swell_NothingOrProblem added = swell_Sea_add_pulse(&forecast->sea, &pulse);
+  EXPECT(added.kind == swell_NothingOrProblem_failed && says(added.failed, message));
+}
+
+static void test_a_pulse_may_be_added_up_to_the_hour_when_it_starts(void) {
+  Setup setup = {ocean, SPOTS({5000, 5000, 2000})};
+  swell_Pulse pulse = swell_from(ocean, 270, 2);
+  pulse.start_hour = 5;
+  swell_Pulse past = pulse, empty = pulse;
+  past.start_hour = 4;
+  empty.hours = 0;
+
+  Forecast early = start(setup), late = start(setup);
+  add_pulse(&early, pulse);
+  for (int hour = 0; hour <= 15; hour++) {
+    if (hour == 5) {
+      expect_refused(&late, past, "a pulse can't start in an hour that's past");
+      expect_refused(&late, empty, "a pulse must last for at least an hour, and end at an hour that fits in 64 bits");
+      add_pulse(&late, pulse);
+    }
+    EXPECT(same_reports(run_to(&early, hour, 0)[0], run_to(&late, hour, 0)[0]));
+    EXPECT(same_census(early.census, late.census));
+    if (hour == 10) EXPECT(is_about(late.reports[0].height, 2.00, 2));
+  }
+  finish(&early);
+  finish(&late);
+}
+
+static void test_a_spot_may_be_at_a_corner_and_no_further(void) {
+  Forecast found = forecast_of((Setup){ocean, SPOTS({0, 0, 2000}, {10000, 10000, 2000})}, swell_from(ocean, 250, 2), 5);
+  EXPECT(is_about(found.reports[0].height, 2.00, 2) && is_about(found.reports[1].height, 2.00, 2));
+  finish(&found);
+
+  swell_SeaOrProblem made = try_sea((Setup){ocean, SPOTS({0, 0, 2000}, {10000.1, 10000, 2000})});
+  EXPECT(made.kind == swell_SeaOrProblem_failed);
+  EXPECT(says(made.failed, "spot 1 must be on the map, with a radius from 1 to 1000000"));
+}
+
+int main(void) {
+  test_a_pulse_may_be_added_up_to_the_hour_when_it_starts();
+  test_a_spot_may_be_at_a_corner_and_no_further();
+}
