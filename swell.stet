@@ -3,10 +3,10 @@
 
 pub module
 
+import ./src/conditions { Conditions }
 import ./src/depth_map { DepthMap }
 import ./src/edges
 import ./src/fleet { Fleet }
-import ./src/packet { Conditions }
 import ./src/problem { check }
 import ./src/pulse { Source }
 import ./src/report

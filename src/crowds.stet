@@ -2,8 +2,8 @@
 // before it, and swells may cross or meet head on, so the cells have to be settled together.
 
 import ./cell_table { CellTable }
+import ./conditions { Conditions }
 import ./depth_map { Cell, DepthMap }
-import ./packet { Conditions }
 import ./routes { Pass, PassId, Traffic, Trail }
 import ./surf { Cut, Inflow, Surf }
 

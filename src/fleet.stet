@@ -1,7 +1,9 @@
 // The packets that are still moving, and the count of what became of the others.
 
+import ./conditions { Conditions }
 import ./depth_map { DepthMap }
-import ./packet { Conditions, Ending, Leg, Packet }
+import ./leg { Leg }
+import ./packet { Ending, Packet }
 import ./pulse { Source, seconds_per_hour }
 
 // What has become of every packet so far. The last four add up to the first.

@@ -2,22 +2,15 @@
 
 part paths
 
+import ./conditions { Conditions }
 import ./depth_map { Bottom, Cell, DepthMap, Edge }
 import ./edges { Edges, Meeting, Slope }
-import ./surf { Cut, Surf }
+import ./leg { Leg }
+import ./ray { Ray, Stride }
+import ./surf { Cut }
 import ./turning { Turning }
 import ./vector { Vector }
-import ./waves { Amount, Period, Shoaling }
-
-// What a packet meets during one hour. The middle four are described in the library's Settings.
-pub data Conditions {
-  tide: F64,
-  breaking_fraction: F64,
-  fade_height: F64,
-  halving_distance: F64,
-  open_edges: Edges = Edges {},
-  surf: Surf = surf.calm(),
-}
+import ./waves { Amount, Period }
 
 // A packet as it sets out. It stands for a strip of crests, which widens or narrows as it goes.
 pub data Launch {
@@ -78,10 +71,6 @@ pub type Packet {
   }
   claim every method { @is_banded == old @is_banded }
 
-// All that decides a packet's path. Steps are planned from this alone, so they can't depend on how
-// much of the packet has broken.
-data Ray { period: Period, position: Vector, heading: Vector }
-
 inline fn Packet.ray(self) -> Ray {
   Ray { period: @period, position: @position, heading: @heading }
 }
@@ -99,30 +88,6 @@ pub spec fn Packet.fits(self, ending: Ending?, map: DepthMap, conditions: Condit
     some(:ashore) => true
     none => true
   }
-}
-
-// A straight part of a packet's path.
-pub data Leg { from: Vector, to: Vector, seconds: F64 }
-
-pub fn Leg.point_at(self, share: F64) -> Vector {
-  claim vector.is_between(result.x, @from.x, @to.x) and vector.is_between(result.y, @from.y, @to.y)
-
-  Vector { x: vector.partway(@from.x, @to.x, share), y: vector.partway(@from.y, @to.y, share) }
-}
-
-inline fn Leg.up_to(self, share: F64) -> Leg {
-  Leg { ..self, to: @point_at(share), seconds: @seconds * share }
-}
-
-// Whether the leg spans no land, and water joins it to a cell.
-pub spec fn Leg.is_reached_from(self, start: Cell, map: DepthMap, tide: F64) -> Bool {
-  map.has_no_land(map.cell_at(@from), map.cell_at(@to), tide)
-    and map.joins(start, map.cell_at(@from), tide)
-}
-
-pub fn Leg.heading(self) -> Vector {
-  step = @to.minus(@from)
-  step.times(1.0 / step.length())
 }
 
 pub fn Packet.new(launch: Launch) -> Packet {
@@ -351,99 +316,6 @@ fn Packet.climb(edit self, slope: Slope, bottom: Bottom) {
   @reshape(Strip { width, widening }, shoaling.energy_ratio)
 }
 
-// One step, and the water halfway along it.
-data Stride {
-  length: F64,
-  seconds: F64,
-  bottom: Bottom,
-  shoaling: Shoaling,
-  // How the crests' speed changes in each meter, as a share of that speed.
-  gradient: Vector,
-  // The angle by which the packet turns in each half of the step.
-  half_turn: F64,
-}
-
-// In deep water, a step covers 0.7804 m in each of its seconds, for each second of the period. No
-// step is longer than the largest cell, or than an hour.
-spec fn Stride.keeps_pace(self, period: Period) -> Bool {
-  if @bottom.depth >= 1.57 * period * period
-      and 0.0 <= @length <= 1e6
-      and 0.0 <= @seconds <= 3600.0 {
-    (@length - 0.78038841133607 * period * @seconds).abs() <= 1e-6
-  }
-}
-
-// How the crests' speed curves across a course, as a share of that speed.
-inline fn Stride.lens(self, course: Vector) -> F64 {
-  across = course.left()
-  tilt = @bottom.slope.dot(across) / @bottom.depth
-  bend = @bottom.bend_along(across) / @bottom.depth
-  @shoaling.first_derivative * bend + @shoaling.second_derivative * tilt * tilt
-}
-
-// Steps are measured in cells. One is halved while the crests' speed changes too much along it,
-// curves too much across it, or differs from what its middle suggests. That only goes so far, so
-// that no sea floor can bring the forecast to a standstill.
-const longest_step = 0.5
-const shortest_step = 1.0 / 256.0
-const max_speed_change = 0.1
-const max_speed_curve = 0.25
-const max_speed_error = 0.005
-
-fn Ray.plan(self, map: DepthMap, tide: F64, max_seconds: F64) -> Stride {
-  claim result.keeps_pace(@period)
-
-  var length = map.cell_size * longest_step
-  loop {
-    stride = @stride(map, tide, length, max_seconds)
-    steepness = stride.gradient.dot(stride.gradient)
-    is_gentle = steepness * length * length <= max_speed_change * max_speed_change
-      and stride.lens(@heading).abs() * length * length <= max_speed_curve
-    if is_gentle and @speed_error(map, tide, stride, length) <= max_speed_error { return stride }
-    if length <= map.cell_size * shortest_step { return stride }
-
-    length *= 0.5
-  }
-}
-
-// A step is turned by the water at its middle, which may be level or deep with a drop-off close by.
-// This is how far the crests' speeds at its ends are from those that the middle leads one to
-// expect, as a share of the speed there.
-inline fn Ray.speed_error(self, map: DepthMap, tide: F64, stride: Stride, length: F64) -> F64 {
-  first = waves.shoaling(@period, map.depth_at(@position, tide)).crest_ratio
-  last =
-    waves.shoaling(@period, map.depth_at(@position.plus(@heading.times(length)), tide)).crest_ratio
-  middle = stride.shoaling.crest_ratio
-  change = middle * stride.gradient.dot(@heading) * length * 0.5
-  ((first - middle + change).abs() + (last - middle - change).abs()) / middle
-}
-
-// A step of this length, or as much of it as there's time for.
-inline fn Ray.stride(self, map: DepthMap, tide: F64, length: F64, max_seconds: F64) -> Stride {
-  claim result.keeps_pace(@period)
-
-  bottom = map.bottom_at(@position.plus(@heading.times(length * 0.5)), tide)
-  shoaling = waves.shoaling(@period, bottom.depth)
-  gradient = bottom.slope.times(shoaling.first_derivative / bottom.depth)
-  speed = waves.speed(@period, shoaling)
-  seconds = min(length / speed, max_seconds)
-  proof waves.deep_water_keeps_speed(@period, bottom.depth)
-  proof deep_pace(@period, speed, length, length / speed)
-  proof deep_pace(@period, speed, seconds * speed, seconds)
-
-  // Over a level or deep bottom, this lets the next step start before this one's speed is known.
-  if gradient.x == 0.0 and gradient.y == 0.0 and seconds < max_seconds {
-    return Stride { length, seconds, bottom, shoaling, gradient, half_turn: 0.0 }
-  }
-
-  // The side of a crest that's in deeper water runs ahead, which turns it toward the shallows. The
-  // turn is estimated twice, so that it's the one for the heading halfway along the step.
-  half = seconds * speed * 0.5
-  estimate = @heading.turned(-gradient.dot(@heading.left()) * half)
-  half_turn = -gradient.dot(estimate.left()) * half
-  Stride { length: seconds * speed, seconds, bottom, shoaling, gradient, half_turn }
-}
-
 // Takes a step along a course and shows it to `watch`, unless land is in the way. This is the only
 // way that a packet moves on the map.
 fn Packet.step(
@@ -503,22 +375,6 @@ fn Packet.step(
   @break_along(leg, map, conditions, start, watch)
   proof depth_map.ends_have_water(map, map.cell_at(from), map.cell_at(@position), conditions.tide)
   true
-}
-
-// The part of a leg that's on the map. Beyond the edge there's no cell to break in, and no spot has
-// water.
-fn Leg.on(self, map: DepthMap, tide: ProofOnly<F64>) -> Leg {
-  proved require map.has_no_land(map.cell_at(@from), map.cell_at(@to), tide)
-
-  claim identical(result.from, @from)
-  claim if map.contains(@to) { identical(result, self) }
-  claim map.has_no_land(map.cell_at(@from), map.cell_at(result.to), tide)
-
-  if map.contains(@to) { return self }
-
-  inside = @up_to(map.share_inside(@from, @to))
-  proof depth_map.between_is_open(map, @from, @to, inside.to, tide)
-  inside
 }
 
 // Breaks the packet in each cell of the leg that it has just traveled, and shows that to `watch`.

@@ -126,18 +126,3 @@ proof fn longer_reach(shorter: Period, longer: Period, from: Vector, heading: Ve
   prove (lead.y - heading.y * (far - near)).abs() <= 1e-5
   prove (lead.dot(heading) - heading.dot(heading) * (far - near)).abs() <= 1e-3
 }
-
-proof fn deep_pace(period: Period, speed: F64, length: F64, seconds: F64) {
-  claim if speed == waves.deep_speed(period)
-      and 0.0 <= length <= 1e6
-      and 0.0 <= seconds <= 3600.0
-      and (seconds == length / speed or length == seconds * speed) {
-    (length - 0.78038841133607 * period * seconds).abs() <= 1e-6
-  }
-
-  if speed == waves.deep_speed(period) and 0.0 <= length <= 1e6 and 0.0 <= seconds <= 3600.0 {
-    prove 0.7 <= speed <= 240.0 and (speed - 0.78038841133607 * period).abs() <= 1e-11
-    if seconds == length / speed { prove (length - seconds * speed).abs() <= 1e-8 }
-    prove (seconds * speed - 0.78038841133607 * period * seconds).abs() <= 1e-7
-  }
-}

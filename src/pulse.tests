@@ -1,5 +1,5 @@
 import ./coasts { at, ocean }
-import ./packet { Conditions }
+import ./conditions { Conditions }
 
 const westerly = Pulse {
   storm: 7,

@@ -1,7 +1,9 @@
 // The surf spots, and the time that a packet spends at each.
 
+import ./conditions { Conditions }
 import ./depth_map { Cell, DepthMap }
-import ./packet { Conditions, Leg, Packet }
+import ./leg { Leg }
+import ./packet { Packet }
 import ./pool { Pool }
 import ./problem { Problem, Quantity }
 import ./pulse { seconds_per_hour }

@@ -1,9 +1,10 @@
 // Finds an hour's surf before the hour is run. Breaking doesn't change a packet's path, so copies
 // of the packets are sent ahead, without breaking, to measure the swell in each shallow cell.
 
+import ./conditions { Conditions }
 import ./crowds
 import ./depth_map { Cell, DepthMap }
-import ./packet { Conditions, Packet }
+import ./packet { Packet }
 import ./pulse { Source, seconds_per_hour }
 import ./routes { Routes, Traffic, Trail }
 import ./surf { Surf }

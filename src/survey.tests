@@ -1,6 +1,6 @@
 import ./coasts { sounded }
 import ./fleet { Fleet }
-import ./packet { Leg }
+import ./leg { Leg }
 import ./pulse { Pulse }
 
 const side = 20
