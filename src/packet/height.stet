@@ -1,0 +1,41 @@
+// How a packet's height follows the width of its strip, its speed and the distance that it has
+// come.
+
+part of packet
+
+// Returns the strip's width and widening after a step. This is dynamic ray tracing: where the
+// crests' speed curves from one side of the strip to the other, the bottom acts as a lens.
+fn Packet.width_after(self, stride: Stride, course: Vector) -> Strip {
+  Stride { length, shoaling, .. } = stride
+  half = length * 0.5 * shoaling.crest_ratio
+  halfway = @width + @widening * half
+  widening = @widening - stride.lens(course) / shoaling.crest_ratio * halfway * length
+  Strip { width: halfway + widening * half, widening }
+}
+
+data Strip { width: F64, widening: F64 }
+
+// An uneven floor widens a strip exponentially, so its area would overflow. It stops at this, which
+// is far more than any storm's fan can cover.
+const max_area = 1e30
+
+// The same energy makes lower waves in a wider strip, and higher ones when it has slowed down.
+//
+// A strip counts as the widest that it has been. After any steep slope, its sides may cross where
+// the sea is no higher, so focusing is left to the survey, which sees the strips crowd together.
+fn Packet.reshape(edit self, strip: Strip, energy_ratio: F64) {
+  widest = max(strip.width.abs(), 1.0)
+  growth = (@energy_ratio / (energy_ratio * widest)).sqrt()
+  @height = max(@height * growth, (@energy / max_area).sqrt())
+  @energy_ratio = energy_ratio
+  @width = strip.width / widest
+  @widening = strip.widening / widest
+}
+
+// What distance alone does to a packet.
+fn Packet.decay(edit self, distance: F64, conditions: Conditions) {
+  @open_area += @fanning * distance
+  kept = (-distance / conditions.halving_distance).exp2()
+  @height *= kept
+  @energy *= kept * kept
+}
