@@ -73,27 +73,27 @@ pub fn Fleet.travel(edit self, map: DepthMap, conditions: Conditions, watch: fn(
   claim before Packet.travel(seconds: seconds) { seconds == 3600.0 }
   claim before Ended.count(_, moved, ending) { moved.fits(ending, map, conditions) }
 
-  var kept = 0
+  var moving = 0
   for index in 0..@packets.size {
-    invariant @launched == kept + (@packets.size - index) + @ended.total()
+    invariant @launched == moving + (@packets.size - index) + @ended.total()
     invariant Packet.travel.calls.size == index
-    invariant kept <= index and @packets.size == (old @packets).size
+    invariant moving <= index and @packets.size == (old @packets).size
     invariant every later in index..@packets.size {
       @packets[later].has_broken == (old @packets)[later].has_broken
     }
 
-    invariant @ended.broken + whitewater(@packets[..kept])
+    invariant @ended.broken + whitewater(@packets[..moving])
       >= old @ended.broken + whitewater((old @packets)[..index])
 
     if @packets[index].travel(map, conditions, seconds_per_hour, watch) is some(ending) {
       @ended.count(@packets[index], ending)
     } else {
-      @packets[kept] = @packets[index]
-      kept += 1
+      @packets[moving] = @packets[index]
+      moving += 1
     }
   }
 
-  @packets.truncate(kept)
+  @packets.truncate(moving)
 }
 
 // Launches an hour's packets from a source, and moves each for what's left of that hour.

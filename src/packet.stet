@@ -1,4 +1,5 @@
-// A packet of wave energy, which follows a ray across the map.
+// A packet of wave energy, which follows a ray across the map. This file says what one is. What
+// happens to it is in the parts, starting with packet/travel.stet.
 
 part packet/arrival, packet/breaking, packet/height, packet/laws, packet/travel
 
@@ -62,7 +63,7 @@ pub type Packet {
   turning: Turning = Turning.new(),
 }
   // **Land.** Nothing else moves a packet.
-  claim every method except [travel, approach, cross, move_on, step, advance] {
+  claim every method except [travel, travel_to_map, travel_on_map, plan_and_take_step, take_step] {
     identical(@position, old @position)
   }
   // **Breaking.** A packet that has broken stays broken.

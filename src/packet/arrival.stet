@@ -3,7 +3,7 @@
 part of packet
 
 // Crosses the open ocean toward the map's edge, and returns the time that's left on reaching it.
-fn Packet.approach(edit self, entry: Vector, conditions: Conditions, seconds: F64) -> F64 {
+fn Packet.travel_to_map(edit self, entry: Vector, conditions: Conditions, seconds: F64) -> F64 {
   spec reach = waves.deep_speed(old @period) * seconds
 
   claim if entry.minus(old @position).length() > reach {
@@ -13,7 +13,7 @@ fn Packet.approach(edit self, entry: Vector, conditions: Conditions, seconds: F6
   speed = waves.deep_speed(@period)
   gap = entry.minus(@position).length()
   distance = min(gap, speed * seconds)
-  @reshape(Strip { width: @width + @widening * distance, widening: @widening }, 1.0)
+  @reshape(@width + @widening * distance, @widening, 1.0)
   @decay(distance, conditions)
   if distance < gap {
     @position = @position.plus(@heading.times(distance))
@@ -76,5 +76,5 @@ fn Packet.climb(edit self, slope: Slope, bottom: Bottom) {
 
   width = @width * parting
   widening = @widening / stretch + width * splay / ratio
-  @reshape(Strip { width, widening }, shoaling.energy_ratio)
+  @reshape(width, widening, shoaling.energy_ratio)
 }

@@ -129,8 +129,8 @@ fn Packet.limit_height(edit self, water: F64, conditions: Conditions) {
 
   limit = conditions.breaking_fraction * water
   if @height > limit and not @is_banded {
-    kept = limit / @height
-    @energy *= kept * kept
+    height_ratio = limit / @height
+    @energy *= height_ratio * height_ratio
     @height = limit
     @has_broken = true
   }

@@ -3,17 +3,15 @@
 
 part of packet
 
-// Returns the strip's width and widening after a step. This is dynamic ray tracing: where the
-// crests' speed curves from one side of the strip to the other, the bottom acts as a lens.
-fn Packet.width_after(self, stride: Stride, course: Vector) -> Strip {
+// Widens or narrows the strip over a step. This is dynamic ray tracing: where the crests' speed
+// curves from one side of the strip to the other, the bottom acts as a lens.
+inline fn Packet.reshape_along(edit self, stride: Stride, course: Vector) {
   Stride { length, shoaling, .. } = stride
   half = length * 0.5 * shoaling.crest_ratio
   halfway = @width + @widening * half
   widening = @widening - stride.lens(course) / shoaling.crest_ratio * halfway * length
-  Strip { width: halfway + widening * half, widening }
+  @reshape(halfway + widening * half, widening, shoaling.energy_ratio)
 }
-
-data Strip { width: F64, widening: F64 }
 
 // An uneven floor widens a strip exponentially, so its area would overflow. It stops at this, which
 // is far more than any storm's fan can cover.
@@ -23,19 +21,19 @@ const max_area = 1e30
 //
 // A strip counts as the widest that it has been. After any steep slope, its sides may cross where
 // the sea is no higher, so focusing is left to the survey, which sees the strips crowd together.
-fn Packet.reshape(edit self, strip: Strip, energy_ratio: F64) {
-  widest = max(strip.width.abs(), 1.0)
+fn Packet.reshape(edit self, width: F64, widening: F64, energy_ratio: F64) {
+  widest = max(width.abs(), 1.0)
   growth = (@energy_ratio / (energy_ratio * widest)).sqrt()
   @height = max(@height * growth, (@energy / max_area).sqrt())
   @energy_ratio = energy_ratio
-  @width = strip.width / widest
-  @widening = strip.widening / widest
+  @width = width / widest
+  @widening = widening / widest
 }
 
 // What distance alone does to a packet.
 fn Packet.decay(edit self, distance: F64, conditions: Conditions) {
   @open_area += @fanning * distance
-  kept = (-distance / conditions.halving_distance).exp2()
-  @height *= kept
-  @energy *= kept * kept
+  height_ratio = (-distance / conditions.halving_distance).exp2()
+  @height *= height_ratio
+  @energy *= height_ratio * height_ratio
 }

@@ -32,8 +32,10 @@ pub fn breaking_keeps_a_step(
   spec start = map.cell_at(real.position)
   proof depth_map.joins_itself(map, start, breaking.tide)
   var real_time = seconds, scout_time = seconds
-  real_goes_on = real.move_on(map, breaking, edit real_time, proof_only(start), (_, _) => {})
-  scout_goes_on = scout.move_on(map, unbreaking, edit scout_time, proof_only(start), (_, _) => {})
+  real_goes_on =
+    real.plan_and_take_step(map, breaking, edit real_time, proof_only(start), (_, _) => {})
+  scout_goes_on =
+    scout.plan_and_take_step(map, unbreaking, edit scout_time, proof_only(start), (_, _) => {})
   proof_only(
     real.is_in_step_with(scout)
       and identical(real_time, scout_time)
@@ -55,8 +57,8 @@ pub fn breaking_keeps_an_approach(
   claim result
 
   var real = copy packet, scout = copy twin
-  real_time = real.approach(entry, breaking, seconds)
-  scout_time = scout.approach(entry, unbreaking, seconds)
+  real_time = real.travel_to_map(entry, breaking, seconds)
+  scout_time = scout.travel_to_map(entry, unbreaking, seconds)
   proof_only(real.is_in_step_with(scout) and identical(real_time, scout_time))
 }
 

@@ -1,4 +1,12 @@
-// Moves a packet on, a step at a time, until its time is up or it ends.
+// Moves a packet on, a step at a time, until its time is up or it ends. Each of these calls
+// those that are indented below it:
+//
+//   travel
+//     travel_to_map and come_in, in arrival.stet, if the packet is off the map
+//     travel_on_map
+//       plan_and_take_step, for each step
+//         take_step, a second time if land is in the way
+//           break_along, in breaking.stet
 
 part of packet
 
@@ -27,7 +35,7 @@ pub fn Packet.travel(
   watch: fn(Packet, Leg),
 ) -> Ending? {
   // **Land.** It only moves without looking for land while it's off the map.
-  claim if map.contains(old @position) { Packet.approach never called }
+  claim if map.contains(old @position) { Packet.travel_to_map never called }
 
   // **Land.** From there on, water joins the place where it started to each leg that's shown, and
   // to the place where it stops.
@@ -40,7 +48,7 @@ pub fn Packet.travel(
 
   // **Counting.** A packet only ends for the reason that's given, and one that has faded ends.
   claim @fits(result, map, conditions)
-  claim if result == :ashore { Packet.step returned false }
+  claim if result == :ashore { Packet.take_step returned false }
   claim if result is none and seconds > 0.0 { not @has_faded(conditions) }
 
   // **Banks.** None goes on once it has turned back three times.
@@ -50,7 +58,7 @@ pub fn Packet.travel(
   if not map.contains(@position) {
     entry = map.entry(@position, @heading) else return :off_map
     outside = @position
-    remaining = @approach(entry, conditions, seconds)
+    remaining = @travel_to_map(entry, conditions, seconds)
     if map.contains(@position) and not @has_faded(conditions) {
       if not @come_in(map.entry_edge(outside, @heading), map, conditions) { return :kept_out }
     }
@@ -58,11 +66,11 @@ pub fn Packet.travel(
     if @has_faded(conditions) { return :faded }
   }
 
-  @cross(map, conditions, remaining, watch)
+  @travel_on_map(map, conditions, remaining, watch)
 }
 
 // The part of `travel` that's on the map, from the packet's place there or its way in at the edge.
-fn Packet.cross(
+fn Packet.travel_on_map(
   edit self,
   map: DepthMap,
   conditions: Conditions,
@@ -75,7 +83,7 @@ fn Packet.cross(
   claim before show(_, shown, _) { shown.is_reached_from(start, map, conditions.tide) }
   claim if seconds == 0.0 { identical(self, old self) }
   claim @fits(result, map, conditions)
-  claim if result == :ashore { Packet.step returned false }
+  claim if result == :ashore { Packet.take_step returned false }
   claim if result is none and (seconds > 0.0 or not (old self).has_faded(conditions)) {
     not @has_faded(conditions)
   }
@@ -84,7 +92,10 @@ fn Packet.cross(
 
   var remaining = seconds
   while remaining > 0.0 {
-    if not @move_on(map, conditions, edit remaining, proof_only(start), watch) { return :ashore }
+    if not @plan_and_take_step(map, conditions, edit remaining, proof_only(start), watch) {
+      return :ashore
+    }
+
     if not map.contains(@position) { return :off_map }
     if @has_faded(conditions) { return :faded }
     if @turning.is_trapped() { return :trapped }
@@ -95,7 +106,7 @@ fn Packet.cross(
 
 // Takes the next step, or as much of it as land leaves room for, and takes its time from
 // `remaining`. Returns false if the packet has run ashore.
-inline fn Packet.move_on(
+inline fn Packet.plan_and_take_step(
   edit self,
   map: DepthMap,
   conditions: Conditions,
@@ -106,12 +117,12 @@ inline fn Packet.move_on(
   proved require map.joins(start, map.cell_at(@position), conditions.tide)
 
   claim map.joins(start, map.cell_at(@position), conditions.tide)
-  claim result or Packet.step returned false
+  claim result or Packet.take_step returned false
 
   // **Periods.** The time that's used up is that of the step that was taken.
-  claim before Packet.step(stride: taken) { taken.keeps_pace(old @period) }
+  claim before Packet.take_step(stride: taken) { taken.keeps_pace(old @period) }
   claim if result {
-    last Packet.step(stride: taken) returned true
+    last Packet.take_step(stride: taken) returned true
       and identical(remaining, old remaining - taken.seconds)
   }
 
@@ -119,11 +130,11 @@ inline fn Packet.move_on(
 
   var stride = @ray().plan(map, conditions.tide, remaining)
   course = @heading.turned(stride.half_turn)
-  if not @step(map, conditions, stride, course, start, watch) {
+  if not @take_step(map, conditions, stride, course, start, watch) {
     // A step may be far wider than a spot, so the water before the land has to be crossed too.
     clear = map.clearance(@position, course, stride.length, conditions.tide)
     stride = @ray().stride(map, conditions.tide, clear.length, remaining)
-    has_moved = @step(map, conditions, stride, course, start, watch)
+    has_moved = @take_step(map, conditions, stride, course, start, watch)
     if not has_moved or (clear.is_shore and stride.seconds < remaining) { return false }
   }
 
@@ -133,7 +144,7 @@ inline fn Packet.move_on(
 
 // Takes a step along a course and shows it to `watch`, unless land is in the way. This is the only
 // way that a packet moves on the map.
-fn Packet.step(
+fn Packet.take_step(
   edit self,
   map: DepthMap,
   conditions: Conditions,
@@ -178,28 +189,22 @@ fn Packet.step(
       and identical(cut, conditions.surf.get(map.cell_at(@position)))
   }
 
-  from = @position
-  if not @advance(map, conditions.tide, stride, course) { return false }
+  (from, to) = (@position, @position.plus(course.times(stride.length)))
+  if not map.is_clear(from, to, conditions.tide) { return false }
 
-  // Water joins the step's two ends, and so it joins the far one to the start.
-  proof depth_map.open_water_joins(map, map.cell_at(from), map.cell_at(@position), conditions.tide)
-  proof depth_map.joins_on(map, start, map.cell_at(from), map.cell_at(@position), conditions.tide)
-  @decay(stride.length, conditions)
-
-  leg = Leg { from, to: @position, seconds: stride.seconds }.on(map, proof_only(conditions.tide))
-  @break_along(leg, map, conditions, start, watch)
-  proof depth_map.ends_have_water(map, map.cell_at(from), map.cell_at(@position), conditions.tide)
-  true
-}
-
-fn Packet.advance(edit self, map: DepthMap, tide: F64, stride: Stride, course: Vector) -> Bool {
-  target = @position.plus(course.times(stride.length))
-  if not map.is_clear(@position, target, tide) { return false }
-
-  @position = target
+  @position = to
   @heading = @heading.turned(stride.half_turn).turned(stride.half_turn)
   @turning = @turning.after(2.0 * stride.half_turn)
-  @reshape(@width_after(stride, course), stride.shoaling.energy_ratio)
+  @reshape_along(stride, course)
+  @decay(stride.length, conditions)
+
+  // Water joins the step's two ends, and so it joins the far one to the start.
+  proof depth_map.open_water_joins(map, map.cell_at(from), map.cell_at(to), conditions.tide)
+  proof depth_map.joins_on(map, start, map.cell_at(from), map.cell_at(to), conditions.tide)
+
+  leg = Leg { from, to, seconds: stride.seconds }.on(map, proof_only(conditions.tide))
+  @break_along(leg, map, conditions, start, watch)
+  proof depth_map.ends_have_water(map, map.cell_at(from), map.cell_at(to), conditions.tide)
   true
 }
 
