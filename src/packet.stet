@@ -93,7 +93,7 @@ pub fn Packet.new(launch: Launch) -> Packet {
   }
 }
 
-// The height that it would have if the bottom had never shoaled, focused or scattered it.
+// The height that it would have if the bottom had never shoaled, focused or widened it.
 pub fn Packet.deep_height(self) -> F64 { (@energy / @open_area).sqrt() }
 
 // A low strip isn't enough. Those that an uneven bottom has widened overlap, and together they're

@@ -4,6 +4,7 @@
 import ./conditions { Conditions }
 import ./crowds
 import ./depth_map { Cell, DepthMap }
+import ./measures { BandMeasure, Measure, Overwide, PlainMeasure }
 import ./packet { Packet }
 import ./pulse { Source, seconds_per_hour }
 import ./routes { Routes, Traffic, Trail }
@@ -24,7 +25,11 @@ pub fn find_surf(swell: Swell, map: DepthMap, conditions: Conditions) -> Surf {
 
   var found = Findings {}, steps = 0
   swell.each_nearby(map, (packet, seconds, is_new) => {
-    steps += survey.follow(packet, seconds, is_new, edit found)
+    steps += if packet.is_banded {
+      survey.follow(packet, seconds, is_new, BandMeasure.new(), edit found)
+    } else {
+      survey.follow(packet, seconds, is_new, PlainMeasure.new(packet.pulse), edit found)
+    }
   })
 
   crowds.settle(found.routes.passes, steps, map, conditions)
@@ -77,49 +82,42 @@ fn Swell.safe_depth(self, map: DepthMap, conditions: Conditions) -> F64 {
 // Only cells with less water than `depth` are measured.
 type Survey { map: read DepthMap, conditions: read Conditions, unbreaking: Conditions, depth: F64 }
 
-type Findings {
-  routes: Routes = Routes.new(),
-  // Each pulse's number, with each cell that one of its scattered strips has crossed.
-  scattered: Set<(Int, Cell)> = Set(),
-}
+type Findings { routes: Routes = Routes.new(), overwide: Overwide = Set() }
 
 // What's known of one packet, as its copy goes from cell to cell.
-type Scout {
-  pulse: Int,
-  is_banded: Bool,
+type Scout<M: Plain + Measure> {
+  // Each visit's measure starts as this.
+  blank: M,
   trail: Trail,
   // The share of its energy that it would have left, if it only broke by its own height.
   left: F64 = 1.0,
-  visit: Visit? = none,
+  visit: Visit<M>? = none,
 }
 
 // A packet's time in one cell.
-type Visit {
+type Visit<M: Plain + Measure> {
   cell: Cell,
   water: F64,
   // A packet adds to a cell's height in the hour in which it enters, so that it only does so once.
   has_entered: Bool,
-  // Its greatest height there, since that's what it would break by. For a banded packet, it's the
-  // height that its energy would make in a strip that's one cell wide.
-  height: F64 = 0.0,
-  // The share of the cell that it covers, as of the step that ended closest to abreast of the
-  // middle, and how far from abreast that was.
-  coverage: F64 = 0.0,
+  // How close a step has ended to abreast of the cell's middle.
   distance: F64 = F64.infinity(),
-  // If the strip is scattered, the coverage that would put all of its energy in this cell.
-  gathered: F64? = none,
+  measure: M,
 }
 
-// Adds a packet's route to those found, and returns the number of steps that it took.
-fn Survey.follow(self, packet: Packet, seconds: F64, is_new: Bool, edit found: Findings) -> Int {
-  var scout = Scout {
-    pulse: packet.pulse,
-    is_banded: packet.is_banded,
-    trail: Trail { last: none, kept: packet.kept },
-  }
-
+// Adds a packet's route to those found, and returns the number of steps that it took. `blank` is
+// the measure for its kind of swell.
+fn Survey.follow<M: Plain + Measure>(
+  self,
+  packet: Packet,
+  seconds: F64,
+  is_new: Bool,
+  blank: M,
+  edit found: Findings,
+) -> Int {
+  var scout = Scout { blank, trail: Trail { last: none, kept: packet.kept } }
   if not is_new and @map.contains(packet.position) {
-    scout.visit = @begin(@map.cell_at(packet.position), false)
+    @begin(@map.cell_at(packet.position), false, edit scout)
   }
 
   var ahead = packet, steps = 0
@@ -138,33 +136,31 @@ fn Survey.follow(self, packet: Packet, seconds: F64, is_new: Bool, edit found: F
   steps
 }
 
-fn Survey.begin(self, cell: Cell, has_entered: Bool) -> Visit {
-  Visit { cell, water: @map.water(cell, @conditions.tide), has_entered }
+fn Survey.begin<M: Plain + Measure>(self, cell: Cell, has_entered: Bool, edit scout: Scout<M>) {
+  water = @map.water(cell, @conditions.tide)
+  scout.visit = Visit { cell, water, has_entered, measure: scout.blank }
 }
 
 // Notes a step that was in a cell for some of its length.
-inline fn Survey.note(self, packet: Packet, cell: Cell, edit scout: Scout, edit found: Findings) {
+inline fn Survey.note<M: Plain + Measure>(
+  self,
+  packet: Packet,
+  cell: Cell,
+  edit scout: Scout<M>,
+  edit found: Findings,
+) {
   if scout.visit?.cell != cell {
     @finish(edit scout, edit found)
-    scout.visit = @begin(cell, true)
+    @begin(cell, true, edit scout)
   }
 
   if edit scout.visit is some(visit) and visit.water < @depth and packet.energy > 0.0 {
-    height = if packet.is_banded { banded_height(packet, @map.cell_size) } else { packet.height }
-    visit.height = max(visit.height, height)
+    visit.measure.note_step(packet, @map.cell_size)
     middle = Vector { x: F64(cell.column) + 0.5, y: F64(cell.row) + 0.5 }.times(@map.cell_size)
     offset = middle.minus(packet.position)
     distance = offset.dot(packet.heading).abs()
     if visit.has_entered and distance < visit.distance {
-      aside = offset.dot(packet.heading.left())
-      if packet.is_banded {
-        visit.coverage = banded_coverage(packet, aside, @map.cell_size)
-      } else {
-        width = packet.area() / (packet.speed() * seconds_per_hour)
-        visit.coverage = coverage(aside, width, @map.cell_size)
-        visit.gathered = gathered(packet, width, @map.cell_size)
-      }
-
+      visit.measure.note_passing(packet, offset.dot(packet.heading.left()), @map.cell_size)
       visit.distance = distance
     }
   }
@@ -173,74 +169,18 @@ inline fn Survey.note(self, packet: Packet, cell: Cell, edit scout: Scout, edit 
 // A packet that only skirts a cell is still cut there, so its route needs a load to take shares of.
 const min_load = 1e-30
 
-fn Survey.finish(self, edit scout: Scout, edit found: Findings) {
+fn Survey.finish<M: Plain + Measure>(self, edit scout: Scout<M>, edit found: Findings) {
   visit = scout.visit else return
   if visit.water >= @depth {
     scout.trail.kept = 1.0
     return
   }
 
-  // One scattered strip may be part of an even fan, which its own height describes. But strips that
-  // wide can't share a cell side by side, so any more from that pulse overlap it, and they stand
-  // for all those that cover the cell without passing through it.
-  var covered = visit.coverage
-  if visit.gathered is some(whole) and not found.scattered.add((scout.pulse, visit.cell)) {
-    covered = whole
-  }
-
-  load = max(visit.height * visit.height * covered, min_load)
+  load = max(visit.measure.load(visit.cell, edit found.overwide), min_load)
   entering = load * scout.left
   limit = @conditions.breaking_fraction * visit.water
-  if visit.height > limit and not scout.is_banded {
-    scout.left = min(scout.left, (limit / visit.height).powi(2))
-  }
+  scout.left = min(scout.left, visit.measure.share_under(limit))
 
   traffic = Traffic { load, entering, leaving: load * scout.left }
   scout.trail = found.routes.extend(scout.trail, visit.cell, traffic)
-}
-
-// The share of a gate in the middle of a cell that a strip covers, if it passes this far from
-// there.
-//
-// A count of packets would read high in some cells and break swell that's under the limit, but
-// strips that lie side by side cover a gate just once. It's narrower than the cell by a strip's
-// width, so that each strip that touches it is in the cell. A narrower one than a quarter of the
-// cell would catch the seams between strips, whose widths aren't exact.
-fn coverage(offset: F64, width: F64, cell_size: F64) -> F64 {
-  gate = max(cell_size - width, cell_size / 4.0)
-  overlap = min(offset + width / 2.0, gate / 2.0) - max(offset - width / 2.0, -gate / 2.0)
-  max(overlap, 0.0) / gate
-}
-
-// Widths aren't exact, so a strip has to be this many times as wide as a cell to be scattered.
-const scatter_margin = 1.1
-
-// How many times a strip would cover a cell if it were gathered into it, or none unless it's
-// scattered: wider than the cell, and than it would be in open ocean. It's never gathered to less
-// than that width, or a pulse with few packets would count as higher than it was sent.
-fn gathered(packet: Packet, width: F64, cell_size: F64) -> F64? {
-  cell_width = cell_size * (packet.heading.x.abs() + packet.heading.y.abs())
-  room = max(cell_width, open_width(packet))
-  if width > room * scatter_margin { width / room } else { none }
-}
-
-fn open_width(packet: Packet) -> F64 {
-  packet.open_area / (waves.deep_speed(packet.period) * seconds_per_hour)
-}
-
-// A band's strips don't lie side by side, so its height can only be had from the energy that gets
-// to a cell. This is what a packet's would make in a strip that's one cell wide.
-fn banded_height(packet: Packet, cell_size: F64) -> F64 {
-  (packet.energy / (cell_size * packet.speed() * seconds_per_hour)).sqrt()
-}
-
-// The length of a banded packet's path through a cell, in cells, if it passes this far from the
-// middle. But like a gathered strip, it never counts as higher than it was sent.
-fn banded_coverage(packet: Packet, offset: F64, cell_size: F64) -> F64 {
-  (x, y) = (packet.heading.x.abs(), packet.heading.y.abs())
-  from_corner = (x + y) / 2.0 - offset.abs() / cell_size
-  if from_corner <= 0.0 { return 0.0 }
-
-  length = if from_corner < min(x, y) { from_corner / (x * y) } else { 1.0 / max(x, y) }
-  min(length, cell_size / open_width(packet))
 }
