@@ -36,7 +36,11 @@ pub fn tooth(index: Int, count: Int) -> Tooth {
 
 // Stepping by an irrational number spreads any run of neighbors evenly, without the noise of random
 // shares.
-fn stepped(index: Int, step: F64) -> F64 { ((F64(index) + 0.5) * step).floor_mod(1.0) }
+fn stepped(index: Int, step: F64) -> F64 {
+  // This is exact, and much quicker than `floor_mod(1.0)`.
+  turns = (F64(index) + 0.5) * step
+  turns - turns.floor()
+}
 
 // The first is the golden ratio. No fraction comes close to the second either, and the two mix
 // evenly. Most other choices leave stripes in the swell.

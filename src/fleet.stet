@@ -109,11 +109,11 @@ pub fn Fleet.launch(
   claim before Ended.count(_, moved, ending) { moved.fits(ending, map, conditions) }
 
   for index in 0..count {
-    var packet = source.packet(index, count)
+    var departure = source.departure(index, count)
     @launched += 1
-    match packet.travel(map, conditions, seconds_per_hour - source.departure(index, count), watch) {
-      some(ending) => @ended.count(packet, ending)
-      none => @packets.push(packet)
+    match departure.packet.travel(map, conditions, departure.seconds_left, watch) {
+      some(ending) => @ended.count(departure.packet, ending)
+      none => @packets.push(departure.packet)
     }
   }
 }

@@ -169,28 +169,38 @@ pub fn Source.is_active(self, hour: Int) -> Bool { @pulse.start_hour <= hour < @
 
 pub const seconds_per_hour = 3600.0
 
+// A packet as it leaves the front, and the time for which it moves in the hour when it does.
+pub data Departure { packet: Packet, seconds_left: F64 }
+
 // One of the `count` packets that leave in an hour. With no scatter, each has an equal part of the
 // front. Periods and directions are dealt out in proportion to their shares of the swell.
-pub fn Source.packet(self, index: Int, count: Int) -> Packet {
+pub inline fn Source.departure(self, index: Int, count: Int) -> Departure {
   // **Bands.** No packet is faster than the band's longest period, or slower than its shortest.
-  claim @periods.low <= result.period <= @periods.high
+  claim @periods.low <= result.packet.period <= @periods.high
 
   // **Bands.** It's no nearer to fading for its band, and only a band spares it from breaking
   // alone.
-  claim result.height == @pulse.height
-  claim result.is_banded
+  claim result.packet.height == @pulse.height
+  claim result.packet.is_banded
     == (@pulse.period_below != 0.0 or @pulse.period_above != 0.0 or @pulse.scatter != 0.0)
 
   prove @periods.low <= @periods.peak <= @periods.high
-  if @aim is some(aim) {
+  (strip, period, hour_gone) = if @aim is some(aim) {
     tooth = combs.tooth(index, count)
-    return @launch(@scattered_strip(aim, tooth, count), @periods.value_at(tooth.period))
+    (@scattered_strip(aim, tooth, count), @periods.value_at(tooth.period), tooth.departure)
+  } else {
+    share = (@last_place - @first_place) / F64(count)
+    (
+      @front.strip(@first_place + (F64(index) + 0.5) * share, share),
+      if @pulse.is_banded() { @periods.value_at(combs.plain_period(index)) } else { @pulse.period },
+      combs.plain_departure(index),
+    )
   }
 
-  share = (@last_place - @first_place) / F64(count)
-  strip = @front.strip(@first_place + (F64(index) + 0.5) * share, share)
-  if not @pulse.is_banded() { return @launch(strip, @pulse.period) }
-  @launch(strip, @periods.value_at(combs.plain_period(index)))
+  Departure {
+    packet: @launch(strip, period),
+    seconds_left: seconds_per_hour - hour_gone * seconds_per_hour,
+  }
 }
 
 // The crests that a packet stands for, as they leave the front.
@@ -221,15 +231,4 @@ inline fn Source.launch(self, strip: Strip, period: Period) -> Packet {
     widening: strip.widening,
     is_banded: @pulse.is_banded(),
   })
-}
-
-// The seconds into its hour at which that packet leaves.
-pub fn Source.departure(self, index: Int, count: Int) -> F64 {
-  share = if @aim is none {
-    combs.plain_departure(index)
-  } else {
-    combs.tooth(index, count).departure
-  }
-
-  share * seconds_per_hour
 }

@@ -16,7 +16,7 @@ const westerly = Pulse {
 
 fn packets(pulse: Pulse, count: Int) -> List<Packet> {
   source = Source.new(pulse, ocean())
-  List.filled_by(count, index => source.packet(index, count))
+  List.filled_by(count, index => source.departure(index, count).packet)
 }
 
 test "a pulse is active for its own hours" {
@@ -61,7 +61,7 @@ test "aiming leaves out no ray that meets the map" (x: i8, y: i8, bearing: u8, s
   aimed = Source.new(pulse, map)
   whole = Source { ..aimed, first_place: -1.0, last_place: 1.0 }
   for index in 0..100 {
-    ray = whole.packet(index, 100)
+    ray = whole.departure(index, 100).packet
     if map.entry(ray.position, ray.heading) is not none {
       expect aimed.first_place - 1e-9 <= (F64(index) + 0.5) / 50.0 - 1.0 <= aimed.last_place + 1e-9
     }
@@ -71,7 +71,8 @@ test "aiming leaves out no ray that meets the map" (x: i8, y: i8, bearing: u8, s
 test "neighbors leave at times all through the hour" {
   first = each(0, 500, 999_990)
   source = Source.new(westerly, ocean())
-  times = List.filled_by(10, index => source.departure(first + index, 1_000_000))
+  times =
+    List.filled_by(10, index => 3600.0 - source.departure(first + index, 1_000_000).seconds_left)
   for quarter in 0..4 {
     expect times.count(time => F64(quarter) <= time / 900.0 < F64(quarter + 1)) >= 2
   }

@@ -6,7 +6,7 @@ import ./crowds
 import ./depth_map { Cell, DepthMap }
 import ./measures { BandMeasure, Measure, Overwide, PlainMeasure }
 import ./packet { Packet }
-import ./pulse { Source, seconds_per_hour }
+import ./pulse { Departure, Source, seconds_per_hour }
 import ./routes { Routes, Traffic, Trail }
 import ./surf { Surf }
 import ./vector { Vector }
@@ -44,10 +44,8 @@ fn Swell.each_nearby(self, map: DepthMap, visit: fn(Packet, F64, Bool)) {
 
   for source in @sources {
     for index in 0..@count {
-      packet = source.packet(index, @count)
-      if is_nearby(packet, map) {
-        visit(packet, seconds_per_hour - source.departure(index, @count), true)
-      }
+      Departure { packet, seconds_left } = source.departure(index, @count)
+      if is_nearby(packet, map) { visit(packet, seconds_left, true) }
     }
   }
 }
