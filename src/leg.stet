@@ -25,6 +25,15 @@ pub fn Leg.heading(self) -> Vector {
   step.times(1.0 / step.length())
 }
 
+// Visits the cells that the leg is in, in order. No leg is as long as a cell, so there are at most
+// three. The survey measures a packet in these, and the packet then breaks in the same ones.
+pub inline fn Leg.each_cell(self, map: DepthMap, visit: fn(Cell)) {
+  (first, last) = (map.cell_at(@from), map.cell_at(@to))
+  if first != last { visit(first) }
+  if map.cut_corner(@from, @to) is some(corner) { visit(corner) }
+  visit(last)
+}
+
 // The part of a leg that's on the map. Beyond the edge there's no cell to break in, and no spot has
 // water.
 pub fn Leg.on(self, map: DepthMap, tide: ProofOnly<F64>) -> Leg {

@@ -121,13 +121,7 @@ fn Survey.follow<M: Plain + Measure>(
   var ahead = packet, steps = 0
   _ = ahead.travel(@map, @unbreaking, seconds, (now, leg) => {
     steps += 1
-    (first, last) = (@map.cell_at(leg.from), @map.cell_at(leg.to))
-    if first != last { @note(now, first, edit scout, edit found) }
-    if @map.cut_corner(leg.from, leg.to) is some(corner) {
-      @note(now, corner, edit scout, edit found)
-    }
-
-    @note(now, last, edit scout, edit found)
+    leg.each_cell(@map, cell => @note(now, cell, edit scout, edit found))
   })
 
   @finish(edit scout, edit found)

@@ -25,13 +25,7 @@ fn Packet.break_along(
     and identical(cut, conditions.surf.get(map.cell_at(leg.to)))
 
   var rest = leg
-  (first, last) = (map.cell_at(leg.from), map.cell_at(leg.to))
-  if first != last { @break_in(first, map, conditions, edit rest, start, watch) }
-  if map.cut_corner(leg.from, leg.to) is some(corner) {
-    @break_in(corner, map, conditions, edit rest, start, watch)
-  }
-
-  @break_in(last, map, conditions, edit rest, start, watch)
+  leg.each_cell(map, cell => @break_in(cell, map, conditions, edit rest, start, watch))
   show(self, rest, watch)
 }
 
