@@ -147,6 +147,9 @@ pub fn DepthMap.cell_at(self, point: Vector) -> Cell {
   }
 }
 
+// **Land.** This is a law, so nothing calls it. The claims that no swell gets through land are
+// about the cells that `cell_at` gives, and would still hold if it gave the wrong ones. This rules
+// that out.
 pub proof fn point_is_in_its_cell(map: DepthMap, point: Vector) {
   claim is_place_of(map.cell_at(point).column, point.x / map.cell_size, map.columns)
   claim is_place_of(map.cell_at(point).row, point.y / map.cell_size, map.rows)

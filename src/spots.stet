@@ -107,7 +107,8 @@ spec fn touches(leg: Leg, point: Vector, pool: Pool, map: DepthMap) -> Bool {
     and pool.has(map.cell_at(point))
 }
 
-// **Land.** A leg adds nothing to a spot that no water joins to where its packet started.
+// **Land.** This is a law, so nothing calls it. A leg adds nothing to a spot that no water joins to
+// where its packet started.
 pub fn Spots.land_shelters(
   self,
   edit gauges: [Gauge],
@@ -143,33 +144,12 @@ pub fn Spots.reports(self, gauges: [Gauge], map: DepthMap, conditions: Condition
   }
 
   // Each report is the one for its own spot's gauge, with its own spot's correction.
-  claim every index, found in result {
-    spot = @all[index]
-    gauges.get(index) is some(gauge)
-      and identical(
-        found,
-        gauge.tally.report(
-          spot.wet_area(map, gauge.pool) * seconds_per_hour,
-          map.water(map.cell_at(spot.middle()), conditions.tide),
-          conditions.breaking_fraction,
-        ).corrected(spot.correction, conditions.breaking_fraction),
-      )
-  }
+  claim every index, found in result { @is_report_for(index, found, gauges, map, conditions) }
 
   var reports = List<Report>()
   for index, spot in @all {
     invariant reports.size == index
-    invariant every done, found in reports {
-      gauges.get(done) is some(gauge)
-        and identical(
-          found,
-          gauge.tally.report(
-            @all[done].wet_area(map, gauge.pool) * seconds_per_hour,
-            map.water(map.cell_at(@all[done].middle()), conditions.tide),
-            conditions.breaking_fraction,
-          ).corrected(@all[done].correction, conditions.breaking_fraction),
-        )
-    }
+    invariant every done, found in reports { @is_report_for(done, found, gauges, map, conditions) }
 
     exposure = spot.wet_area(map, gauges[index].pool) * seconds_per_hour
     depth = map.water(map.cell_at(spot.middle()), conditions.tide)
@@ -178,6 +158,28 @@ pub fn Spots.reports(self, gauges: [Gauge], map: DepthMap, conditions: Condition
   }
 
   reports
+}
+
+// What `reports` has to give for one spot. It's written apart from that code, so that it can catch
+// a slip there.
+spec fn Spots.is_report_for(
+  self,
+  index: Int,
+  found: Report,
+  gauges: [Gauge],
+  map: DepthMap,
+  conditions: Conditions,
+) -> Bool {
+  @all.get(index) is some(spot)
+    and gauges.get(index) is some(gauge)
+    and identical(
+      found,
+      gauge.tally.report(
+        spot.wet_area(map, gauge.pool) * seconds_per_hour,
+        map.water(map.cell_at(spot.middle()), conditions.tide),
+        conditions.breaking_fraction,
+      ).corrected(spot.correction, conditions.breaking_fraction),
+    )
 }
 
 // A report has no waves, or none above the fraction of the depth in its spot's cell, tide included.

@@ -43,10 +43,6 @@ pub proof fn joins_on(map: DepthMap, a: Cell, b: Cell, c: Cell, tide: F64) {
   claim if map.joins(a, b, tide) and map.joins(b, c, tide) { map.joins(a, c, tide) }
 }
 
-pub proof fn joins_back(map: DepthMap, a: Cell, b: Cell, tide: F64) {
-  claim map.joins(a, b, tide) == map.joins(b, a, tide)
-}
-
 pub proof fn neighbors_join(map: DepthMap, a: Cell, b: Cell, tide: F64) {
   claim if map.is_water(a, tide) and map.is_water(b, tide) and are_neighbors(a, b) {
     map.joins(a, b, tide)

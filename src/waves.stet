@@ -99,14 +99,16 @@ fn blend(a: Shoaling, b: Shoaling, share: F64) -> Shoaling {
 
 fn between(a: F64, b: F64, share: F64) -> F64 { a + (b - a) * share }
 
-// Where the water is deep for both, swell whose period is longer by a millisecond or more is
-// faster.
+// **Periods.** This is a law, so nothing calls it. It guards the rule that longer-period swell
+// outruns shorter on the map, as `longer_period_gets_further` does off it. Where the water is deep
+// for both, swell whose period is longer by a millisecond or more is faster.
 pub proof fn longer_period_is_faster(shorter: Period, longer: Period, depth: F64) {
   require longer - shorter >= 0.001, depth >= 1.57 * longer * longer
 
   claim speed(longer, shoaling(longer, depth)) > speed(shorter, shoaling(shorter, depth))
 }
 
+// A lemma for `Ray.stride`.
 pub proof fn deep_water_keeps_speed(period: Period, depth: F64) {
   claim if depth >= 1.57 * period * period { identical(shoaling(period, depth), unshoaled) }
   claim speed(period, unshoaled) == deep_speed(period)
