@@ -1,4 +1,5 @@
 import ./src/vector
+import ./tests/helpers { westerly }
 
 // A map 10 km square, with its depth sampled at the middle of each cell.
 fn sea_over(cells: Int, settings: Settings, surf_spots: [Spot], depth: fn(F64, F64) -> F64) -> Sea {
@@ -18,18 +19,7 @@ fn ocean(settings: Settings = few) -> Sea { sea_over(10, settings, [], (_, _) =>
 // It faces west, with a slope of 1 in 50 and its shore at x = 8 km.
 fn beach() -> Sea { sea_over(50, few, [], (x, _) => (8000.0 - x) / 50.0) }
 
-const westerly = Pulse {
-  storm: 1,
-  x: 0.0,
-  y: 5000.0,
-  width: 2000.0,
-  direction: 270.0,
-  spread: 0.0,
-  height: 2.0,
-  period: 12.0,
-  start_hour: 0,
-  hours: 2,
-}
+const nearby = Pulse { ..westerly, y: 5000.0, width: 2000.0, period: 12.0 }
 
 fn Sea.run(edit self, hours: Int, tide: F64 = 0.0) {
   for _ in 0..hours { _ = @advance(tide) }
@@ -39,7 +29,7 @@ const nothing_left = Census { launched: 100, traveling: 0, broken: 0, faded: 0, 
 
 test "packets travel for as long as the storm's distance takes, and then leave the map" {
   var sea = ocean()
-  sea.add_pulse(Pulse { ..westerly, x: -200_000.0, start_hour: 1 })
+  sea.add_pulse(Pulse { ..nearby, x: -200_000.0, start_hour: 1 })
   sea.run(1)
   expect sea.census().launched == 0
   sea.run(6)
@@ -50,21 +40,21 @@ test "packets travel for as long as the storm's distance takes, and then leave t
 
 test "packets that reach a beach are broken" {
   var sea = beach()
-  sea.add_pulse(westerly)
+  sea.add_pulse(nearby)
   sea.run(3)
   expect sea.census() == Census { ..nothing_left, broken: 100 }
 }
 
 test "packets that are too low have faded" {
   var sea = ocean(Settings { ..few, halving_distance: 500.0 })
-  sea.add_pulse(westerly)
+  sea.add_pulse(nearby)
   sea.run(3)
   expect sea.census() == Census { ..nothing_left, faded: 100 }
 }
 
 test "a pulse that's aimed away from the map is counted as off it" {
   var sea = ocean()
-  sea.add_pulse(Pulse { ..westerly, x: -200_000.0, direction: 90.0 })
+  sea.add_pulse(Pulse { ..nearby, x: -200_000.0, direction: 90.0 })
   sea.run(2)
   expect sea.census() == Census { ..nothing_left, off_map: 100 }
 }
@@ -72,7 +62,7 @@ test "a pulse that's aimed away from the map is counted as off it" {
 test "packets that break on a shelf are broken from then on, unless the tide lifts them over" {
   (tide, broken) = each((0.0, 100), (3.0, 0))
   var sea = sea_over(10, few, [], (_, _) => 2.0)
-  sea.add_pulse(Pulse { ..westerly, x: 1.0 })
+  sea.add_pulse(Pulse { ..nearby, x: 1.0 })
   sea.run(2, tide)
   expect sea.census().broken == broken and sea.fleet.packets.size > 0
   sea.run(1, tide)
@@ -81,14 +71,14 @@ test "packets that break on a shelf are broken from then on, unless the tide lif
 
 test "whitewater that fades is still counted as broken" {
   var sea = sea_over(10, Settings { ..few, halving_distance: 1000.0 }, [], (_, _) => 2.0)
-  sea.add_pulse(Pulse { ..westerly, x: 1.0, height: 4.0 })
+  sea.add_pulse(Pulse { ..nearby, x: 1.0, height: 4.0 })
   sea.run(3)
   expect sea.census() == Census { ..nothing_left, broken: 100 } and sea.fleet.packets.is_empty()
 }
 
 test "packets that the ebb strands are broken" {
   var sea = sea_over(10, few, [], (_, _) => -1.0)
-  sea.add_pulse(Pulse { ..westerly, height: 0.2, hours: 1 })
+  sea.add_pulse(Pulse { ..nearby, height: 0.2, hours: 1 })
   sea.run(1, 2.0)
   before = sea.census()
   expect before.traveling > 0 and before.broken == 0
@@ -98,26 +88,24 @@ test "packets that the ebb strands are broken" {
 
 test "a refused call changes nothing" {
   var sea = beach()
-  sea.add_pulse(westerly)
+  sea.add_pulse(nearby)
   sea.run(1)
   before = sea
   expect sea.advance(each(F64.nan(), -9999.0)) fails :out_of_range(:tide)
-  expect sea.add_pulse(westerly) fails :hour_is_past
-  expect sea.add_pulse(Pulse { ..westerly, start_hour: 5, period: 0.0 }) fails :out_of_range(
-    :period
-  )
+  expect sea.add_pulse(nearby) fails :hour_is_past
+  expect sea.add_pulse(Pulse { ..nearby, start_hour: 5, period: 0.0 }) fails :out_of_range(:period)
   expect sea == before
 }
 
 test "a feed's marks for a missing value are refused, and change nothing" {
   mark = each(99.0, 99.9, 99.99, 999.0, 9999.0) * each(1.0, -1.0)
   var sea = beach()
-  sea.add_pulse(westerly)
+  sea.add_pulse(nearby)
   before = sea
   expect sea.advance(mark) fails :out_of_range(:tide)
-  expect sea.add_pulse(Pulse { ..westerly, height: mark }) fails :out_of_range(:height)
-  expect sea.add_pulse(Pulse { ..westerly, period: mark }) fails :out_of_range(:period)
-  expect sea.add_pulse(Pulse { ..westerly, spread: mark }) fails :out_of_range(:spread)
+  expect sea.add_pulse(Pulse { ..nearby, height: mark }) fails :out_of_range(:height)
+  expect sea.add_pulse(Pulse { ..nearby, period: mark }) fails :out_of_range(:period)
+  expect sea.add_pulse(Pulse { ..nearby, spread: mark }) fails :out_of_range(:spread)
   expect sea == before
 }
 
@@ -128,7 +116,7 @@ test "a map with a missing depth is refused" {
 
 test "the highest mountain, the deepest trench and the greatest tides and swells are accepted" {
   var sea = sea_over(2, few, [], (x, _) => if x < 5000.0 { 10_935.0 } else { -8849.0 })
-  expect sea.add_pulse(Pulse { ..westerly, height: 20.0, period: 30.0 }) succeeds
+  expect sea.add_pulse(Pulse { ..nearby, height: 20.0, period: 30.0 }) succeeds
   expect sea.advance(each(-17.0, 17.0)) succeeds
 }
 
@@ -149,7 +137,7 @@ expect describe(:scatter_too_wide)
   == "a pulse's scatter and spread can't add up to more than 80 degrees"
 
 const enough = Settings { packets_per_hour: 200 }
-const steady = Pulse { ..westerly, hours: 9 }
+const steady = Pulse { ..nearby, hours: 9 }
 const middle = Spot { x: 5000.0, y: 5000.0, radius: 300.0 }
 
 // The reports for the second hour, by which a nearby pulse has filled the map.
@@ -204,8 +192,8 @@ test "storms add by their energy, and the largest gives the direction" {
 
 test "a distant storm's long swell arrives before its short swell" {
   var sea = sea_over(10, few, [middle], (_, _) => 4000.0)
-  sea.add_pulse(Pulse { ..westerly, storm: 10, x: -1e6, period: 10.0 })
-  sea.add_pulse(Pulse { ..westerly, storm: 20, x: -1e6, period: 20.0 })
+  sea.add_pulse(Pulse { ..nearby, storm: 10, x: -1e6, period: 10.0 })
+  sea.add_pulse(Pulse { ..nearby, storm: 20, x: -1e6, period: 20.0 })
   var first_hours = Map<Int, Int>()
   for hour in 0..40 {
     for part in sea.advance(0.0)[0].storms { _ = first_hours.get_or_insert(part.storm, hour) }
@@ -324,6 +312,7 @@ test "any numbers that are accepted give a sound report and census" (
     start = vector.heading_from(direction).times(-[0.0, 1000.0, 9e7][Int(one.distance)])
     (spread, period) = (one.spread.pick(:spread, 15.0), one.period.pick(:period, 14.0))
     sea.add_pulse(Pulse {
+      ..westerly,
       storm,
       x: start.x + 1.5 * sea.map.cell_size,
       y: start.y + 1.5 * sea.map.cell_size,
@@ -332,7 +321,6 @@ test "any numbers that are accepted give a sound report and census" (
       spread,
       height: one.height.pick(:height, 2.0),
       period,
-      start_hour: 0,
       hours: 3,
       period_below: banding * one.below.share_of(period - 1.0),
       period_above: banding * one.above.share_of(50.0 - period),

@@ -1,4 +1,5 @@
 import ./coasts { angled, at, beach, ocean, sounded }
+import /tests/helpers { degrees_of }
 
 const calm = Conditions {
   tide: 0.0,
@@ -44,7 +45,7 @@ test "in an hour of deep water, a packet goes 2,809 m for each second of its per
     10_000.0,
     (x, y) => 4000.0 + 20.0 * F64(floor[(x * 3.0 + y * 7.0).to_int_clamped() / 10_000 % 16]),
   )
-  degrees = F64(bearing) * 1.40625
+  degrees = degrees_of(bearing)
   start = at(200_000.0, 200_000.0).minus(angled(degrees).times(F64(distance) * 1500.0))
   var packet = swell(1.0 + F64(period) * 49.0 / 255.0, start, degrees)
   expect packet.run(map, 3600.0) is none
@@ -114,7 +115,7 @@ test "no point of a path is on land, and no energy is made" (
   bearing: u8,
 ) {
   tide = each(0.0, 1.0)
-  var packet = swell(15.0, at(F64(x) * 1.5, F64(y) * 1.5), F64(bearing) * 1.40625)
+  var packet = swell(15.0, at(F64(x) * 1.5, F64(y) * 1.5), degrees_of(bearing))
   _ = packet.travel(rugged(ground), Conditions { ..calm, tide }, 600.0, (now, leg) => {
     expect now.height.is_finite() and 0.0 <= now.energy <= 1.0
     for step in 0..=16 {
@@ -144,7 +145,7 @@ test "breaking doesn't change a packet's hour, or any cell that it crosses" (
 
   unbreaking = Conditions { ..calm, fade_height: 0.0, breaking_fraction: F64.infinity() }
   seconds = each(20.0, 3600.0)
-  packet = swell(15.0, at(F64(x) * 2.0 - 50.0, F64(y) * 1.5), F64(bearing) * 1.40625, 5.0)
+  packet = swell(15.0, at(F64(x) * 2.0 - 50.0, F64(y) * 1.5), degrees_of(bearing), 5.0)
   var real = copy packet, scout = copy packet
   var real_ends = List<Vector>(), scout_ends = List<Vector>()
   ending = real.travel(map, breaking, seconds, (_, leg) => real_ends.push(leg.to))
@@ -482,7 +483,7 @@ test "wherever a packet sets out on a bank, it ends before it could have gone tw
   bearing: u8,
 ) {
   start = at(2000.0 + F64(x) * 6.0, 1500.0 + F64(y) * 4.0)
-  var packet = swell(15.0, start, F64(bearing) * 1.40625), distance = 0.0
+  var packet = swell(15.0, start, degrees_of(bearing)), distance = 0.0
   ending = packet.travel(
     mounds(F64(apart) * 3.0, 2.0 + F64(top) / 32.0),
     calm,

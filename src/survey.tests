@@ -2,6 +2,7 @@ import ./coasts { sounded }
 import ./fleet { Fleet }
 import ./leg { Leg }
 import ./pulse { Pulse }
+import /tests/helpers { aimed_at, degrees_of }
 
 const side = 20
 
@@ -42,16 +43,11 @@ fn worst_cell(
     sources.push(
       Source.new(
         Pulse {
+          ..aimed_at(500.0, 500.0, direction, 800.0),
           storm: number,
-          x: 500.0 + 800.0 * direction.to_radians().sin(),
-          y: 500.0 + 800.0 * direction.to_radians().cos(),
           width: 800.0,
-          direction,
-          spread: 0.0,
           height: 1.0 + F64(swell.height) / 128.0,
           period: 8.0 + F64(swell.period) / 25.0,
-          start_hour: 0,
-          hours: 2,
           period_below: band,
           period_above: band,
           scatter: 5.0 * band,
@@ -106,7 +102,7 @@ test "over a shoal that focuses swell, no cell's swell is much over its limit" (
   middle = 500.0 + F64(shift) / 5.0
   worst = worst_cell(
     swells,
-    F64(bearing) * 1.40625,
+    degrees_of(bearing),
     middle,
     2.0 + F64(top) / 100.0,
     50.0 + 3.0 * F64(breadth),

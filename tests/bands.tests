@@ -1,6 +1,7 @@
 // Banded pulses in deep water.
 
 import swell { Grid, Pulse, Sea, Settings, Spot }
+import ./helpers { degrees_of, westerly }
 
 const lossless = Settings { halving_distance: 1e12, packets_per_hour: 2000 }
 
@@ -14,15 +15,13 @@ fn ocean(pulse: Pulse, settings: Settings = lossless) -> Sea {
 
 // Its front is four times as wide by the time that it reaches the spot.
 const distant = Pulse {
-  storm: 1,
+  ..westerly,
   x: -595_000.0,
   y: 5000.0,
   width: 400_000.0,
-  direction: 270.0,
   spread: 45.0,
   height: 4.0,
   period: 16.0,
-  start_hour: 0,
   hours: 3,
 }
 
@@ -100,7 +99,7 @@ data Storm { bearing: u8, aside: i8, width: u8, spread: u8, scatter: u8, below: 
 
 // The storm is 100 km away, and may be well to one side of the map.
 fn Storm.pulse(self) -> Pulse {
-  direction = F64(@bearing) * 1.40625
+  direction = degrees_of(@bearing)
   (sine, cosine) = (direction.to_radians().sin(), direction.to_radians().cos())
   spread = @spread % 71
   Pulse {

@@ -1,6 +1,7 @@
 // Shallows that have deep water all round them. Their rims turn swell back, and can hold it.
 
 import swell { Census, Grid, Pulse, Sea, Settings, Spot }
+import ./helpers { aimed_at, degrees_of }
 
 // A square map of 100 m cells, with a spot that takes in all of it. The depth is given from the
 // map's middle.
@@ -23,16 +24,12 @@ fn sea_over(cells: Int, depth: fn(F64, F64) -> F64) -> Sea {
 
 // An hour of swell, whose front is this far before the middle of that map.
 fn storm(cells: Int, direction: F64, distance: F64) -> Pulse {
+  half = F64(cells) * 50.0
   Pulse {
-    storm: 1,
-    x: F64(cells) * 50.0 + distance * direction.to_radians().sin(),
-    y: F64(cells) * 50.0 + distance * direction.to_radians().cos(),
+    ..aimed_at(half, half, direction, distance),
     width: 2400.0,
-    direction,
-    spread: 0.0,
     height: 1.0,
     period: 15.0,
-    start_hour: 0,
     hours: 1,
   }
 }
@@ -60,7 +57,7 @@ test "two hours after a storm, the sea is flat over any bank" (
   set_time_limit(120s)
   cells = 30 + Int(margin % 32)
   var sea = sea_over(cells, (x, y) => bank.depth(x, y))
-  var pulse = storm(cells, F64(bearing) * 1.40625, F64(distance) * 10.0)
+  var pulse = storm(cells, degrees_of(bearing), F64(distance) * 10.0)
   pulse.height = 0.5 + F64(height) / 64.0
   if is_banded {
     (pulse.period_below, pulse.period_above, pulse.scatter) = (4.0, 3.0, 25.0)
@@ -88,7 +85,7 @@ test "swell that bends round an island or a headland, or follows a ridge, doesn'
   set_time_limit(120s)
   shape = each(0..3)
   var sea = sea_over(40, (x, y) => passable(shape, x, y))
-  sea.add_pulse(storm(40, F64(bearing) * 1.40625, 3000.0))
+  sea.add_pulse(storm(40, degrees_of(bearing), 3000.0))
   for _ in 0..3 { _ = sea.advance(0.0) }
   expect sea.census().traveling == 0 and sea.census().faded == 0
 }

@@ -1,6 +1,7 @@
 // Spots that are corrected. To be quick, these send few packets.
 
 import swell { Contribution, Grid, Pulse, Report, Sea, Settings, Spot }
+import ./helpers { aimed_at }
 
 const middle = Spot { x: 5000.0, y: 5000.0, radius: 2000.0 }
 
@@ -14,18 +15,7 @@ fn ocean(spots: [Spot]) -> Sea { sea_over(List.filled(100, 4000.0), spots) }
 
 // Its front is 20 km from the map's middle.
 fn swell_from(direction: F64, height: F64, storm: Int = 1) -> Pulse {
-  Pulse {
-    storm,
-    x: 5000.0 + 20_000.0 * direction.to_radians().sin(),
-    y: 5000.0 + 20_000.0 * direction.to_radians().cos(),
-    width: 100_000.0,
-    direction,
-    spread: 0.0,
-    height,
-    period: 15.0,
-    start_hour: 0,
-    hours: 9,
-  }
+  Pulse { ..aimed_at(5000.0, 5000.0, direction, 20_000.0), storm, height, period: 15.0, hours: 9 }
 }
 
 // The reports for hour 3.

@@ -1,6 +1,7 @@
 // Swell that comes in over the edges of a map whose depths stop short of deep water.
 
 import swell { Edges, Grid, Pulse, Report, Sea, Settings, Spot }
+import ./helpers { degrees_of, westerly }
 import ./textbook { Swell }
 
 const ocean = 10_000.0
@@ -49,16 +50,14 @@ fn Chart.forecast(self, edit sea: Sea, swell: Swell, pulses: Int = 1) -> List<Re
   )
 
   pulse = Pulse {
+    ..westerly,
     storm: swell.storm,
     x,
     y,
     width: 20_000.0,
     direction: @direction(swell),
-    spread: 0.0,
     height: swell.height,
     period: swell.period,
-    start_hour: 0,
-    hours: 2,
   }
 
   for _ in 0..pulses { sea.add_pulse(pulse) }
@@ -125,15 +124,13 @@ test "a front that lies on the map isn't turned" {
   chart = Chart { columns: 80, rows: 80, packets: 10 }
   var sea = chart.sea([true; 4], [(4000.0, 4000.0)], (_, _) => 8.0)
   sea.add_pulse(Pulse {
-    storm: 1,
+    ..westerly,
     x: 3500.0,
     y: 3500.0,
     width: 400.0,
     direction: 225.0,
-    spread: 0.0,
     height: 1.0,
     period: 15.0,
-    start_hour: 0,
     hours: 1,
   })
 
@@ -254,15 +251,13 @@ test "swell from due north runs along the coast, whether that's given as 0 or as
 }
 
 const northerly = Pulse {
-  storm: 1,
+  ..westerly,
   x: 200.0,
   y: 1000.0,
   width: 400.0,
   direction: 0.0,
-  spread: 0.0,
   height: 1.0,
   period: 10.0,
-  start_hour: 0,
   hours: 1,
 }
 
@@ -324,7 +319,7 @@ test "no swell gets into a lagoon, from any direction" (drawn: Drawn, bearing: u
     storm: 1,
     height: 1.0,
     period: 10.0 + F64(drawn.period) / 16.0,
-    angle: (F64(bearing) * 1.40625).to_radians(),
+    angle: degrees_of(bearing).to_radians(),
   }
 
   expect chart.forecast(edit sea, swell)[0].storms.is_empty()

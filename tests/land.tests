@@ -1,6 +1,7 @@
 // Whole forecasts on drawn coasts, against a flood fill that says where swell could get to.
 
 import swell { Edges, Grid, Pulse, Sea, Settings, Spot }
+import ./helpers { aimed_at }
 
 table Ground | depth: F64 {
   cliff      | -300.0
@@ -58,18 +59,10 @@ test "no swell is reported in water that land cuts off from the sea" (
 
   grid = Grid { columns: side, rows: side, cell_size: 100.0, depths }
   var sea = Sea.new(grid, spots, Settings { packets_per_hour, open_edges })
-  direction = 270.0 + F64(angle) / 2.0
   sea.add_pulse(Pulse {
-    storm: 1,
-    x: 2000.0 * direction.to_radians().sin(),
-    y: 2000.0 * direction.to_radians().cos(),
+    ..aimed_at(0.0, 0.0, 270.0 + F64(angle) / 2.0, 2000.0),
     width: 10_000.0,
-    direction,
-    spread: 0.0,
-    height: 2.0,
     period: 12.0,
-    start_hour: 0,
-    hours: 2,
     period_below: band,
     period_above: band,
     scatter: 5.0 * band,

@@ -2,6 +2,7 @@
 // Whatever the slope's shape, the textbook gives the swell behind it from the two depths alone.
 
 import swell { Grid, Pulse, Report, Sea, Settings, Spot }
+import ./helpers { westerly }
 import ./textbook { Swell }
 
 // The floor rises from `deep` to `shallow` across this many cells of 100 m, and is level after.
@@ -21,16 +22,14 @@ fn behind(ledge: Ledge, swell: Swell) -> (Report, Int) {
   grid = Grid { columns: 36, rows: 80, cell_size: 100.0, depths }
   var sea = Sea.new(grid, [spot], Settings { packets_per_hour: 320 })
   sea.add_pulse(Pulse {
+    ..westerly,
     storm: swell.storm,
     x: -2000.0 * swell.angle.cos(),
     y: 4000.0 - 2000.0 * swell.angle.sin(),
     width: 2000.0,
     direction: 270.0 - swell.angle.to_degrees(),
-    spread: 0.0,
     height: swell.height,
     period: swell.period,
-    start_hour: 0,
-    hours: 2,
   })
 
   _ = sea.advance(0.0)
@@ -101,16 +100,12 @@ fn behind_slanting(ledge: Ledge, slant: F64, height: F64, period: F64, pulses: I
   var sea = Sea.new(grid, [spot], Settings { packets_per_hour: 160 })
   for _ in 0..pulses {
     sea.add_pulse(Pulse {
-      storm: 1,
+      ..westerly,
       x: -10.0,
       y: 300.0,
       width: 320.0,
-      direction: 270.0,
-      spread: 0.0,
       height: height / F64(pulses).sqrt(),
       period,
-      start_hour: 0,
-      hours: 2,
     })
   }
 

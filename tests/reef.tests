@@ -1,6 +1,7 @@
 // Swells that break together. To be quick, these send far fewer packets than the default.
 
 import swell { Grid, Pulse, Report, Sea, Settings, Spot }
+import ./helpers { degrees_of, westerly }
 
 const on_reef = Spot { x: 3300.0, y: 1000.0, radius: 100.0 }
 const behind_reef = Spot { x: 4500.0, y: 1000.0, radius: 100.0 }
@@ -31,19 +32,8 @@ fn reef(pulses: [Pulse], spots: [Spot] = [on_reef, behind_reef], packets: Int = 
   sea
 }
 
-fn westerly(height: F64, storm: Int = 1) -> Pulse {
-  Pulse {
-    storm,
-    x: -5000.0,
-    y: 1000.0,
-    width: 100_000.0,
-    direction: 270.0,
-    spread: 0.0,
-    height,
-    period: 14.0,
-    start_hour: 0,
-    hours: 8,
-  }
+fn toward_reef(height: F64, storm: Int = 1) -> Pulse {
+  Pulse { ..westerly, storm, x: -5000.0, y: 1000.0, height, hours: 8 }
 }
 
 // The same swell as one pulse, given as several.
@@ -61,7 +51,7 @@ fn is_about(height: F64, expected: F64) -> Bool { height.is_near(expected, 0.02 
 
 test "a swell breaks on a reef, however many pulses it's given as" {
   set_time_limit(120s)
-  var sea = reef(divided(westerly(4.0), each(1, 4, 16)))
+  var sea = reef(divided(toward_reef(4.0), each(1, 4, 16)))
   for hour in 0..=11 {
     found = sea.advance(0.0)
     expect found[1].height <= 1.9
@@ -73,12 +63,12 @@ test "a swell breaks on a reef, however many pulses it's given as" {
 }
 
 test "swells break on a reef that has no spot" {
-  var sea = reef(divided(westerly(4.0), 4), [behind_reef])
+  var sea = reef(divided(toward_reef(4.0), 4), [behind_reef])
   expect is_about(run_to(edit sea, 2)[0].height, 1.8)
 }
 
 test "storms that break together lose the same share, in whichever order they're added" {
-  pulses = [westerly(1.2, 1), westerly(1.6, 2)]
+  pulses = [toward_reef(1.2, 1), toward_reef(1.6, 2)]
   first = each(0, 1)
   var sea = reef([pulses[first], pulses[1 - first]])
   found = run_to(edit sea, 2)[1]
@@ -87,7 +77,7 @@ test "storms that break together lose the same share, in whichever order they're
 }
 
 test "a storm's periods break together" {
-  var sea = reef([12.0, 14.0, 16.0, 18.0].map(period => Pulse { ..westerly(2.0), period }))
+  var sea = reef([12.0, 14.0, 16.0, 18.0].map(period => Pulse { ..toward_reef(2.0), period }))
   expect is_about(run_to(edit sea, 2)[1].height, 1.79)
 }
 
@@ -96,7 +86,7 @@ test "swells that a high tide lifts over a reef break when it falls" {
 
   // What was past the reef when the tide fell is a small part of the hour, which takes more
   // packets.
-  var sea = reef(divided(westerly(4.0), each(1, 16)), packets: 400)
+  var sea = reef(divided(toward_reef(4.0), each(1, 16)), packets: 400)
   found = run_to(edit sea, 2, 5.0)
   expect is_about(found[0].height, 4.63) and is_about(found[1].height, 4.1)
   expect sea.census().broken == 0
@@ -104,7 +94,7 @@ test "swells that a high tide lifts over a reef break when it falls" {
 }
 
 test "storms that stay under the limit together don't break" {
-  var sea = reef([westerly(0.6, 1), westerly(0.8, 2)])
+  var sea = reef([toward_reef(0.6, 1), toward_reef(0.8, 2)])
   found = run_to(edit sea, 2)
   expect is_about(found[0].height, 1.44) and is_about(found[1].height, 1.11)
   expect sea.census().broken == 0
@@ -112,8 +102,8 @@ test "storms that stay under the limit together don't break" {
 
 test "storms that pass at different hours don't break each other" {
   var sea = reef([
-    Pulse { ..westerly(1.5, 1), hours: 3 },
-    Pulse { ..westerly(1.5, 2), start_hour: 5, hours: 3 },
+    Pulse { ..toward_reef(1.5, 1), hours: 3 },
+    Pulse { ..toward_reef(1.5, 2), start_hour: 5, hours: 3 },
   ])
 
   for hour in [2, 7] { expect is_about(run_to(edit sea, hour)[1].height, 1.66) }
@@ -128,7 +118,7 @@ const middle = Spot { x: 600.0, y: 600.0, radius: 100.0 }
 // Swell that heads for the middle, at an angle counterclockwise from east.
 fn aimed(storm: Int, height: F64, period: F64, angle: F64) -> Pulse {
   Pulse {
-    ..westerly(height, storm),
+    ..toward_reef(height, storm),
     x: middle.x - 1000.0 * angle.to_radians().cos(),
     y: middle.y - 1000.0 * angle.to_radians().sin(),
     direction: (270.0 - angle).floor_mod(360.0),
@@ -153,7 +143,7 @@ test "behind any bar, the swell is what the bar's depth allows, and each storm h
   thickness: u8,
   depth: u8,
 ) {
-  facing = F64(bearing) * 1.40625
+  facing = degrees_of(bearing)
   limit = 1.0 + F64(depth) / 128.0
   var sea = bar(facing, 50.0 + F64(thickness) / 2.0, limit)
   var sent = [0.0; 3]
@@ -224,7 +214,7 @@ test "a storm that has broken before loses the same share at the next bar as one
 }
 
 test "swells that cross a reef side by side don't break each other" {
-  south = Pulse { ..westerly(1.5, 1), y: 500.0, width: 1000.0 }
+  south = Pulse { ..toward_reef(1.5, 1), y: 500.0, width: 1000.0 }
   var sea = reef([south, Pulse { ..south, storm: 2, y: 1500.0 }])
   expect is_about(run_to(edit sea, 2)[1].height, 1.66) and sea.census().broken == 0
 }
@@ -236,7 +226,7 @@ test "swell that's just under the limit isn't broken, however few packets it has
   settings = Settings { ..touchy, packets_per_hour: Int(packets) / 2 + 1 }
   var sea = sea_over(24, 24, settings, [], (_, _) => 100.0)
   for storm in 0..2 {
-    sea.add_pulse(aimed(storm, 0.7, 6.0, F64(bearing) * 1.40625 + 30.0 * F64(storm)))
+    sea.add_pulse(aimed(storm, 0.7, 6.0, degrees_of(bearing) + 30.0 * F64(storm)))
   }
 
   _ = run_to(edit sea, 2)
@@ -255,7 +245,7 @@ test "hourly pulses that veer don't break at 85% of the limit" (
     sea_over(24, 24, Settings { ..touchy, packets_per_hour: 340 }, [middle], (_, _) => 100.0)
   reach = 1000.0 + F64(distance) * 65.0
   for hour in 0..4 {
-    angle = F64(bearing) * 1.40625 + F64(hour) * F64(veer) / 25.0
+    angle = degrees_of(bearing) + F64(hour) * F64(veer) / 25.0
     sea.add_pulse(Pulse {
       ..aimed(1, 0.85, 6.0, angle),
       x: middle.x - reach * angle.to_radians().cos(),
@@ -271,7 +261,10 @@ test "hourly pulses that veer don't break at 85% of the limit" (
 test "swell that stays in one cell from hour to hour is only cut once" {
   grid = Grid { columns: 3, rows: 1, cell_size: 20_000.0, depths: [100.0; 3] }
   var sea = Sea.new(grid, [Spot { x: 50_000.0, y: 10_000.0, radius: 5000.0 }], touchy)
-  for pulse in divided(Pulse { ..westerly(2.0), period: 6.0 }, each(1, 9)) { sea.add_pulse(pulse) }
+  for pulse in divided(Pulse { ..toward_reef(2.0), period: 6.0 }, each(1, 9)) {
+    sea.add_pulse(pulse)
+  }
+
   expect is_about(run_to(edit sea, 6)[0].height, 1.0)
 }
 
@@ -279,13 +272,13 @@ fn banded(pulse: Pulse) -> Pulse { Pulse { ..pulse, period_below: 4.0, period_ab
 
 test "a band breaks on a reef, however many pulses it's given as" {
   set_time_limit(120s)
-  var sea = reef(divided(banded(westerly(4.0)), each(1, 4)), packets: 800)
+  var sea = reef(divided(banded(toward_reef(4.0)), each(1, 4)), packets: 800)
   found = run_to(edit sea, 2)
   expect is_about(found[0].height, 2.34) and is_about(found[1].height, 1.8)
 }
 
 test "a band and plain swell break together, and lose the same share" {
-  var sea = reef([banded(westerly(1.2, 1)), westerly(1.6, 2)], packets: 800)
+  var sea = reef([banded(toward_reef(1.2, 1)), toward_reef(1.6, 2)], packets: 800)
   found = run_to(edit sea, 2)[1]
   expect is_about(found.height, 1.8) and found.storms.map(part => part.storm) == [2, 1]
   expect is_about(found.storms[0].height, 1.44) and is_about(found.storms[1].height, 1.08)
@@ -294,7 +287,7 @@ test "a band and plain swell break together, and lose the same share" {
 // With no band, it would be 3.3 m high on the reef. Hour 203 brings a 58th of the band.
 test "a big storm whose periods have drawn apart is small swell, and doesn't break" {
   set_time_limit(120s)
-  pulse = Pulse { ..banded(westerly(4.0)), x: -8e6, hours: 1 }
+  pulse = Pulse { ..banded(toward_reef(4.0)), x: -8e6, hours: 1 }
   var sea = reef([pulse], [Spot { ..on_reef, radius: 300.0 }], 4000)
   expect run_to(edit sea, 203)[0].height.is_near(0.43, 0.05)
   _ = run_to(edit sea, 290)
@@ -306,7 +299,7 @@ test "behind any bar, a band is what the bar's depth allows, and unbroken if it'
   height: u8,
 ) {
   set_time_limit(120s)
-  facing = F64(bearing) * 1.40625
+  facing = degrees_of(bearing)
   pulse = Pulse { ..aimed(1, 0.5 + F64(height) / 100.0, 6.0, facing), period_below: 3.0 }
   var sea = bar(facing, 100.0, 1.0, Settings { ..touchy, packets_per_hour: 600 })
   sea.add_pulse(pulse)
@@ -317,7 +310,7 @@ test "behind any bar, a band is what the bar's depth allows, and unbroken if it'
 test "a band with only a few packets doesn't count as higher than it was sent" (bearing: u8) {
   settings = Settings { ..touchy, packets_per_hour: each(1..8) }
   var sea = sea_over(24, 24, settings, [], (_, _) => 100.0)
-  sea.add_pulse(Pulse { ..aimed(1, 0.99, 6.0, F64(bearing) * 1.40625), period_below: 3.0 })
+  sea.add_pulse(Pulse { ..aimed(1, 0.99, 6.0, degrees_of(bearing)), period_below: 3.0 })
   _ = run_to(edit sea, 2)
   expect sea.census().broken == 0
 }
@@ -325,7 +318,7 @@ test "a band with only a few packets doesn't count as higher than it was sent" (
 test "a band that stays in one cell from hour to hour is only cut once" {
   grid = Grid { columns: 3, rows: 1, cell_size: 20_000.0, depths: [100.0; 3] }
   var sea = Sea.new(grid, [Spot { x: 50_000.0, y: 10_000.0, radius: 5000.0 }], touchy)
-  sea.add_pulse(Pulse { ..westerly(2.0), period: 6.0, period_above: 2.0 })
+  sea.add_pulse(Pulse { ..toward_reef(2.0), period: 6.0, period_above: 2.0 })
   expect is_about(run_to(edit sea, 6)[0].height, 1.0)
 }
 
@@ -339,7 +332,7 @@ test "a scatter that's well under the limit isn't broken, even where its front l
 
 // With no scatter, it would break on the reef.
 test "a big swell that a scatter has thinned is small swell, and doesn't break" {
-  pulse = Pulse { ..westerly(4.0), x: -97_000.0, width: 4000.0, scatter: 40.0 }
+  pulse = Pulse { ..toward_reef(4.0), x: -97_000.0, width: 4000.0, scatter: 40.0 }
   var sea = reef([pulse], [Spot { ..on_reef, radius: 300.0 }], 800)
   expect is_about(run_to(edit sea, 4)[0].height, 1.36) and sea.census().broken == 0
 }

@@ -1,6 +1,7 @@
 // The ends of a packet's path: where it's launched, and where it enters and leaves the map.
 
 import swell { Grid, Pulse, Report, Sea, Settings, Spot }
+import ./helpers { westerly }
 
 // A map of 20 by 10 cells of 500 m. It's deep, apart from a reef that allows waves of 0.78 m.
 fn sea_with(spots: [Spot], is_reef: fn(Int, Int) -> Bool) -> Sea {
@@ -9,18 +10,7 @@ fn sea_with(spots: [Spot], is_reef: fn(Int, Int) -> Bool) -> Sea {
   Sea.new(grid, spots, Settings { packets_per_hour: 200 })
 }
 
-const westerly = Pulse {
-  storm: 1,
-  x: -1000.0,
-  y: 2500.0,
-  width: 2000.0,
-  direction: 270.0,
-  spread: 0.0,
-  height: 2.0,
-  period: 14.0,
-  start_hour: 0,
-  hours: 2,
-}
+const nearby = Pulse { ..westerly, x: -1000.0, y: 2500.0, width: 2000.0 }
 
 // The reports for the second hour, by which the swell has filled the map.
 fn settled(edit sea: Sea, pulses: [Pulse]) -> List<Report> {
@@ -32,19 +22,19 @@ fn settled(edit sea: Sea, pulses: [Pulse]) -> List<Report> {
 test "swell breaks on the reef that it's launched on, however little of that is ahead" {
   var sea = sea_with([Spot { x: 5000.0, y: 2500.0, radius: 500.0 }], (column, _) => column == 4)
   count = each(1, 16)
-  pulse = Pulse { ..westerly, x: each(2100.0, 2400.0, 2490.0), height: 2.0 / F64(count).sqrt() }
+  pulse = Pulse { ..nearby, x: each(2100.0, 2400.0, 2490.0), height: 2.0 / F64(count).sqrt() }
   expect settled(edit sea, List.filled(count, pulse))[0].height.is_near(0.78, 0.02)
 }
 
 test "swell that leaves the map just short of a reef isn't broken" {
   var sea = sea_with([], (column, row) => column == 4 and row == 9)
   _ = settled(edit sea, [
-    Pulse { ..westerly, x: 1300.0, y: 4350.0, width: 40.0, direction: 225.0, period: 5.0 },
+    Pulse { ..nearby, x: 1300.0, y: 4350.0, width: 40.0, direction: 225.0, period: 5.0 },
   ])
   expect sea.census().broken == 0 and sea.census().off_map > 300
 }
 
 test "a spot at the edge where swell leaves the map reads the swell that was sent" {
   var sea = sea_with([Spot { x: 9990.0, y: 2500.0, radius: 100.0 }], (_, _) => false)
-  expect settled(edit sea, [Pulse { ..westerly, x: 130.0 }])[0].height.is_near(2.0, 0.05)
+  expect settled(edit sea, [Pulse { ..nearby, x: 130.0 }])[0].height.is_near(2.0, 0.05)
 }

@@ -3,6 +3,7 @@
 
 import random
 import swell { Grid, Pulse, Report, Sea, Settings, Spot }
+import ./helpers { westerly }
 
 // The shelf is 80 cells of 50 m across and 12 m deep, and each cell is off that by up to `bumps`.
 data Shelf { seed: u64, bumps: F64 }
@@ -20,20 +21,7 @@ fn sea_over(shelf: Shelf, beyond: [F64], settings: Settings) -> Sea {
   Sea.new(Grid { columns, rows: 60, cell_size: 50.0, depths }, [spot], settings)
 }
 
-fn westerly(height: F64) -> Pulse {
-  Pulse {
-    storm: 1,
-    x: -100.0,
-    y: 1500.0,
-    width: 100_000.0,
-    direction: 270.0,
-    spread: 0.0,
-    height,
-    period: 14.0,
-    start_hour: 0,
-    hours: 2,
-  }
-}
+fn toward_shelf(height: F64) -> Pulse { Pulse { ..westerly, x: -100.0, y: 1500.0, height } }
 
 // The report for the second hour, by which the swell has filled the map.
 fn settled(edit sea: Sea, pulses: [Pulse]) -> Report {
@@ -45,7 +33,7 @@ fn settled(edit sea: Sea, pulses: [Pulse]) -> Report {
 test "swell gets across a bumpy shelf" {
   settings = Settings { fade_height: 0.1, packets_per_hour: 300 }
   var sea = sea_over(Shelf { seed: 1, bumps: 2.0 }, [12.0; 10], settings)
-  expect settled(edit sea, [westerly(0.5)]).height > 0.35
+  expect settled(edit sea, [toward_shelf(0.5)]).height > 0.35
   expect sea.census().faded == 0
 }
 
@@ -53,7 +41,9 @@ test "no floor makes swell fade" (seed: u64, bumps: u8, period: u8, angle: i8) {
   settings = Settings { fade_height: 0.45, packets_per_hour: 10 }
   var sea = sea_over(Shelf { seed, bumps: F64(bumps) / 50.0 }, [], settings)
   direction = 270.0 + F64(angle) / 2.0
-  _ = settled(edit sea, [Pulse { ..westerly(0.5), period: 6.0 + F64(period) / 16.0, direction }])
+  _ = settled(edit sea, [
+    Pulse { ..toward_shelf(0.5), period: 6.0 + F64(period) / 16.0, direction },
+  ])
   expect sea.census().faded == 0
 }
 
@@ -63,7 +53,7 @@ const reef = [9.0, 6.0, 4.0, 3.0, 3.0, 3.0, 4.0, 6.0, 9.0] + List.filled(10, 12.
 
 test "swell that has crossed a bumpy shelf breaks on the reef behind it" {
   var sea = sea_over(Shelf { seed: 1, bumps: 1.0 }, reef, Settings { packets_per_hour: 600 })
-  expect settled(edit sea, [westerly(4.0)]).height.is_near(1.72, 0.17)
+  expect settled(edit sea, [toward_shelf(4.0)]).height.is_near(1.72, 0.17)
 }
 
 // The swell is far over the limit, so even the thin places that the bumps leave in it are cut. It
@@ -76,7 +66,12 @@ test "whatever floor it has crossed, the swell behind a reef is what the reef al
   set_time_limit(120s)
   var sea =
     sea_over(Shelf { seed, bumps: F64(bumps) / 200.0 }, reef, Settings { packets_per_hour: 600 })
-  pulses = if is_divided { [westerly(3.0), westerly(4.0)] } else { List.filled(1, westerly(5.0)) }
+  pulses = if is_divided {
+    [toward_shelf(3.0), toward_shelf(4.0)]
+  } else {
+    List.filled(1, toward_shelf(5.0))
+  }
+
   expect 1.4 < settled(edit sea, pulses).height < 2.0
 }
 
@@ -90,7 +85,15 @@ fn down_channel(rows: Int, cell_size: F64, banks: F64, channel: F64) -> F64 {
   grid = Grid { columns: 3, rows, cell_size, depths }
   var sea = Sea.new(grid, [spot], Settings { packets_per_hour: 1 })
   y = F64(rows) * cell_size
-  sea.add_pulse(Pulse { ..westerly(3.0), x: spot.x, y, width: cell_size, direction: 0.0, hours: 9 })
+  sea.add_pulse(Pulse {
+    ..toward_shelf(3.0),
+    x: spot.x,
+    y,
+    width: cell_size,
+    direction: 0.0,
+    hours: 9,
+  })
+
   for hour in 0..4 { _ = sea.advance(F64(hour) / 4.0) }
   sea.advance(1.0)[0].height
 }

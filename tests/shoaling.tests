@@ -3,6 +3,7 @@
 
 import math { tau }
 import swell { Grid, Pulse, Report, Sea, Settings, Spot }
+import ./helpers { westerly }
 import ./textbook { Swell }
 
 const offshore = 300.0
@@ -34,15 +35,14 @@ fn forecast(swells: [Swell], reef: F64, tide: F64, fraction: F64, quarters: Int)
   for one in swells {
     heading = one.angle + F64(quarters) * tau / 4.0
     sea.add_pulse(Pulse {
+      ..westerly,
       storm: one.storm,
       x: 1200.0 - 600.0 * east - 2000.0 * heading.cos(),
       y: 1200.0 - 600.0 * north - 2000.0 * heading.sin(),
       width: 1500.0,
       direction: (270.0 - heading.to_degrees()).floor_mod(360.0),
-      spread: 0.0,
       height: one.height,
       period: one.period,
-      start_hour: 0,
       hours: 3,
     })
   }

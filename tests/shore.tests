@@ -1,6 +1,7 @@
 // Spots that are close to a steep shore.
 
 import swell { Grid, Pulse, Report, Sea, Settings, Spot }
+import ./helpers { westerly }
 
 // Turns a point counterclockwise with the map that it's on, which is `width` by `height` at first.
 fn turned(x: F64, y: F64, width: F64, height: F64, quarters: Int) -> (F64, F64) {
@@ -23,18 +24,7 @@ fn steep_shore(spots: [(F64, F64)], quarters: Int, depth: fn(Int) -> F64) -> Lis
 
   var sea = Sea.new(Grid { columns, rows, cell_size: 500.0, depths }, placed, Settings {})
   (x, y) = turned(-10_000.0, 2500.0, 10_000.0, 5000.0, quarters)
-  sea.add_pulse(Pulse {
-    storm: 1,
-    x,
-    y,
-    width: 100_000.0,
-    direction: 270.0 - 90.0 * F64(quarters),
-    spread: 0.0,
-    height: 2.0,
-    period: 14.0,
-    start_hour: 0,
-    hours: 8,
-  })
+  sea.add_pulse(Pulse { ..westerly, x, y, direction: 270.0 - 90.0 * F64(quarters), hours: 8 })
 
   for _ in 0..2 { _ = sea.advance(0.0) }
   sea.advance(0.0)
@@ -74,18 +64,7 @@ test "a spot on a channel that's much narrower than its circle reads the swell i
   grid = Grid { columns: 100, rows: 100, cell_size: 20.0, depths }
   spot = Spot { x: 1000.0, y: 1010.0, radius: 900.0 }
   var sea = Sea.new(grid, [spot], Settings { packets_per_hour: 20 })
-  sea.add_pulse(Pulse {
-    storm: 1,
-    x: -1000.0,
-    y: 1010.0,
-    width: 40.0,
-    direction: 270.0,
-    spread: 0.0,
-    height: 2.0,
-    period: 14.0,
-    start_hour: 0,
-    hours: 2,
-  })
+  sea.add_pulse(Pulse { ..westerly, x: -1000.0, y: 1010.0, width: 40.0 })
 
   _ = sea.advance(0.0)
   expect sea.advance(0.0)[0].height.is_near(2.0, 0.01)

@@ -2,6 +2,7 @@
 // next to a wall turns ashore.
 
 import swell { Grid, Pulse, Sea, Settings, Spot }
+import ./helpers { degrees_of, westerly }
 
 // The height 1 km up a straight channel, as a share of that in open water of the same depth. The
 // channel is this many cells wide, at an angle counterclockwise from east. The spot is one cell
@@ -21,16 +22,13 @@ fn share_up_channel(cells: F64, degrees: F64, depth: F64, period: F64) -> F64 {
     )
 
     sea.add_pulse(Pulse {
-      storm: 1,
+      ..westerly,
       x: 1250.0 - 2000.0 * east,
       y: 1250.0 - 2000.0 * north,
       width: 600.0,
       direction: (270.0 - degrees).floor_mod(360.0),
-      spread: 0.0,
       height: 1.0,
       period,
-      start_hour: 0,
-      hours: 2,
     })
 
     _ = sea.advance(0.0)
@@ -56,6 +54,6 @@ test "at any bearing, two cells between a spot and each wall are enough" (
 ) {
   set_time_limit(120s)
   share =
-    share_up_channel(5.0, F64(bearing) * 1.40625, 3.0 + F64(depth) / 4.0, 6.0 + F64(period) / 16.0)
+    share_up_channel(5.0, degrees_of(bearing), 3.0 + F64(depth) / 4.0, 6.0 + F64(period) / 16.0)
   expect share.is_near(1.0, 0.01)
 }
