@@ -1,23 +1,17 @@
 import ./src/vector
-import ./tests/helpers { westerly }
+import ./tests/helpers { Chart, sea_over, settled, westerly }
 
-// A map 10 km square, with its depth sampled at the middle of each cell.
-fn sea_over(cells: Int, settings: Settings, surf_spots: [Spot], depth: fn(F64, F64) -> F64) -> Sea {
-  cell_size = 10_000.0 / F64(cells)
-  depths = List.filled_by(
-    cells * cells,
-    index => depth((F64(index % cells) + 0.5) * cell_size, (F64(index / cells) + 0.5) * cell_size),
-  )
-
-  Sea.new(Grid { columns: cells, rows: cells, cell_size, depths }, surf_spots, settings)
+// A map 10 km square, with this many cells along each edge.
+fn square(cells: Int) -> Chart {
+  Chart { columns: cells, rows: cells, cell_size: 10_000.0 / F64(cells) }
 }
 
 const few = Settings { packets_per_hour: 50 }
 
-fn ocean(settings: Settings = few) -> Sea { sea_over(10, settings, [], (_, _) => 4000.0) }
+fn ocean(settings: Settings = few) -> Sea { sea_over(square(10), settings, [], (_, _) => 4000.0) }
 
 // It faces west, with a slope of 1 in 50 and its shore at x = 8 km.
-fn beach() -> Sea { sea_over(50, few, [], (x, _) => (8000.0 - x) / 50.0) }
+fn beach() -> Sea { sea_over(square(50), few, [], (x, _) => (8000.0 - x) / 50.0) }
 
 const nearby = Pulse { ..westerly, y: 5000.0, width: 2000.0, period: 12.0 }
 
@@ -61,7 +55,7 @@ test "a pulse that's aimed away from the map is counted as off it" {
 
 test "packets that break on a shelf are broken from then on, unless the tide lifts them over" {
   (tide, broken) = each((0.0, 100), (3.0, 0))
-  var sea = sea_over(10, few, [], (_, _) => 2.0)
+  var sea = sea_over(square(10), few, [], (_, _) => 2.0)
   sea.add_pulse(Pulse { ..nearby, x: 1.0 })
   sea.run(2, tide)
   expect sea.census().broken == broken and sea.fleet.packets.size > 0
@@ -70,14 +64,14 @@ test "packets that break on a shelf are broken from then on, unless the tide lif
 }
 
 test "whitewater that fades is still counted as broken" {
-  var sea = sea_over(10, Settings { ..few, halving_distance: 1000.0 }, [], (_, _) => 2.0)
+  var sea = sea_over(square(10), Settings { ..few, halving_distance: 1000.0 }, [], (_, _) => 2.0)
   sea.add_pulse(Pulse { ..nearby, x: 1.0, height: 4.0 })
   sea.run(3)
   expect sea.census() == Census { ..nothing_left, broken: 100 } and sea.fleet.packets.is_empty()
 }
 
 test "packets that the ebb strands are broken" {
-  var sea = sea_over(10, few, [], (_, _) => -1.0)
+  var sea = sea_over(square(10), few, [], (_, _) => -1.0)
   sea.add_pulse(Pulse { ..nearby, height: 0.2, hours: 1 })
   sea.run(1, 2.0)
   before = sea.census()
@@ -111,11 +105,11 @@ test "a feed's marks for a missing value are refused, and change nothing" {
 
 test "a map with a missing depth is refused" {
   mark = each(-9999.0, -9999.9, -32767.0, 32767.0, 99_999.0, 9.97e36)
-  expect sea_over(2, few, [], (x, y) => if x < y { mark } else { 20.0 }) fails :bad_depth(2)
+  expect sea_over(square(2), few, [], (x, y) => if x < y { mark } else { 20.0 }) fails :bad_depth(2)
 }
 
 test "the highest mountain, the deepest trench and the greatest tides and swells are accepted" {
-  var sea = sea_over(2, few, [], (x, _) => if x < 5000.0 { 10_935.0 } else { -8849.0 })
+  var sea = sea_over(square(2), few, [], (x, _) => if x < 5000.0 { 10_935.0 } else { -8849.0 })
   expect sea.add_pulse(Pulse { ..nearby, height: 20.0, period: 30.0 }) succeeds
   expect sea.advance(each(-17.0, 17.0)) succeeds
 }
@@ -140,18 +134,12 @@ const enough = Settings { packets_per_hour: 200 }
 const steady = Pulse { ..nearby, hours: 9 }
 const middle = Spot { x: 5000.0, y: 5000.0, radius: 300.0 }
 
-// The reports for the second hour, by which a nearby pulse has filled the map.
-fn Sea.settled(edit self, pulses: [Pulse], tide: F64 = 0.0) -> List<Report> {
-  for one in pulses { @add_pulse(one) }
-  @run(1, tide)
-  @advance(tide)
-}
-
 test "in deep water, a spot gets the swell that was sent, and one beside it gets none" {
   direction = each(0.0, 45.0, 180.0, 300.0)
   start = vector.heading_from(direction).times(-9000.0)
-  var sea = sea_over(10, enough, [middle, Spot { ..middle, x: 9000.0 }], (_, _) => 4000.0)
-  found = sea.settled([Pulse { ..steady, x: 5000.0 + start.x, y: 5000.0 + start.y, direction }])
+  var sea = sea_over(square(10), enough, [middle, Spot { ..middle, x: 9000.0 }], (_, _) => 4000.0)
+  found =
+    settled(edit sea, [Pulse { ..steady, x: 5000.0 + start.x, y: 5000.0 + start.y, direction }])
   expect found[0].height.is_near(2.0, 0.01) and not found[0].is_breaking
   expect found[0].direction is some(from)
     and ((from - direction + 1.0).floor_mod(360.0)).is_near(1.0, 1e-6)
@@ -168,14 +156,14 @@ test "in deep water, a spot gets the swell that was sent, and one beside it gets
 
 test "a spot that straddles blocks of cells misses no packet" (x: u8, y: u8) {
   spot = Spot { x: 3500.0 + F64(x) * 4.0, y: 3500.0 + F64(y) * 4.0, radius: 400.0 }
-  var sea = sea_over(20, Settings { packets_per_hour: 40 }, [spot], (_, _) => 4000.0)
-  expect sea.settled([Pulse { ..steady, y: 4000.0 }])[0].height.is_near(2.0, 0.02)
+  var sea = sea_over(square(20), Settings { packets_per_hour: 40 }, [spot], (_, _) => 4000.0)
+  expect settled(edit sea, [Pulse { ..steady, y: 4000.0 }])[0].height.is_near(2.0, 0.02)
 }
 
 test "storms add by their energy, and the largest gives the direction" {
-  var sea = sea_over(10, enough, [middle], (_, _) => 4000.0)
+  var sea = sea_over(square(10), enough, [middle], (_, _) => 4000.0)
   southerly = Pulse { ..steady, storm: -5, x: 5000.0, y: 0.0, direction: 180.0 }
-  [found] = sea.settled([
+  [found] = settled(edit sea, [
     Pulse { ..steady, height: 3.0 },
     Pulse { ..southerly, height: 8.0.sqrt(), period: 10.0 },
     Pulse { ..southerly, height: 8.0.sqrt(), period: 16.0 },
@@ -191,7 +179,7 @@ test "storms add by their energy, and the largest gives the direction" {
 }
 
 test "a distant storm's long swell arrives before its short swell" {
-  var sea = sea_over(10, few, [middle], (_, _) => 4000.0)
+  var sea = sea_over(square(10), few, [middle], (_, _) => 4000.0)
   sea.add_pulse(Pulse { ..nearby, storm: 10, x: -1e6, period: 10.0 })
   sea.add_pulse(Pulse { ..nearby, storm: 20, x: -1e6, period: 20.0 })
   var first_hours = Map<Int, Int>()
@@ -205,8 +193,8 @@ test "a distant storm's long swell arrives before its short swell" {
 
 test "swells that wouldn't break alone are held to the limit together, whatever the tide" {
   (tide, is_breaking) = each((0.0, true), (2.0, false))
-  var sea = sea_over(10, enough, [middle], (_, _) => 4.0)
-  found = sea.settled([steady, Pulse { ..steady, storm: 2 }], tide)[0]
+  var sea = sea_over(square(10), enough, [middle], (_, _) => 4.0)
+  found = settled(edit sea, [steady, Pulse { ..steady, storm: 2 }], tide)[0]
   expect sea.census().broken == if is_breaking { 800 } else { 0 }
   expect found.is_breaking == is_breaking and found.depth == 4.0 + tide
   expect (found.height == 0.78 * found.depth) == is_breaking
@@ -215,8 +203,8 @@ test "swells that wouldn't break alone are held to the limit together, whatever 
 
 test "a spot in the surf gets whitewater, and nothing once the tide leaves it dry" {
   inside = Spot { x: 7900.0, y: 5000.0, radius: 80.0 }
-  var sea = sea_over(50, enough, [inside], (x, _) => (8000.0 - x) / 50.0)
-  found = sea.settled([Pulse { ..steady, height: 5.0 }])[0]
+  var sea = sea_over(square(50), enough, [inside], (x, _) => (8000.0 - x) / 50.0)
+  found = settled(edit sea, [Pulse { ..steady, height: 5.0 }])[0]
   expect found.is_breaking and found.height.is_near(0.78 * 2.0, 0.05)
 
   dry = sea.advance(-2.5)[0]
@@ -225,21 +213,26 @@ test "a spot in the surf gets whitewater, and nothing once the tide leaves it dr
 
 test "a lagoon that's walled off by land stays flat" {
   lagoon = Spot { x: 8000.0, y: 8000.0, radius: 900.0 }
-  var sea =
-    sea_over(20, few, [middle, lagoon], (x, y) => if x + y == 13_000.0 { -3.0 } else { 25.0 })
-  found = sea.settled([Pulse { ..steady, x: 0.0, y: 0.0, width: 20_000.0, direction: 225.0 }])
-  expect found[0].height > 1.0 and found[1].height == 0.0
-}
-
-test "a harbor gets none of the waves outside its breakwater, though its circle reaches them" {
-  harbor = Spot { x: 5500.0, y: 5000.0, radius: 900.0 }
-  var sea = sea_over(50, few, [harbor, Spot { ..harbor, x: 4900.0 }], (x, _) => if x == 5100.0 {
+  var sea = sea_over(square(20), few, [middle, lagoon], (x, y) => if x + y == 13_000.0 {
     -3.0
   } else {
     25.0
   })
 
-  found = sea.settled([steady])
+  found = settled(edit sea, [Pulse { ..steady, x: 0.0, y: 0.0, width: 20_000.0, direction: 225.0 }])
+  expect found[0].height > 1.0 and found[1].height == 0.0
+}
+
+test "a harbor gets none of the waves outside its breakwater, though its circle reaches them" {
+  harbor = Spot { x: 5500.0, y: 5000.0, radius: 900.0 }
+  var sea = sea_over(
+    square(50),
+    few,
+    [harbor, Spot { ..harbor, x: 4900.0 }],
+    (x, _) => if x == 5100.0 { -3.0 } else { 25.0 },
+  )
+
+  found = settled(edit sea, [steady])
   expect found[0].height == 0.0 and found[0].storms.is_empty() and found[1].height > 1.5
 }
 

@@ -2,19 +2,13 @@
 
 import ./depth_map { DepthMap, Grid }
 import ./vector { Vector }
+import /tests/helpers { Chart }
 
 pub fn at(x: F64, y: F64) -> Vector { Vector { x, y } }
 
 // Samples a depth at the middle of each cell.
 pub fn sounded(columns: Int, rows: Int, cell_size: F64, depth: fn(F64, F64) -> F64) -> DepthMap {
-  depths = List.filled_by(
-    columns * rows,
-    index => depth(
-      (F64(index % columns) + 0.5) * cell_size,
-      (F64(index / columns) + 0.5) * cell_size,
-    ),
-  )
-
+  depths = Chart { columns, rows, cell_size }.depths(depth)
   DepthMap.new(Grid { columns, rows, cell_size, depths })
 }
 

@@ -1,24 +1,17 @@
 // Shallows that have deep water all round them. Their rims turn swell back, and can hold it.
 
-import swell { Census, Grid, Pulse, Sea, Settings, Spot }
-import ./helpers { aimed_at, degrees_of }
+import swell { Census, Pulse, Sea, Settings, Spot }
+import ./helpers { Chart, aimed_at, degrees_of, sea_over }
 
 // A square map of 100 m cells, with a spot that takes in all of it. The depth is given from the
 // map's middle.
-fn sea_over(cells: Int, depth: fn(F64, F64) -> F64) -> Sea {
+fn watched_sea(cells: Int, depth: fn(F64, F64) -> F64) -> Sea {
   half = F64(cells) * 50.0
-  depths = List.filled_by(
-    cells * cells,
-    index => depth(
-      (F64(index % cells) + 0.5) * 100.0 - half,
-      (F64(index / cells) + 0.5) * 100.0 - half,
-    ),
-  )
-
-  Sea.new(
-    Grid { columns: cells, rows: cells, cell_size: 100.0, depths },
-    [Spot { x: 50.0, y: 50.0, radius: 3.0 * half }],
+  sea_over(
+    Chart { columns: cells, rows: cells, cell_size: 100.0 },
     Settings { packets_per_hour: 100, halving_distance: 1e12 },
+    [Spot { x: 50.0, y: 50.0, radius: 3.0 * half }],
+    (x, y) => depth(x - half, y - half),
   )
 }
 
@@ -56,7 +49,7 @@ test "two hours after a storm, the sea is flat over any bank" (
 ) {
   set_time_limit(120s)
   cells = 30 + Int(margin % 32)
-  var sea = sea_over(cells, (x, y) => bank.depth(x, y))
+  var sea = watched_sea(cells, (x, y) => bank.depth(x, y))
   var pulse = storm(cells, degrees_of(bearing), F64(distance) * 10.0)
   pulse.height = 0.5 + F64(height) / 64.0
   if is_banded {
@@ -84,7 +77,7 @@ test "swell that bends round an island or a headland, or follows a ridge, doesn'
 ) {
   set_time_limit(120s)
   shape = each(0..3)
-  var sea = sea_over(40, (x, y) => passable(shape, x, y))
+  var sea = watched_sea(40, (x, y) => passable(shape, x, y))
   sea.add_pulse(storm(40, degrees_of(bearing), 3000.0))
   for _ in 0..3 { _ = sea.advance(0.0) }
   expect sea.census().traveling == 0 and sea.census().faded == 0

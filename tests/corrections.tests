@@ -1,28 +1,18 @@
 // Spots that are corrected. To be quick, these send few packets.
 
-import swell { Contribution, Grid, Pulse, Report, Sea, Settings, Spot }
-import ./helpers { aimed_at }
+import swell { Contribution, Pulse, Report, Sea, Settings, Spot }
+import ./helpers { Chart, aimed_at, sea_over, settled }
 
 const middle = Spot { x: 5000.0, y: 5000.0, radius: 2000.0 }
 
-// A map of 10 by 10 cells of 1,000 m.
-fn sea_over(depths: [F64], spots: [Spot]) -> Sea {
-  settings = Settings { halving_distance: 1e12, packets_per_hour: 50 }
-  Sea.new(Grid { columns: 10, rows: 10, cell_size: 1000.0, depths }, spots, settings)
-}
+const chart = Chart { columns: 10, rows: 10, cell_size: 1000.0 }
+const few = Settings { halving_distance: 1e12, packets_per_hour: 50 }
 
-fn ocean(spots: [Spot]) -> Sea { sea_over(List.filled(100, 4000.0), spots) }
+fn ocean(spots: [Spot]) -> Sea { sea_over(chart, few, spots, (_, _) => 4000.0) }
 
 // Its front is 20 km from the map's middle.
 fn swell_from(direction: F64, height: F64, storm: Int = 1) -> Pulse {
   Pulse { ..aimed_at(5000.0, 5000.0, direction, 20_000.0), storm, height, period: 15.0, hours: 9 }
-}
-
-// The reports for hour 3.
-fn settled(take sea: Sea, pulses: [Pulse], tide: F64 = 0.0) -> List<Report> {
-  for pulse in pulses { sea.add_pulse(pulse) }
-  for _ in 0..3 { _ = sea.advance(tide) }
-  sea.advance(tide)
 }
 
 test "a correction that's out of range is refused, with its spot's index" {
@@ -36,9 +26,10 @@ test "a correction at either end of its range is accepted" {
 
 test "each spot is corrected by its own percentage" {
   spots = [0.0, 25.0, -20.0].map(correction => Spot { ..middle, correction })
-  found = settled(ocean(spots), [swell_from(270.0, 2.0)])
+  var sea = ocean(spots), alone = ocean([middle])
+  found = settled(edit sea, [swell_from(270.0, 2.0)], hour: 3)
   for index, height in [2.0, 2.5, 1.6] { expect found[index].height.is_near(height, 0.02 * height) }
-  expect found[0] == settled(ocean([middle]), [swell_from(270.0, 2.0)])[0]
+  expect found[0] == settled(edit alone, [swell_from(270.0, 2.0)], hour: 3)[0]
 }
 
 // The spot is in 3 m of water, with a limit of 2.34 m. The map gives it 2.00 m, of two storms.
@@ -50,8 +41,8 @@ test "a correction stops at the breaking limit, tide included, and the storms sh
   // Coming from deep water to 3 m makes swell of 15 s higher by this much.
   shoaling = 1.498
   pulses = [swell_from(270.0, 1.6 / shoaling), swell_from(270.0, 1.2 / shoaling, 2)]
-  sea = sea_over(List.filled(100, depth), [Spot { ..middle, correction }])
-  found = settled(sea, pulses, tide)[0]
+  var sea = sea_over(chart, few, [Spot { ..middle, correction }], (_, _) => depth)
+  found = settled(edit sea, pulses, tide, hour: 3)[0]
   expect found.height.is_near(height, 0.02 * height) and found.height <= 0.78 * 3.0
   expect found.is_breaking == is_breaking
   expect found.storms[0].height.is_near(0.8 * found.height, 1e-9)
@@ -60,9 +51,10 @@ test "a correction stops at the breaking limit, tide included, and the storms sh
 
 // The circle takes in deeper cells, whose swell is far over the limit of the spot's own.
 test "a spot that's held to its limit is lowered from there, and is still breaking" {
-  depths = List.filled_by(100, index => if index == 55 { 1.0 } else { 4000.0 })
   spots = [0.0, -20.0].map(correction => Spot { ..middle, correction })
-  found = settled(sea_over(depths, spots), [swell_from(270.0, 4.0)])
+  var sea =
+    sea_over(chart, few, spots, (x, y) => if x == 5500.0 and y == 5500.0 { 1.0 } else { 4000.0 })
+  found = settled(edit sea, [swell_from(270.0, 4.0)], hour: 3)
   expect found[0].height == 0.78 and found[1].height.is_near(0.8 * 0.78, 1e-12)
   expect found[0].is_breaking and found[1].is_breaking
 }
@@ -104,8 +96,9 @@ test "over any floor, a correction changes its own spot's heights and nothing el
     correction: F64(place.correction % 81),
   })
 
-  var corrected = sea_over(depths, spots)
-  var plain = sea_over(depths, spots.map(spot => Spot { ..spot, correction: 0.0 }))
+  var corrected = sea_over(chart, few, spots, (x, y) => depths[chart.index_at(x, y)])
+  uncorrected = spots.map(spot => Spot { ..spot, correction: 0.0 })
+  var plain = sea_over(chart, few, uncorrected, (x, y) => depths[chart.index_at(x, y)])
   for index, storm in storms {
     var pulse =
       swell_from(F64(storm.bearing) * 360.0 / 255.0, 0.5 + F64(storm.height) / 64.0, index)

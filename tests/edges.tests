@@ -1,7 +1,7 @@
 // Swell that comes in over the edges of a map whose depths stop short of deep water.
 
-import swell { Edges, Grid, Pulse, Report, Sea, Settings, Spot }
-import ./helpers { degrees_of, westerly }
+import swell { Edges, Pulse, Report, Sea, Settings, Spot }
+import ./helpers { Chart, degrees_of, run_to, sea_over, settled, westerly }
 import ./textbook { Swell }
 
 const ocean = 10_000.0
@@ -10,71 +10,50 @@ const ocean = 10_000.0
 // `quarters`. The tide is included in the depths that it's given. There are twenty or more packets
 // across a spot, as the README asks, since two edges' strips can overlap by half of one at a
 // corner.
-data Chart { columns: Int, rows: Int, quarters: Int = 0, tide: F64 = 0.0, packets: Int = 400 }
+data Coast { columns: Int, rows: Int, quarters: Int = 0, tide: F64 = 0.0, packets: Int = 400 }
 
-// Where a point is once the map has been turned.
-fn Chart.place(self, x: F64, y: F64) -> (F64, F64) {
-  (width, height) = (F64(@columns) * 100.0, F64(@rows) * 100.0)
-  [(x, y), (y, width - x), (width - x, height - y), (height - y, x)][@quarters]
+fn Coast.chart(self) -> Chart {
+  Chart { columns: @columns, rows: @rows, cell_size: 100.0, quarters: @quarters }
 }
 
 // `marked` has the west, north, east and south edges. Each spot has a radius of 150 m.
-fn Chart.sea(self, marked: [Bool; 4], spots: [(F64, F64)], depth: fn(F64, F64) -> F64) -> Sea {
-  (columns, rows) = if @quarters % 2 == 0 { (@columns, @rows) } else { (@rows, @columns) }
-  var depths = List.filled(columns * rows, 0.0)
-  for index in 0..depths.size {
-    (x, y) = (F64(index % @columns) * 100.0 + 50.0, F64(index / @columns) * 100.0 + 50.0)
-    (east, north) = @place(x, y)
-    depths[(north / 100.0).to_int_clamped() * columns + (east / 100.0).to_int_clamped()] =
-      depth(x, y) - @tide
-  }
-
-  turned = List.filled_by(4, edge => marked[(edge + 4 - @quarters) % 4])
-  open_edges = Edges { west: turned[0], north: turned[1], east: turned[2], south: turned[3] }
-  Sea.new(
-    Grid { columns, rows, cell_size: 100.0, depths },
-    spots.map(((x, y)) => Spot { x: @place(x, y).0, y: @place(x, y).1, radius: 150.0 }),
+fn Coast.sea(self, marked: [Bool; 4], spots: [(F64, F64)], depth: fn(F64, F64) -> F64) -> Sea {
+  open_edges = Edges { west: marked[0], north: marked[1], east: marked[2], south: marked[3] }
+  sea_over(
+    @chart(),
     Settings { packets_per_hour: @packets, halving_distance: 1e12, open_edges },
+    spots.map(((x, y)) => Spot { x, y, radius: 150.0 }),
+    (x, y) => depth(x, y) - @tide,
   )
-}
-
-fn Chart.direction(self, swell: Swell) -> F64 {
-  (270.0 - swell.angle.to_degrees() + 90.0 * F64(@quarters)).floor_mod(360.0)
 }
 
 // The reports for the second hour of swell that covers the map from 3 km before its middle.
-fn Chart.forecast(self, edit sea: Sea, swell: Swell, pulses: Int = 1) -> List<Report> {
-  (x, y) = @place(
-    F64(@columns) * 50.0 - 3000.0 * swell.angle.cos(),
-    F64(@rows) * 50.0 - 3000.0 * swell.angle.sin(),
-  )
-
-  pulse = Pulse {
+fn Coast.forecast(self, edit sea: Sea, swell: Swell, pulses: Int = 1) -> List<Report> {
+  pulse = @chart().pulse(Pulse {
     ..westerly,
     storm: swell.storm,
-    x,
-    y,
+    x: F64(@columns) * 50.0 - 3000.0 * swell.angle.cos(),
+    y: F64(@rows) * 50.0 - 3000.0 * swell.angle.sin(),
     width: 20_000.0,
-    direction: @direction(swell),
+    direction: swell.direction(),
     height: swell.height,
     period: swell.period,
-  }
+  })
 
-  for _ in 0..pulses { sea.add_pulse(pulse) }
-  _ = sea.advance(@tide)
-  sea.advance(@tide)
+  settled(edit sea, List.filled(pulses, pulse), @tide)
 }
 
-fn Chart.agrees(self, found: Report, expected: Swell) -> Bool {
+fn Coast.agrees(self, found: Report, expected: Swell) -> Bool {
   (found.height / expected.height).is_near(1.0, 0.02)
     and found.direction is some(from)
-    and (from - @direction(expected) + 180.0).floor_mod(360.0).is_near(180.0, 0.5)
+    and (from - @chart().direction(expected.direction()) + 180.0).floor_mod(360.0)
+      .is_near(180.0, 0.5)
 }
 
 data Drawn { depth: u8, period: u8, angle: i8, tide: i8, quarters: u8 }
 
-fn Drawn.chart(self, columns: Int, rows: Int) -> Chart {
-  Chart { columns, rows, quarters: @quarters % 4, tide: F64(@tide) / 32.0 }
+fn Drawn.coast(self, columns: Int, rows: Int) -> Coast {
+  Coast { columns, rows, quarters: @quarters % 4, tide: F64(@tide) / 32.0 }
 }
 
 // It's up to 64 degrees off straight at the shore.
@@ -99,10 +78,10 @@ test "over a marked edge, swell has come up from deep water as the textbook says
   drawn: Drawn,
   others: [Bool; 3],
 ) {
-  (chart, swell) = (drawn.chart(4, 20), drawn.swell(0.5))
+  (coast, swell) = (drawn.coast(4, 20), drawn.swell(0.5))
   marked = [true, others[0], others[1], others[2]]
-  var sea = chart.sea(marked, [(200.0, 1000.0)], (_, y) => walled(y, drawn.water()))
-  expect chart.agrees(chart.forecast(edit sea, swell)[0], swell.at(drawn.water(), ocean))
+  var sea = coast.sea(marked, [(200.0, 1000.0)], (_, y) => walled(y, drawn.water()))
+  expect coast.agrees(coast.forecast(edit sea, swell)[0], swell.at(drawn.water(), ocean))
 }
 
 test "unless just one edge is marked, an unmarked one doesn't turn swell" {
@@ -113,16 +92,16 @@ test "unless just one edge is marked, an unmarked one doesn't turn swell" {
     [false, true, true, true],
   )
 
-  chart = Chart { columns: 4, rows: 20, quarters: each(0..4) }
+  coast = Coast { columns: 4, rows: 20, quarters: each(0..4) }
   swell = Swell { storm: 1, height: 1.0, period: 15.0, angle: 0.8 }
-  var sea = chart.sea(marked, [(200.0, 1000.0)], (_, y) => walled(y, 8.0))
+  var sea = coast.sea(marked, [(200.0, 1000.0)], (_, y) => walled(y, 8.0))
   shoaled = Swell { ..swell, angle: 0.0 }.at(8.0, ocean)
-  expect chart.agrees(chart.forecast(edit sea, swell)[0], Swell { ..shoaled, angle: swell.angle })
+  expect coast.agrees(coast.forecast(edit sea, swell)[0], Swell { ..shoaled, angle: swell.angle })
 }
 
 test "a front that lies on the map isn't turned" {
-  chart = Chart { columns: 80, rows: 80, packets: 10 }
-  var sea = chart.sea([true; 4], [(4000.0, 4000.0)], (_, _) => 8.0)
+  coast = Coast { columns: 80, rows: 80, packets: 10 }
+  var sea = coast.sea([true; 4], [(4000.0, 4000.0)], (_, _) => 8.0)
   sea.add_pulse(Pulse {
     ..westerly,
     x: 3500.0,
@@ -149,15 +128,15 @@ test "a spot on a straight coast reads as the textbook says, wherever the map is
 ) {
   set_time_limit(120s)
   (cut, beside) = (Int(seaward_cut % 16), 2 + Int(side_cut % 8))
-  (chart, swell) = (drawn.chart(24 - cut, 11), drawn.swell(0.5))
+  (coast, swell) = (drawn.coast(24 - cut, 11), drawn.swell(0.5))
   (x, depth) = (2000.0 - F64(cut) * 100.0, drawn.water() + 2.0)
-  var sea = chart.sea(
+  var sea = coast.sea(
     west,
     [(x, F64(beside) * 100.0)],
     (east, _) => depth * ((x - east) * F64(steepness) / 200_000.0).exp(),
   )
 
-  expect chart.agrees(chart.forecast(edit sea, swell)[0], swell.at(depth, ocean))
+  expect coast.agrees(coast.forecast(edit sea, swell)[0], swell.at(depth, ocean))
 }
 
 // The same coast. Its spot is 2 km from the whole map's marked edge, so by the README's rule all
@@ -170,10 +149,10 @@ test "wherever the map is cut off, a spot's swell comes from the part of the fro
 ) {
   set_time_limit(120s)
   (cut, beside) = (Int(seaward_cut % 16), 2 + Int(side_cut % 8))
-  (chart, swell) = (Chart { ..drawn.chart(24 - cut, 11), packets: 100 }, drawn.swell(0.5))
+  (coast, swell) = (Coast { ..drawn.coast(24 - cut, 11), packets: 100 }, drawn.swell(0.5))
   (x, y, depth) = (2000.0 - F64(cut) * 100.0, F64(beside) * 100.0, drawn.water() + 2.0)
   var sea =
-    chart.sea(west, [(x, y)], (east, _) => depth * ((x - east) * F64(steepness) / 200_000.0).exp())
+    coast.sea(west, [(x, y)], (east, _) => depth * ((x - east) * F64(steepness) / 200_000.0).exp())
 
   (cosine, sine) = (swell.angle.cos(), swell.angle.sin())
   (right, left) = (min(2000.0 * sine, 0.0) - 150.0, max(2000.0 * sine, 0.0) + 150.0)
@@ -181,24 +160,20 @@ test "wherever the map is cut off, a spot's swell comes from the part of the fro
   // Storm 1 is that part of the front, and the others carry it on to either hand.
   for storm, (from, to) in [(right - 3000.0, right), (right, left), (left, left + 3000.0)] {
     aside = (from + to) / 2.0
-    (east, north) =
-      chart.place(x - 3000.0 * cosine - aside * sine, y - 3000.0 * sine + aside * cosine)
-    sea.add_pulse(Pulse {
-      ..northerly,
+    sea.add_pulse(coast.chart().pulse(Pulse {
+      ..westerly,
       storm,
-      x: east,
-      y: north,
+      x: x - 3000.0 * cosine - aside * sine,
+      y: y - 3000.0 * sine + aside * cosine,
       width: to - from,
-      direction: chart.direction(swell),
+      direction: swell.direction(),
       height: swell.height,
       period: swell.period,
-      hours: 2,
-    })
+    }))
   }
 
-  _ = sea.advance(chart.tide)
-  found = sea.advance(chart.tide)[0]
-  expect found.storms.map(part => part.storm) == [1] and chart.agrees(found, swell.at(depth, ocean))
+  found = run_to(edit sea, 1, coast.tide)[0]
+  expect found.storms.map(part => part.storm) == [1] and coast.agrees(found, swell.at(depth, ocean))
 }
 
 // The flats get swell from the marked edge and from a side. Swell that has broken on them is
@@ -209,41 +184,41 @@ test "swell breaks by its height after turning, whether it's one pulse or four" 
   is_over: Bool,
 ) {
   set_time_limit(120s)
-  chart = drawn.chart(12, 14)
+  coast = drawn.coast(12, 14)
   depth = 2.0 + F64(drawn.depth) / 64.0
   fitting = 0.78 * depth / drawn.swell(1.0).at(depth, ocean).height
   count = if is_split { 4 } else { 1 }
   swell = drawn.swell(fitting * (if is_over { 1.3 } else { 0.9 }) / F64(count).sqrt())
   var sea =
-    chart.sea(west, [(1000.0, 700.0)], (x, _) => if x < 700.0 { depth } else { 1.5 * depth })
-  found = chart.forecast(edit sea, swell, count)[0]
+    coast.sea(west, [(1000.0, 700.0)], (x, _) => if x < 700.0 { depth } else { 1.5 * depth })
+  found = coast.forecast(edit sea, swell, count)[0]
   expect (sea.census().broken > 0) == is_over
   behind = drawn.swell(fitting * if is_over { 1.0 } else { 0.9 }).at(1.5 * depth, ocean)
-  expect chart.agrees(found, behind)
+  expect coast.agrees(found, behind)
 }
 
 // Half the wavelength of 10 s swell is 78.04 m. The coast's own bearings don't round to the grid's.
 test "along the coast or out to sea, an edge lets swell in just where the water is deep enough" {
   (depth, is_let_in) = each((78.1, true), (78.0, false))
-  chart = Chart { columns: 12, rows: 4, quarters: each(0..4), tide: each(-3.0, 3.0), packets: 100 }
+  coast = Coast { columns: 12, rows: 4, quarters: each(0..4), tide: each(-3.0, 3.0), packets: 100 }
   angle = each(90.0, -90.0, 105.0, -120.0, 180.0, 165.0).to_radians()
   swell = Swell { storm: 1, height: 1.0, period: 10.0, angle }
-  var sea = chart.sea(west, [(500.0, 200.0)], (_, _) => depth)
-  found = chart.forecast(edit sea, swell)[0]
+  var sea = coast.sea(west, [(500.0, 200.0)], (_, _) => depth)
+  found = coast.forecast(edit sea, swell)[0]
   if is_let_in {
-    expect chart.agrees(found, Swell { ..swell, height: 0.99 })
+    expect coast.agrees(found, Swell { ..swell, height: 0.99 })
   } else {
     expect found.height == 0.0 and found.storms.is_empty()
   }
 
-  _ = sea.advance(chart.tide)
+  _ = sea.advance(coast.tide)
   census = sea.census()
   expect census.off_map == 200 and census.launched == 200
 }
 
 test "swell from due north runs along the coast, whether that's given as 0 or as 360" {
-  chart = Chart { columns: 4, rows: 4, quarters: each(0, 2), packets: 20 }
-  var sea = chart.sea(west, [(200.0, 200.0)], (_, _) => 10.0)
+  coast = Coast { columns: 4, rows: 4, quarters: each(0, 2), packets: 20 }
+  var sea = coast.sea(west, [(200.0, 200.0)], (_, _) => 10.0)
   sea.add_pulse(Pulse { ..northerly, direction: each(0.0, 360.0) })
   expect sea.advance(0.0)[0].storms.is_empty()
   _ = sea.advance(0.0)
@@ -262,9 +237,9 @@ const northerly = Pulse {
 }
 
 test "swell that meets land at the landward edge is off the map, and not broken" {
-  chart = Chart { columns: 4, rows: 4, quarters: each(0..4), packets: 20 }
-  var sea = chart.sea(west, [], (_, _) => -5.0)
-  _ = chart.forecast(edit sea, Swell {
+  coast = Coast { columns: 4, rows: 4, quarters: each(0..4), packets: 20 }
+  var sea = coast.sea(west, [], (_, _) => -5.0)
+  _ = coast.forecast(edit sea, Swell {
     storm: 1,
     height: 1.0,
     period: 10.0,
@@ -277,7 +252,7 @@ test "swell that meets land at the landward edge is off the map, and not broken"
 
 test "swell that meets land at a side is only broken if it's heading shoreward" {
   (direction, broken) = each((350.0, 20), (0.0, 0), (10.0, 0))
-  var sea = Chart { columns: 4, rows: 4, packets: 20 }.sea(west, [], (_, _) => -5.0)
+  var sea = Coast { columns: 4, rows: 4, packets: 20 }.sea(west, [], (_, _) => -5.0)
   sea.add_pulse(Pulse { ..northerly, width: 100.0, direction })
   for _ in 0..2 { _ = sea.advance(0.0) }
   expect sea.census().broken == broken and sea.census().off_map == 20 - broken
@@ -286,7 +261,7 @@ test "swell that meets land at a side is only broken if it's heading shoreward" 
 // The swell takes 2 hours to reach the map.
 test "a side or the landward edge judges swell at the tide of the hour when it gets there" {
   (early, late) = each((-1.0, 1.0), (1.0, -1.0))
-  var sea = Chart { columns: 4, rows: 4, packets: 20 }.sea(west, [(200.0, 200.0)], (_, _) => 78.0)
+  var sea = Coast { columns: 4, rows: 4, packets: 20 }.sea(west, [(200.0, 200.0)], (_, _) => 78.0)
   (x, y, direction) = each((200.0, 57_000.0, 0.0), (57_000.0, 200.0, 90.0))
   sea.add_pulse(Pulse { ..northerly, x, y, direction })
   for _ in 0..2 { _ = sea.advance(early) }
@@ -299,22 +274,22 @@ test "no swell comes in over a side behind a barrier island, until the tide cove
   drawn: Drawn,
   is_covered: Bool,
 ) {
-  chart = Chart { ..drawn.chart(8, 4), tide: if is_covered { 5.0 } else { 0.0 }, packets: 40 }
-  var sea = chart.sea(
+  coast = Coast { ..drawn.coast(8, 4), tide: if is_covered { 5.0 } else { 0.0 }, packets: 40 }
+  var sea = coast.sea(
     west,
     [(100.0, 200.0), (600.0, 200.0)],
-    (x, _) => chart.tide + if x == 250.0 { -1.0 } else { 6.0 },
+    (x, _) => coast.tide + if x == 250.0 { -1.0 } else { 6.0 },
   )
 
-  found = chart.forecast(edit sea, drawn.swell(0.5))
+  found = coast.forecast(edit sea, drawn.swell(0.5))
   expect found[0].height > 0.0 and found[1].storms.is_empty() == not is_covered
 }
 
 // The lagoon is from 3 m to 54 m deep, and half the wavelength of 10 s swell is 78 m.
 test "no swell gets into a lagoon, from any direction" (drawn: Drawn, bearing: u8) {
-  chart = Chart { ..drawn.chart(8, 4), packets: 40 }
+  coast = Coast { ..drawn.coast(8, 4), packets: 40 }
   depth = 3.0 + F64(drawn.depth) / 5.0
-  var sea = chart.sea(west, [(600.0, 200.0)], (x, _) => if x == 250.0 { -1.0 } else { depth })
+  var sea = coast.sea(west, [(600.0, 200.0)], (x, _) => if x == 250.0 { -1.0 } else { depth })
   swell = Swell {
     storm: 1,
     height: 1.0,
@@ -322,5 +297,5 @@ test "no swell gets into a lagoon, from any direction" (drawn: Drawn, bearing: u
     angle: degrees_of(bearing).to_radians(),
   }
 
-  expect chart.forecast(edit sea, swell)[0].storms.is_empty()
+  expect coast.forecast(edit sea, swell)[0].storms.is_empty()
 }

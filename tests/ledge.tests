@@ -27,7 +27,7 @@ fn behind(ledge: Ledge, swell: Swell) -> (Report, Int) {
     x: -2000.0 * swell.angle.cos(),
     y: 4000.0 - 2000.0 * swell.angle.sin(),
     width: 2000.0,
-    direction: 270.0 - swell.angle.to_degrees(),
+    direction: swell.direction(),
     height: swell.height,
     period: swell.period,
   })
@@ -62,7 +62,7 @@ fn Drawn.swell(self, height: F64) -> Swell {
 
 test "behind any ledge, swell has turned as Snell's law says" (drawn: Drawn) {
   (ledge, swell) = (drawn.ledge(), drawn.swell(0.1))
-  expected = 270.0 - swell.at(ledge.shallow, ledge.deep).angle.to_degrees()
+  expected = swell.at(ledge.shallow, ledge.deep).direction()
   expect behind(ledge, swell).0.direction is some(from) and from.is_near(expected, 0.5)
 }
 

@@ -1,30 +1,15 @@
 // Swells that break together. To be quick, these send far fewer packets than the default.
 
-import swell { Grid, Pulse, Report, Sea, Settings, Spot }
-import ./helpers { degrees_of, westerly }
+import swell { Grid, Pulse, Sea, Settings, Spot }
+import ./helpers { Chart, degrees_of, run_to, sea_over, westerly }
 
 const on_reef = Spot { x: 3300.0, y: 1000.0, radius: 100.0 }
 const behind_reef = Spot { x: 4500.0, y: 1000.0, radius: 100.0 }
 
-// A map of 50 m cells, with its depth sampled at the middle of each.
-fn sea_over(
-  columns: Int,
-  rows: Int,
-  settings: Settings,
-  spots: [Spot],
-  depth: fn(F64, F64) -> F64,
-) -> Sea {
-  depths = List.filled_by(
-    columns * rows,
-    index => depth((F64(index % columns) + 0.5) * 50.0, (F64(index / columns) + 0.5) * 50.0),
-  )
-
-  Sea.new(Grid { columns, rows, cell_size: 50.0, depths }, spots, settings)
-}
-
 // A slope up to a reef that's 3 m deep, with 10 m of water behind it.
 fn reef(pulses: [Pulse], spots: [Spot] = [on_reef, behind_reef], packets: Int = 80) -> Sea {
-  var sea = sea_over(120, 40, Settings { packets_per_hour: packets }, spots, (x, _) => {
+  chart = Chart { columns: 120, rows: 40, cell_size: 50.0 }
+  var sea = sea_over(chart, Settings { packets_per_hour: packets }, spots, (x, _) => {
     if x < 3000.0 { 3.0 + (3000.0 - x) / 10.0 } else if x < 3600.0 { 3.0 } else { 10.0 }
   })
 
@@ -39,12 +24,6 @@ fn toward_reef(height: F64, storm: Int = 1) -> Pulse {
 // The same swell as one pulse, given as several.
 fn divided(pulse: Pulse, count: Int) -> List<Pulse> {
   List.filled(count, Pulse { ..pulse, height: pulse.height / F64(count).sqrt() })
-}
-
-// Runs up to the end of an hour, and returns its reports.
-fn run_to(edit sea: Sea, hour: Int, tide: F64 = 0.0) -> List<Report> {
-  while sea.hour() < hour { _ = sea.advance(tide) }
-  sea.advance(tide)
 }
 
 fn is_about(height: F64, expected: F64) -> Bool { height.is_near(expected, 0.02 * expected) }
@@ -113,6 +92,7 @@ test "storms that pass at different hours don't break each other" {
 // With this fraction, waves break in water that's too deep to turn or shoal them. So the heights
 // that should arrive can be worked out by hand.
 const touchy = Settings { breaking_fraction: 0.01, packets_per_hour: 150 }
+const small = Chart { columns: 24, rows: 24, cell_size: 50.0 }
 const middle = Spot { x: 600.0, y: 600.0, radius: 100.0 }
 
 // Swell that heads for the middle, at an angle counterclockwise from east.
@@ -128,7 +108,7 @@ fn aimed(storm: Int, height: F64, period: F64, angle: F64) -> Pulse {
 
 // A straight bar, which swell at this angle crosses squarely on its way to the middle.
 fn bar(facing: F64, thickness: F64, limit: F64, settings: Settings = touchy) -> Sea {
-  sea_over(24, 24, settings, [middle], (x, y) => {
+  sea_over(small, settings, [middle], (x, y) => {
     ahead = (middle.x - x) * facing.to_radians().cos() + (middle.y - y) * facing.to_radians().sin()
     if 150.0 <= ahead < 150.0 + thickness { limit * 100.0 } else { 5000.0 }
   })
@@ -185,7 +165,7 @@ test "swell that meets two steps of a bar is only a little under its limit" {
 test "swells that meet head on over a wide bar share its limit" {
   west = Spot { ..middle, x: 150.0 }
   east = Spot { ..middle, x: 1050.0 }
-  var sea = sea_over(24, 24, touchy, [west, east], (x, _) => {
+  var sea = sea_over(small, touchy, [west, east], (x, _) => {
     if 300.0 < x < 600.0 { 150.0 } else if 600.0 < x < 900.0 { 100.0 } else { 5000.0 }
   })
 
@@ -201,7 +181,7 @@ test "swells that meet head on over a wide bar share its limit" {
 test "a storm that has broken before loses the same share at the next bar as one that hasn't" {
   lagoon = each(200.0, 5000.0)
   spot = Spot { ..middle, x: 1050.0 }
-  var sea = sea_over(24, 24, touchy, [spot], (x, _) => {
+  var sea = sea_over(small, touchy, [spot], (x, _) => {
     if 100.0 < x < 200.0 { 120.0 } else if 800.0 < x < 900.0 { 100.0 } else { lagoon }
   })
 
@@ -224,7 +204,7 @@ test "swell that's just under the limit isn't broken, however few packets it has
   bearing: u8,
 ) {
   settings = Settings { ..touchy, packets_per_hour: Int(packets) / 2 + 1 }
-  var sea = sea_over(24, 24, settings, [], (_, _) => 100.0)
+  var sea = sea_over(small, settings, [], (_, _) => 100.0)
   for storm in 0..2 {
     sea.add_pulse(aimed(storm, 0.7, 6.0, degrees_of(bearing) + 30.0 * F64(storm)))
   }
@@ -241,8 +221,7 @@ test "hourly pulses that veer don't break at 85% of the limit" (
   distance: u8,
 ) {
   set_time_limit(120s)
-  var sea =
-    sea_over(24, 24, Settings { ..touchy, packets_per_hour: 340 }, [middle], (_, _) => 100.0)
+  var sea = sea_over(small, Settings { ..touchy, packets_per_hour: 340 }, [middle], (_, _) => 100.0)
   reach = 1000.0 + F64(distance) * 65.0
   for hour in 0..4 {
     angle = degrees_of(bearing) + F64(hour) * F64(veer) / 25.0
@@ -309,7 +288,7 @@ test "behind any bar, a band is what the bar's depth allows, and unbroken if it'
 
 test "a band with only a few packets doesn't count as higher than it was sent" (bearing: u8) {
   settings = Settings { ..touchy, packets_per_hour: each(1..8) }
-  var sea = sea_over(24, 24, settings, [], (_, _) => 100.0)
+  var sea = sea_over(small, settings, [], (_, _) => 100.0)
   sea.add_pulse(Pulse { ..aimed(1, 0.99, 6.0, degrees_of(bearing)), period_below: 3.0 })
   _ = run_to(edit sea, 2)
   expect sea.census().broken == 0
@@ -324,7 +303,7 @@ test "a band that stays in one cell from hour to hour is only cut once" {
 
 test "a scatter that's well under the limit isn't broken, even where its front lies on the map" {
   (x, width) = each((-20_000.0, 100e3), (0.0, 100e3), (600.0, 100e3), (600.0, 20.0))
-  var sea = sea_over(24, 24, Settings { ..touchy, packets_per_hour: 1000 }, [], (_, _) => 100.0)
+  var sea = sea_over(small, Settings { ..touchy, packets_per_hour: 1000 }, [], (_, _) => 100.0)
   sea.add_pulse(Pulse { ..aimed(1, 0.8, 6.0, 0.0), x, width, scatter: each(2.0, 30.0, 80.0) })
   _ = run_to(edit sea, 1)
   expect sea.census().broken == 0

@@ -1,7 +1,7 @@
 // The ends of a packet's path: where it's launched, and where it enters and leaves the map.
 
-import swell { Grid, Pulse, Report, Sea, Settings, Spot }
-import ./helpers { westerly }
+import swell { Grid, Pulse, Sea, Settings, Spot }
+import ./helpers { settled, westerly }
 
 // A map of 20 by 10 cells of 500 m. It's deep, apart from a reef that allows waves of 0.78 m.
 fn sea_with(spots: [Spot], is_reef: fn(Int, Int) -> Bool) -> Sea {
@@ -11,13 +11,6 @@ fn sea_with(spots: [Spot], is_reef: fn(Int, Int) -> Bool) -> Sea {
 }
 
 const nearby = Pulse { ..westerly, x: -1000.0, y: 2500.0, width: 2000.0 }
-
-// The reports for the second hour, by which the swell has filled the map.
-fn settled(edit sea: Sea, pulses: [Pulse]) -> List<Report> {
-  for pulse in pulses { sea.add_pulse(pulse) }
-  _ = sea.advance(0.0)
-  sea.advance(0.0)
-}
 
 test "swell breaks on the reef that it's launched on, however little of that is ahead" {
   var sea = sea_with([Spot { x: 5000.0, y: 2500.0, radius: 500.0 }], (column, _) => column == 4)

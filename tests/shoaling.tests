@@ -1,9 +1,8 @@
 // Swells that shoal, turn and break together on a reef, against the textbook's formulas. The spot
 // is in the lagoon, where its own limit is too high to hide a fault.
 
-import math { tau }
-import swell { Grid, Pulse, Report, Sea, Settings, Spot }
-import ./helpers { westerly }
+import swell { Pulse, Report, Settings, Spot }
+import ./helpers { Chart, aimed_at, sea_over, settled }
 import ./textbook { Swell }
 
 const offshore = 300.0
@@ -17,39 +16,26 @@ fn depth_at(ahead: F64, reef: F64) -> F64 {
   reef * (1.0 + (ahead - 1400.0) / 100.0).clamp(1.0, 3.0)
 }
 
-// The depths include the tide. The swell comes from the west, turned counterclockwise by
-// `quarters`.
-fn forecast(swells: [Swell], reef: F64, tide: F64, fraction: F64, quarters: Int) -> (Report, Int) {
-  (east, north) = [(1.0, 0.0), (0.0, 1.0), (-1.0, 0.0), (0.0, -1.0)][quarters]
-  depths = List.filled_by(48 * 48, index => {
-    (x, y) = (F64(index % 48) * 50.0 - 1175.0, F64(index / 48) * 50.0 - 1175.0)
-    depth_at(1200.0 + x * east + y * north, reef) - tide
-  })
-
-  spot = Spot { x: 1200.0 + 850.0 * east, y: 1200.0 + 850.0 * north, radius: 250.0 }
+// The depths include the tide. The swell comes from the west, and is turned with the map.
+fn forecast(swells: [Swell], reef: F64, tide: F64, fraction: F64, chart: Chart) -> (Report, Int) {
+  spot = Spot { x: 2050.0, y: 1200.0, radius: 250.0 }
   settings = Settings { breaking_fraction: fraction, packets_per_hour: 90 }
-  var sea = Sea.new(Grid { columns: 48, rows: 48, cell_size: 50.0, depths }, [spot], settings)
+  var sea = sea_over(chart, settings, [spot], (x, _) => depth_at(x, reef) - tide)
 
   // Each front only meets the map's seaward edge. Swell that came in by a side wouldn't be turned,
   // and would cross the rest.
-  for one in swells {
-    heading = one.angle + F64(quarters) * tau / 4.0
-    sea.add_pulse(Pulse {
-      ..westerly,
-      storm: one.storm,
-      x: 1200.0 - 600.0 * east - 2000.0 * heading.cos(),
-      y: 1200.0 - 600.0 * north - 2000.0 * heading.sin(),
-      width: 1500.0,
-      direction: (270.0 - heading.to_degrees()).floor_mod(360.0),
-      height: one.height,
-      period: one.period,
-      hours: 3,
-    })
-  }
+  pulses = swells.map(one => chart.pulse(Pulse {
+    ..aimed_at(600.0, 1200.0, one.direction(), 2000.0),
+    storm: one.storm,
+    width: 1500.0,
+    height: one.height,
+    period: one.period,
+    hours: 3,
+  }))
 
   // Swell only fills part of hour 0, so it's cut less then, and some of that is left in hour 1.
-  for _ in 0..2 { _ = sea.advance(tide) }
-  (sea.advance(tide)[0], sea.census().broken)
+  found = settled(edit sea, pulses, tide, hour: 2)[0]
+  (found, sea.census().broken)
 }
 
 data Drawn { storm: u8, height: u8, period: u8, angle: i8 }
@@ -73,7 +59,8 @@ test "behind a sloping reef, each storm has shoaled and turned, and has lost the
 
   reef = 2.0 + F64(depth) / 64.0
   fraction = 0.5 + F64(steepness) / 512.0
-  (found, broken) = forecast(swells, reef, F64(level) / 32.0, fraction, quarters % 4)
+  chart = Chart { columns: 48, rows: 48, cell_size: 50.0, quarters: quarters % 4 }
+  (found, broken) = forecast(swells, reef, F64(level) / 32.0, fraction, chart)
 
   room = fraction * reef / total(swells.map(one => one.at(reef, offshore)))
   if room > 1.03 { expect broken == 0 }
@@ -89,7 +76,7 @@ test "behind a sloping reef, each storm has shoaled and turned, and has lost the
 
     // The directions that are mixed are close, so their mean is nearly that of their headings.
     angle = own.sum(one => one.angle * one.height * one.height) / total(own).powi(2)
-    from = 270.0 - angle.to_degrees() - 90.0 * F64(quarters % 4)
+    from = chart.direction(270.0 - angle.to_degrees())
     expect (part.direction - from + 180.0).floor_mod(360.0).is_near(180.0, 0.5)
   }
 }

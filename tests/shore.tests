@@ -1,33 +1,22 @@
 // Spots that are close to a steep shore.
 
 import swell { Grid, Pulse, Report, Sea, Settings, Spot }
-import ./helpers { westerly }
+import ./helpers { Chart, sea_over, settled, westerly }
 
-// Turns a point counterclockwise with the map that it's on, which is `width` by `height` at first.
-fn turned(x: F64, y: F64, width: F64, height: F64, quarters: Int) -> (F64, F64) {
-  [(x, y), (height - y, x), (width - x, height - y), (y, width - x)][quarters]
-}
+fn chart(quarters: Int) -> Chart { Chart { columns: 20, rows: 10, cell_size: 500.0, quarters } }
 
-// The reports of hour 2 for a westerly of 2 m, on a map of 20 by 10 cells of 500 m, after the map,
-// the spots and the pulse have all been turned. Each spot is an x and a radius.
+// The reports of hour 2 for a westerly of 2 m, which is turned with the map. Each spot is an x and
+// a radius, and the depth only depends on the column.
 fn steep_shore(spots: [(F64, F64)], quarters: Int, depth: fn(Int) -> F64) -> List<Report> {
-  (columns, rows) = if quarters % 2 == 0 { (20, 10) } else { (10, 20) }
-  depths = List.filled_by(200, index => {
-    (column, row) = (index % columns, index / columns)
-    depth([column, row, 19 - column, 19 - row][quarters])
-  })
+  var sea = sea_over(
+    chart(quarters),
+    Settings {},
+    spots.map(((x, radius)) => Spot { x, y: 2500.0, radius }),
+    (x, _) => depth((x / 500.0).to_int_clamped()),
+  )
 
-  placed = spots.map(((east, radius)) => {
-    (x, y) = turned(east, 2500.0, 10_000.0, 5000.0, quarters)
-    Spot { x, y, radius }
-  })
-
-  var sea = Sea.new(Grid { columns, rows, cell_size: 500.0, depths }, placed, Settings {})
-  (x, y) = turned(-10_000.0, 2500.0, 10_000.0, 5000.0, quarters)
-  sea.add_pulse(Pulse { ..westerly, x, y, direction: 270.0 - 90.0 * F64(quarters), hours: 8 })
-
-  for _ in 0..2 { _ = sea.advance(0.0) }
-  sea.advance(0.0)
+  pulse = chart(quarters).pulse(Pulse { ..westerly, x: -10_000.0, y: 2500.0, hours: 8 })
+  settled(edit sea, [pulse], hour: 2)
 }
 
 test "a spot beside a shore with 20 m of water gets the whole swell" {
@@ -43,7 +32,7 @@ test "a spot under a cliff gets the whole swell, whichever way the cliff faces" 
   for found in steep_shore(spots, quarters, column => if column < 16 { 400.0 } else { -5.0 }) {
     expect found.height.is_near(2.0, 0.02) and found.storms.map(part => part.storm) == [1]
     expect found.direction is some(from)
-      and (from + 90.0 * F64(quarters)).floor_mod(360.0).is_near(270.0, 1e-6)
+      and (from - 90.0 * F64(quarters)).floor_mod(360.0).is_near(270.0, 1e-6)
   }
 }
 

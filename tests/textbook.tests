@@ -22,6 +22,9 @@ fn speeds(period: F64, depth: F64) -> (F64, F64) {
 // The angle is in radians, counterclockwise from straight at the shallows.
 pub data Swell { storm: Int, height: F64, period: F64, angle: F64 }
 
+// Where it comes from, if the shallows are to the east.
+pub fn Swell.direction(self) -> F64 { 270.0 - @angle.to_degrees() }
+
 // What swell from a depth of `offshore` is at another depth if it doesn't break, by Snell's law and
 // its flow of energy.
 pub fn Swell.at(self, depth: F64, offshore: F64) -> Swell {
