@@ -7,11 +7,17 @@ void fail(const char *file, int line, const char *condition) {
 }
 
 static double ocean_depth(double x, double y) { return 4000; }
+static double shelf_depth(double x, double y) { return (19000 - x) / 100 + fmax(0, 6000 - x) / 20; }
+static double reef_depth(double x, double y) { return x < 3000 ? 3 + (3000 - x) / 10 : x < 3600 ? 3 : 10; }
 
 const Map ocean = {10, 10, 1000, ocean_depth};
+const Map shelf = {200, 100, 100, shelf_depth};
+const Map reef = {120, 40, 50, reef_depth};
 
 static swell_Settings settings_of(Setup setup) {
   swell_Settings settings = swell_default_settings();
+  if (setup.has_defaults) return settings;
+
   settings.halving_distance = given_or(setup.halving_distance, 1e12);
   settings.packets_per_hour = given_or(setup.packets, 10000);
   settings.open_edges = setup.open_edges;

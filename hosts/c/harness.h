@@ -23,6 +23,12 @@ typedef struct {
 // It's 10 km square and 4,000 m deep, in cells of 1,000 m.
 extern const Map ocean;
 
+// A straight coast, 20 km by 10 km. It's 490 m deep in the west, and its shore is at x = 19 km.
+extern const Map shelf;
+
+// A slope up to a reef that's 3 m deep from x = 3,000 to 3,600, with 10 m of water behind it.
+extern const Map reef;
+
 // Unless they're given, there are 10,000 packets an hour, and swell loses nothing to distance.
 typedef struct {
   Map map;
@@ -30,6 +36,8 @@ typedef struct {
   swell_Edges open_edges;
   int packets;
   double halving_distance;
+  // This has the library's own settings instead.
+  bool has_defaults;
 } Setup;
 
 swell_SeaOrProblem try_sea(Setup setup);

@@ -40,7 +40,26 @@ static void test_a_spot_may_be_at_a_corner_and_no_further(void) {
   EXPECT(says(made.failed, "spot 1 must be on the map, with a radius from 1 to 1000000"));
 }
 
+static double holed_depth(double x, double y) { return x < 10 ? 5 : NAN; }
+
+static void test_a_bad_depth_is_refused(void) {
+  swell_SeaOrProblem made = try_sea((Setup){{2, 1, 10, holed_depth}, .has_defaults = true});
+  EXPECT(made.kind == swell_SeaOrProblem_failed && made.failed.kind == swell_Problem_bad_depth);
+  EXPECT(made.failed.bad_depth == 1);
+}
+
+static void test_a_bad_tide_is_refused(double tide) {
+  Forecast found = start((Setup){ocean, .has_defaults = true});
+  swell_ReportListOrProblem reports = swell_Sea_advance(&found.sea, tide);
+  EXPECT(reports.kind == swell_ReportListOrProblem_failed && swell_Sea_hour(&found.sea) == 0);
+  EXPECT(says(reports.failed, "tide must be from -50 to 50"));
+  finish(&found);
+}
+
 int main(void) {
+  test_a_bad_depth_is_refused();
+  test_a_bad_tide_is_refused(-99.9);
+  test_a_bad_tide_is_refused(NAN);
   test_a_pulse_may_be_added_up_to_the_hour_when_it_starts();
   test_a_spot_may_be_at_a_corner_and_no_further();
 }
