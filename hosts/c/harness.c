@@ -1,10 +1,22 @@
 #include "harness.h"
+#include <stdarg.h>
 #include <stdio.h>
 
+static _Thread_local char case_name[64];
+
+void name_case(const char *format, ...) {
+  va_list arguments;
+  va_start(arguments, format);
+  vsnprintf(case_name, sizeof case_name, format, arguments);
+  va_end(arguments);
+}
+
 void fail(const char *file, int line, const char *condition) {
-  fprintf(stderr, "%s:%d: failed: %s\n", file, line, condition);
+  fprintf(stderr, "%s:%d: failed%s%s: %s\n", file, line, *case_name ? " for " : "", case_name, condition);
   exit(1);
 }
+
+bool wants_slow(int argc, char **argv) { return argc > 1 && strcmp(argv[1], "--slow") == 0; }
 
 static double ocean_depth(double x, double y) { return 4000; }
 static double shelf_depth(double x, double y) { return (19000 - x) / 100 + fmax(0, 6000 - x) / 20; }
@@ -20,23 +32,45 @@ static swell_Settings settings_of(Setup setup) {
 
   settings.halving_distance = given_or(setup.halving_distance, 1e12);
   settings.packets_per_hour = given_or(setup.packets, 10000);
-  settings.open_edges = setup.open_edges;
+  settings.fade_height = given_or(setup.fade_height, settings.fade_height);
+  swell_Edges marked = setup.open_edges;
+  for (int turn = 0; turn < setup.quarters; turn++)
+    marked = (swell_Edges){.north = marked.west, .east = marked.north, .south = marked.east, .west = marked.south};
+  settings.open_edges = marked;
   return settings;
 }
 
-// The depths are freed at once, since the sea has its own copy.
+// Moves a point to where it is once the map has been turned.
+static void turn(Setup setup, double *x, double *y) {
+  double width = setup.map.columns * setup.map.cell_size, height = setup.map.rows * setup.map.cell_size;
+  double xs[] = {*x, *y, width - *x, height - *y}, ys[] = {*y, width - *x, height - *y, *x};
+  *x = xs[setup.quarters];
+  *y = ys[setup.quarters];
+}
+
+// The depths and the spots are freed at once, since the sea has its own copy.
 swell_SeaOrProblem try_sea(Setup setup) {
   Map map = setup.map;
-  int count = map.columns * map.rows;
+  int count = map.columns * map.rows, columns = setup.quarters % 2 ? map.rows : map.columns;
   double *depths = malloc(count * sizeof *depths);
-  EXPECT(depths);
-  for (int i = 0; i < count; i++)
-    depths[i] = map.depth((i % map.columns + 0.5) * map.cell_size, (i / map.columns + 0.5) * map.cell_size);
+  swell_Spot *spots = setup.spots.size ? malloc(setup.spots.size * sizeof *spots) : NULL;
+  EXPECT(depths && (spots || !setup.spots.size));
+  for (int i = 0; i < count; i++) {
+    double x = (i % map.columns + 0.5) * map.cell_size, y = (i / map.columns + 0.5) * map.cell_size;
+    double depth = map.depth(x, y);
+    turn(setup, &x, &y);
+    depths[(int)(y / map.cell_size) * columns + (int)(x / map.cell_size)] = depth;
+  }
+  for (size_t i = 0; i < setup.spots.size; i++) {
+    spots[i] = setup.spots.data[i];
+    turn(setup, &spots[i].x, &spots[i].y);
+  }
 
-  swell_Grid grid = {map.columns, map.rows, map.cell_size, {depths, count}};
+  swell_Grid grid = {columns, count / columns, map.cell_size, {depths, count}};
   swell_Settings settings = settings_of(setup);
-  swell_SeaOrProblem made = swell_Sea_new(&grid, setup.spots, &settings);
+  swell_SeaOrProblem made = swell_Sea_new(&grid, (swell_SpotSlice){spots, setup.spots.size}, &settings);
   free(depths);
+  free(spots);
   return made;
 }
 
@@ -56,13 +90,20 @@ swell_Pulse swell_from(Map map, double direction, double height) {
 Forecast start(Setup setup) {
   swell_SeaOrProblem made = try_sea(setup);
   EXPECT(made.kind == swell_SeaOrProblem_ok);
-  return (Forecast){.sea = made.ok, .spot_count = setup.spots.size, .packets = settings_of(setup).packets_per_hour};
+  return (Forecast){.sea = made.ok, .setup = setup};
 }
 
 void add_pulse(Forecast *forecast, swell_Pulse pulse) {
+  turn(forecast->setup, &pulse.x, &pulse.y);
+  pulse.direction = fmod(pulse.direction + 90 * forecast->setup.quarters, 360);
   EXPECT(forecast->pulse_count < MAX_PULSES);
   EXPECT(swell_Sea_add_pulse(&forecast->sea, &pulse).kind == swell_NothingOrProblem_ok);
   forecast->pulses[forecast->pulse_count++] = pulse;
+}
+
+void expect_refused(Forecast *forecast, swell_Pulse pulse, const char *message) {
+  swell_NothingOrProblem added = swell_Sea_add_pulse(&forecast->sea, &pulse);
+  EXPECT(added.kind == swell_NothingOrProblem_failed && says(added.failed, message));
 }
 
 static void drop_reports(Forecast *forecast) {
@@ -78,12 +119,13 @@ static void run_hour(Forecast *forecast, double tide) {
   int64_t hour = swell_Sea_hour(&forecast->sea);
   drop_reports(forecast);
   swell_ReportListOrProblem reports = swell_Sea_advance(&forecast->sea, tide);
-  EXPECT(reports.kind == swell_ReportListOrProblem_ok && reports.ok.size == forecast->spot_count);
+  EXPECT(reports.kind == swell_ReportListOrProblem_ok && reports.ok.size == forecast->setup.spots.size);
   forecast->list = reports.ok;
   forecast->reports = reports.ok.data;
 
+  int64_t packets = settings_of(forecast->setup).packets_per_hour;
   for (const swell_Pulse *pulse = forecast->pulses; pulse < forecast->pulses + forecast->pulse_count; pulse++)
-    if (pulse->start_hour <= hour && hour < pulse->start_hour + pulse->hours) forecast->launched += forecast->packets;
+    if (pulse->start_hour <= hour && hour < pulse->start_hour + pulse->hours) forecast->launched += packets;
 
   swell_Census census = forecast->census = swell_Sea_census(&forecast->sea);
   EXPECT(census.launched == forecast->launched);
@@ -126,6 +168,10 @@ bool same_reports(swell_Report a, swell_Report b) {
 }
 
 bool same_census(swell_Census a, swell_Census b) { return memcmp(&a, &b, sizeof a) == 0; }
+
+bool breaks_as(swell_Census census, Breaking wanted) {
+  return wanted == UNCHECKED || (census.broken * 20 >= census.launched) == (wanted == BREAKS);
+}
 
 bool says(swell_Problem problem, const char *message) {
   swell_Text said = swell_describe(&problem);

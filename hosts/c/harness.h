@@ -7,6 +7,12 @@
 #define EXPECT(condition) ((condition) ? (void)0 : fail(__FILE__, __LINE__, #condition))
 _Noreturn void fail(const char *file, int line, const char *condition);
 
+// Has a failure on this thread say which case of a table it was in.
+void name_case(const char *format, ...) __attribute__((format(printf, 1, 2)));
+
+// Whether a program has been asked to run its long cases too.
+bool wants_slow(int argc, char **argv);
+
 #define COUNT(array) (sizeof(array) / sizeof *(array))
 #define SPOTS(...) {(const swell_Spot[]){__VA_ARGS__}, COUNT(((const swell_Spot[]){__VA_ARGS__}))}
 
@@ -35,9 +41,11 @@ typedef struct {
   swell_SpotSlice spots;
   swell_Edges open_edges;
   int packets;
-  double halving_distance;
+  double halving_distance, fade_height;
   // This has the library's own settings instead.
   bool has_defaults;
+  // The floor, the spots, the edges and the pulses are all turned clockwise by this many quarters.
+  int quarters;
 } Setup;
 
 swell_SeaOrProblem try_sea(Setup setup);
@@ -55,15 +63,17 @@ typedef struct {
   swell_Sea sea;
   const swell_Report *reports;
   swell_Census census;
-  // The rest is for checking each hour, and for freeing its reports.
+  // The rest is the harness's own.
+  Setup setup;
   swell_ReportList list;
   swell_Pulse pulses[MAX_PULSES];
-  size_t pulse_count, spot_count;
-  int64_t packets, launched;
+  size_t pulse_count;
+  int64_t launched;
 } Forecast;
 
 Forecast start(Setup setup);
 void add_pulse(Forecast *forecast, swell_Pulse pulse);
+void expect_refused(Forecast *forecast, swell_Pulse pulse, const char *message);
 void finish(Forecast *forecast);
 
 // Runs up to the end of an hour, and returns its reports, which last until the next is run. It
@@ -80,6 +90,10 @@ bool has_period(swell_Report report, double period, double seconds);
 bool is_flat(swell_Report report);
 bool same_reports(swell_Report a, swell_Report b);
 bool same_census(swell_Census a, swell_Census b);
+
+// Swell breaks if one packet in twenty has, and otherwise it hardly does.
+typedef enum { UNCHECKED, HARDLY_BREAKS, BREAKS } Breaking;
+bool breaks_as(swell_Census census, Breaking wanted);
 
 // Whether the library words a refusal this way.
 bool says(swell_Problem problem, const char *message);

@@ -1,11 +1,6 @@
 // Which calls the library accepts, and how it refuses the others.
 #include "harness.h"
 
-static void expect_refused(Forecast *forecast, swell_Pulse pulse, const char *message) {
-  swell_NothingOrProblem added = swell_Sea_add_pulse(&forecast->sea, &pulse);
-  EXPECT(added.kind == swell_NothingOrProblem_failed && says(added.failed, message));
-}
-
 static void test_a_pulse_may_be_added_up_to_the_hour_when_it_starts(void) {
   Setup setup = {ocean, SPOTS({5000, 5000, 2000})};
   swell_Pulse pulse = swell_from(ocean, 270, 2);
