@@ -1,3 +1,3 @@
 #!/bin/sh
-# Runs test/c.sh with its long cases too. Run it in the package's folder.
-exec test/c.sh --slow
+# Runs the C tests with their long cases, and the demo with all its packets. Run it in the package's folder.
+test/c.sh --slow && test/large.sh 8000

@@ -57,7 +57,7 @@ swell_SeaOrProblem try_sea(Setup setup) {
   EXPECT(depths && (spots || !setup.spots.size));
   for (int i = 0; i < count; i++) {
     double x = (i % map.columns + 0.5) * map.cell_size, y = (i / map.columns + 0.5) * map.cell_size;
-    double depth = map.depth(x, y);
+    double depth = map.depth(map.west + x, map.south + y);
     turn(setup, &x, &y);
     depths[(int)(y / map.cell_size) * columns + (int)(x / map.cell_size)] = depth;
   }

@@ -1,4 +1,4 @@
-// What the C tests share. Each file in tests/ is a program, which test/c.sh links with harness.c.
+// What the C tests share. Each is a program of its own, which is linked with harness.c.
 #include <math.h>
 #include <stdlib.h>
 #include <string.h>
@@ -19,11 +19,13 @@ bool wants_slow(int argc, char **argv);
 // A field that an initializer leaves out is 0, which stands for its usual value.
 static inline double given_or(double given, double usual) { return given != 0 ? given : usual; }
 
-// A sea floor, whose depth is taken at the middle of each cell.
+// A sea floor, whose depth is taken at the middle of each cell. The map's southwest corner may be
+// somewhere else on that floor, but spots and pulses are always placed from the corner.
 typedef struct {
   int columns, rows;
   double cell_size;
   double (*depth)(double x, double y);
+  double west, south;
 } Map;
 
 // It's 10 km square and 4,000 m deep, in cells of 1,000 m.

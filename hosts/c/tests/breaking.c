@@ -14,6 +14,28 @@ static void test_pulses_break_together(void) {
   finish(&found);
 }
 
-int main(void) {
+static double flats_depth(double x, double y) { return 4; }
+
+// The limit is 3.12 m. There are ten times as many packets as cells in the diagonal, as the README asks.
+static void test_hourly_pulses_that_veer_dont_break_under_the_limit(void) {
+  Map map = {400, 400, 25, flats_depth};
+  Forecast found = start((Setup){map, SPOTS({9000, 5000, 300}), .packets = 5660});
+  for (int hour = 0; hour < 9; hour++) {
+    swell_Pulse pulse = swell_from(map, 264 + 2 * hour, 2.2);
+    pulse.period = 12;
+    pulse.start_hour = hour;
+    pulse.hours = 1;
+    add_pulse(&found, pulse);
+  }
+
+  for (int hour = 3; hour <= 7; hour++) {
+    swell_Report report = run_to(&found, hour, 0)[0];
+    EXPECT(is_about(report.height, 2.77, 3) && !report.is_breaking);
+  }
+  finish(&found);
+}
+
+int main(int argc, char **argv) {
   test_pulses_break_together();
+  if (wants_slow(argc, argv)) test_hourly_pulses_that_veer_dont_break_under_the_limit();
 }

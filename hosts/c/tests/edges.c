@@ -81,8 +81,27 @@ static void test_two_marked_edges_cross_their_swell_in_a_wedge(void) {
   finish(&found);
 }
 
+static double coast_depth(double x, double y) { return (20000 - x) / 100; }
+
+// The spot and the front stay where they are on the coast, while the map's corner moves.
+static void test_a_spot_that_a_front_covers_reads_the_same_on_a_cut_map(int west, int south) {
+  Map map = {(20000 - west) / 100, (40000 - south) / 100, 100, coast_depth, west, south};
+  swell_Pulse pulse = swell_from(map, 225, 2);
+  pulse.x = -50000 - west;
+  pulse.y = 32000 - south;
+  Forecast found = forecast_of((Setup){map, SPOTS({18500 - west, 30000 - south, 300}), SEAWARD_EDGE}, pulse, 5);
+  EXPECT(is_about(found.reports[0].height, 1.83, 3));
+  finish(&found);
+}
+
 int main(int argc, char **argv) {
   test_two_marked_edges_cross_their_swell_in_a_wedge();
+  if (wants_slow(argc, argv)) {
+    test_a_spot_that_a_front_covers_reads_the_same_on_a_cut_map(0, 0);
+    test_a_spot_that_a_front_covers_reads_the_same_on_a_cut_map(17000, 0);
+    test_a_spot_that_a_front_covers_reads_the_same_on_a_cut_map(0, 25000);
+  }
+
   for (const Case *one = cases; one < cases + COUNT(cases); one++) {
     int turns = one->is_turned && wants_slow(argc, argv) ? 4 : 1;
     for (int quarters = 0; quarters < turns; quarters++) check(one, quarters);
